@@ -1,0 +1,189 @@
+// Reads the right side of a rule: its arithmetic, its calls and its condition.
+import big { Integer }
+import scan
+import system
+import ./arithmetic { Operator }
+import ./formula { Comparison, Condition, Link, Relation, Term }
+
+const digits = ascii_set("0123456789")
+const name_starts = ascii_set_where(c => c is 'a'..='z' | 'A'..='Z')
+const name_parts = ascii_set_where(c => c is 'a'..='z' | 'A'..='Z' | '0'..='9' | '_')
+const keywords: List<Text> = ["if", "otherwise", "and", "or", "mod"]
+
+// A spelling comes before any shorter one that it starts with.
+const relations: List<(Text, Relation)> = [
+  ("<=", :at_most),
+  ("≤", :at_most),
+  (">=", :at_least),
+  ("≥", :at_least),
+  ("!=", :unequal),
+  ("≠", :unequal),
+  ("==", :equal),
+  ("=", :equal),
+  ("<", :less),
+  (">", :greater),
+]
+
+// A call in a rule. It's checked once all of the rules have been read.
+pub data Mention { name: Text, argument_count: Size, offset: Size }
+
+pub data LineReader {
+  input: scan.Scanner,
+  letters: Map<Text, Size> = Map(),  // the position of the argument that each letter stands for
+  mentions: List<Mention> = [],
+}
+
+pub fn LineReader.new(line: Str) -> LineReader {
+  LineReader { input: scan.new(line, scan.Comments { line: "#" }) }
+}
+
+// Skips any spaces, and returns the offset of what comes next.
+pub fn LineReader.next_offset(edit self) -> Size {
+  _ = @input.skip_to_token()
+  @input.offset()
+}
+
+pub fn LineReader.eat_keyword(edit self, keyword: Str) -> Bool {
+  @input.eat_keyword(keyword, name_parts)
+}
+
+pub fn LineReader.eat_minus(edit self) -> Bool { @input.eat_token("-") or @input.eat_token("−") }
+
+pub fn LineReader.eat_number(edit self) -> Integer? {
+  Integer.parse_decimal(@input.eat_word(digits), system.no_limit)
+}
+
+pub fn LineReader.name(edit self, expected: Str) -> Text {
+  start = @next_offset()
+  starts_well = @input.peek_byte() is some(first) and name_starts.has(first)
+  name: Text = @input.eat_word(name_parts)
+  if not starts_well or keywords.has(name) { fail @input.error_at(start, "expected {expected}") }
+  name
+}
+
+pub fn LineReader.sum(edit self) -> Term {
+  first = @product()
+  var links = List<Link>()
+  loop {
+    operator: Operator = if @input.eat_token("+") {
+      :add
+    } else if @eat_minus() {
+      :subtract
+    } else {
+      break
+    }
+
+    links.push(Link { operator, operand: @product() })
+  }
+
+  if links.is_empty() { first } else { :chain(first, links) }
+}
+
+fn LineReader.product(edit self) -> Term {
+  first = @factor()
+  var links = List<Link>()
+  while @eat_product_operator() is some(operator) {
+    links.push(Link { operator, operand: @factor() })
+  }
+
+  if links.is_empty() { first } else { :chain(first, links) }
+}
+
+fn LineReader.eat_product_operator(edit self) -> Operator? {
+  if @input.eat_token("*") or @input.eat_token("×") or @input.eat_token("·") { return :multiply }
+  if @input.eat_token("/") or @input.eat_token("÷") { return :divide }
+  if @input.eat_token("%") or @eat_keyword("mod") { return :remainder }
+
+  // A number multiplies what touches it, as in 2n or 3(n + 1).
+  follows_digit = @input.text.bytes.get(@input.offset() - 1) is some(last) and digits.has(last)
+  if follows_digit and @input.peek_byte() is some(next) and (next == '(' or name_starts.has(next)) {
+    return :multiply
+  }
+
+  none
+}
+
+fn LineReader.factor(edit self) -> Term {
+  max_depth 100  // This keeps every walk over a Term well within the stack.
+
+  if @eat_minus() { return :negated(@factor()) }
+  base = @atom()
+  if @input.eat_token("^") {
+    :chain(base, [Link { operator: :power, operand: @factor() }])
+  } else {
+    base
+  }
+}
+
+fn LineReader.atom(edit self) -> Term {
+  if @eat_number() is some(number) { return :number(number) }
+  if @input.eat_token("(") {
+    inner = @sum()
+    @input.expect_token(")")
+    return :bracketed(inner)
+  }
+
+  start = @next_offset()
+  name = @name("a number, a letter or a call")
+  if @input.eat_token("(") { return @call(name, start) }
+  :argument(@letters.get(name) else fail @input.error_at(start, "{name} isn't on the left side"))
+}
+
+// Reads what follows the opening bracket of a call.
+fn LineReader.call(edit self, name: Str, start: Size) -> Term {
+  if @letters.has(name) {
+    fail @input.error_at(start, "to multiply, write {name} * (…)")
+  }
+
+  var arguments: List<Term> = [@sum()]
+  while @input.eat_token(",") { arguments.push(@sum()) }
+  @input.expect_token(")")
+
+  if built_in(name) is some(operator) { return :extreme(operator, arguments[0], arguments[1..]) }
+  @mentions.push(Mention { name, argument_count: arguments.size, offset: start })
+  :call(name, arguments)
+}
+
+pub table built_in(name: Str) -> Operator? {
+  "min" => :min
+  "max" => :max
+  else  => none
+}
+
+pub fn LineReader.condition(edit self) -> Condition {
+  var alternatives = List<List<Comparison>>()
+  loop {
+    var comparisons = @comparisons()
+    while @eat_keyword("and") { comparisons.append(@comparisons()) }
+    alternatives.push(comparisons)
+    if not @eat_keyword("or") { return Condition { alternatives } }
+  }
+}
+
+// Reads one comparison, or several in a row, as in 0 < k < n.
+fn LineReader.comparisons(edit self) -> List<Comparison> {
+  var comparisons = List<Comparison>(), left = @side()
+  while @eat_relation() is some(relation) {
+    right = @side()
+    comparisons.push(Comparison { left, relation, right })
+    left = right
+  }
+
+  if comparisons.is_empty() { fail @input.error("expected a comparison, such as < or =") }
+  comparisons
+}
+
+fn LineReader.side(edit self) -> Term {
+  start = @next_offset()
+  side = @sum()
+  if side.has_calls() { fail @input.error_at(start, "a condition can't make a call") }
+  side
+}
+
+fn LineReader.eat_relation(edit self) -> Relation? {
+  for (spelling, relation) in relations {
+    if @input.eat_token(spelling) { return relation }
+  }
+
+  none
+}

@@ -1,0 +1,59 @@
+// Writes a Term with brackets around each chain, to show how it was grouped.
+fn grouping(term: Term) -> Text {
+  match term {
+    :number(number) => number.decimal()
+    :argument(position) => "#{position}"
+    :call(name, arguments) => "{name}<{arguments.map(each_one => grouping(each_one)).join(", ")}>"
+    :negated(inner) => "-{grouping(inner)}"
+    :bracketed(inner) => grouping(inner)
+    :chain(first, links) => {
+      rest = links.map(link => " {link.operator.symbol} {grouping(link.operand)}")
+      "[{grouping(first)}{rest.join("")}]"
+    }
+    :extreme(operator, first, others) => "{operator.symbol}<{grouping(first)} and {others.size}>"
+  }
+}
+
+fn reader_of(text: Str) -> LineReader {
+  LineReader { ..LineReader.new(text), letters: Map.of_pairs([("n", 0), ("k", 1)]) }
+}
+
+fn read_term(text: Str) -> Text {
+  var reader = reader_of(text)
+  term = reader.sum()
+  reader.input.expect_end()
+  grouping(term)
+}
+
+fn read_condition(text: Str) -> List<List<Relation>> {
+  var reader = reader_of(text)
+  reader.condition().alternatives.map(all => all.map(comparison => comparison.relation))
+}
+
+test "operators bind as they do on paper" {
+  expect read_term("1 + n * 3 - k") == "[1 + [#0 × 3] − #1]"
+  expect read_term("(1 + n) mod 3") == "[[1 + #0] mod 3]"
+  expect read_term("-2 ^ n ^ 2") == "-[2 ^ [#0 ^ 2]]"
+  expect read_term("n × 2 − 1 ÷ k") == "[[#0 × 2] − [1 / #1]]"
+  expect read_term("f(n - 1, g(k)) + max(1, 2, 3)") == "[f<[#0 − 1], g<#1>> + max<1 and 2>]"
+}
+
+test "a number multiplies only what touches it" {
+  expect read_term("3n + 2f(n) + 4(k + 1)") == "[[3 × #0] + [2 × f<#0>] + [4 × [#1 + 1]]]"
+  expect read_term("3 n") fails scan.ParseError { .. }
+}
+
+test "and binds more tightly than or" {
+  expect read_condition("0 < k ≤ n and n != 3 or k = 0") == [[:less, :at_most, :unequal], [:equal]]
+}
+
+test "mistakes are named" {
+  expect read_term("m + 1") fails scan.ParseError { message: "m isn't on the left side", .. }
+  expect read_term("n(n + 1)") fails scan.ParseError { message: "to multiply, write n * (…)", .. }
+  expect read_condition("f(n) > 1") fails scan.ParseError {
+    message: "a condition can't make a call",
+    ..,
+  }
+
+  expect read_term(each("(", "-", "2^", "f(").repeat(200)) fails TooDeep {}
+}

@@ -1,0 +1,53 @@
+fn mistake_in(text: Str, ask: Str? = none) -> Text {
+  _ = parse(text, ask) catch mistake { return mistake.explanation() }
+  "no mistake"
+}
+
+test "a formula has a title, rules and a question" {
+  parsed =
+    parse("# Stairs\r\nw(n) = w(n-1) + w(n-2)  # two ways\r\n\r\nw(0) = 1; w(1) = 1\r\nw(6) = ?")
+  expect parsed.title == "Stairs"
+  expect parsed.rules.map(rule => rule.text) == ["w(n) = w(n-1) + w(n-2)", "w(0) = 1", "w(1) = 1"]
+  expect parsed.question.text() == "w(6)"
+}
+
+test "the left side takes numbers, letters and repeated letters" {
+  patterns = parse("f(-3, n, k, n) = n, if k > 0; f(1, 2, 3, 4)").rules[0].patterns
+  expect patterns == [:exactly(Integer.from_int(-3)), :anything, :anything, :same_as(1)]
+}
+
+test "--ask replaces the question" {
+  expect parse(each("f(n) = n; f(1)", "f(n) = n"), "f(-9)").question.text() == "f(-9)"
+  expect mistake_in("f(n) = n", "g(1)") == "--ask: there's no rule for g\n  g(1)\n  ^"
+}
+
+test "a mistake is pointed at" {
+  expect mistake_in("f(0) = 1\nf(n) = n × g(n)\nf(2)")
+    == "line 2: there's no rule for g\n  f(n) = n × g(n)\n             ^"
+}
+
+test "each kind of mistake is explained" {
+  (text, explanation) = each(
+    ("", "there's no formula"),
+    ("f(n) = 1", "there's no question"),
+    ("f(n) = 1; f(1); f(2)", "already a question"),
+    ("f(n) = 1; f(n)", "expected = and a formula"),
+    ("f(n) = 1; f(1, 2)", "f takes 1 number"),
+    ("f(n) = 1; f(k) = 2", "already covers this case"),
+    ("f(n + 1) = 1", "just numbers and letters"),
+    ("f(n) = 1.5", "expected an operator"),
+    ("f(n) = 1, n > 2", "expected if"),
+    ("f(n) = 1; g(k) = n", "n isn't on the left side"),
+    ("max(n) = 1", "max is built in"),
+  )
+
+  expect mistake_in(text).contains(explanation)
+  expect mistake_in("f(n) = " + "(".repeat(5000)).contains("nested too deeply")
+}
+
+test "damaged input is read or refused" (position: u16, replacement: Char?) {
+  var chars = "# T\nc(n, n) = 1\nc(n, -2) = 2n^2 × min(c(n − 1, 0), 3), if 0 < n or n ≠ 4; c(4, 2)".char_list()
+  index = Int(position) % chars.size
+  if replacement is some(char) { chars[index] = char } else { chars.truncate(index) }
+  _ = mistake_in(chars.map(char => "{char}").join(""))
+}

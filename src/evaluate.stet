@@ -1,0 +1,123 @@
+// Works on one call at a time. It never follows a call: it says which one it needs answered next.
+import big { Integer }
+import ./arithmetic { ArithmeticError }
+import ./formula { Call, Comparison, Condition, Pattern, Rule, Term }
+
+// All that a call's answer can depend on.
+pub data Definition { rules: List<Rule>, max_digits: Size }
+
+pub type Step = needs(Call) | gives(Integer) | stuck(Obstacle)
+pub type Obstacle = no_rule | arithmetic(ArithmeticError)
+
+// Rules are tried in this order, and from top to bottom within a rank. So a tutor can write the
+// stopping cases before or after the general rule.
+type Rank = only_numbers | special | general
+
+// Says what `call` does next, once the first calls in its rule have given these `answers`.
+pub fn Definition.next_step(self, call: Call, answers: [Integer]) -> Step {
+  @answer(call, answers) catch e {
+    match e {
+      Unanswered(unanswered) => :needs(unanswered.call)
+      NoRule(_) => :stuck(:no_rule)
+      ArithmeticError(error) => :stuck(:arithmetic(error))
+    }
+  }
+}
+
+type Unanswered { call: Call }
+type NoRule {}
+
+fn Definition.answer(self, call: Call, answers: [Integer]) -> Step {
+  rule = @rules[@find_rule(call) else fail NoRule {}]
+  var scope = Scope { arguments: call.arguments, answers, max_digits: @max_digits }
+  :gives(scope.value(rule.body))
+}
+
+// Returns the position of the rule that applies to `call`. Fails if a condition can't be worked
+// out.
+pub fn Definition.find_rule(self, call: Call) -> Size? {
+  for rank in Rank.all {
+    for position, rule in @rules {
+      if rank_of(rule) != rank or not matches(rule, call) { continue }
+      condition = rule.condition else return position
+      if @holds(condition, call) { return position }
+    }
+  }
+
+  none
+}
+
+fn rank_of(rule: Rule) -> Rank {
+  if rule.patterns.all(pattern => pattern is :exactly(_)) { return :only_numbers }
+  is_general = rule.condition is none and rule.patterns.all(pattern => pattern is :anything)
+  if is_general { :general } else { :special }
+}
+
+fn matches(rule: Rule, call: Call) -> Bool {
+  if rule.name != call.name or rule.patterns.size != call.arguments.size { return false }
+  for position, pattern in rule.patterns {
+    fits = match pattern {
+      :exactly(number) => call.arguments[position] == number
+      :anything => true
+      :same_as(earlier) => call.arguments[position] == call.arguments[earlier]
+    }
+
+    if not fits { return false }
+  }
+
+  true
+}
+
+fn Definition.holds(self, condition: Condition, call: Call) -> Bool {
+  condition.alternatives.any(comparisons => comparisons.all(each_one => @is_true(each_one, call)))
+}
+
+fn Definition.is_true(self, comparison: Comparison, call: Call) -> Bool {
+  order = @plain_value(comparison.left, call).compare(@plain_value(comparison.right, call))
+  match comparison.relation {
+    :less => order < 0
+    :at_most => order <= 0
+    :equal => order == 0
+    :unequal => order != 0
+    :at_least => order >= 0
+    :greater => order > 0
+  }
+}
+
+// Works out a part of `call`'s rule that makes no calls.
+pub fn Definition.plain_value(self, term: Term, call: Call) -> Integer {
+  var scope = Scope { arguments: call.arguments, answers: [], max_digits: @max_digits }
+  scope.value(term) catch Unanswered(_) { panic("the term makes a call") }
+}
+
+// `answers` has those that haven't been used yet. Calls use them from left to right, and a call in
+// the arguments of another comes before it.
+data Scope { arguments: [Integer], answers: [Integer], max_digits: Size }
+
+fn Scope.value(edit self, term: Term) -> Integer {
+  match term {
+    :number(number) => number
+    :argument(position) => @arguments[position]
+    :negated(inner) => @value(inner).neg()
+    :bracketed(inner) => @value(inner)
+    :call(name, terms) => {
+      arguments = terms.map(argument => @value(argument))
+      answer: Integer = @answers.first() else fail Unanswered { call: Call { name, arguments } }
+      @answers = @answers[1..]
+      answer
+    }
+    :chain(first, links) => {
+      var total = @value(first)
+      for link in links {
+        total = link.operator.apply(total, @value(link.operand), @max_digits)
+      }
+
+      total
+    }
+    :extreme(operator, first, others) => {
+      var best = @value(first)
+      for other in others { best = operator.apply(best, @value(other), @max_digits) }
+      best
+    }
+  }
+}

@@ -1,0 +1,56 @@
+import ./parser
+
+// Describes the next step of the question in `text`.
+fn step_of(text: Str, answers: [Int] = []) -> Text {
+  parsed = parser.parse(text)
+  definition = Definition { rules: parsed.rules, max_digits: 100 }
+  match definition.next_step(parsed.question, answers.map(answer => Integer.from_int(answer))) {
+    :needs(call) => call.text()
+    :gives(value) => value.decimal()
+    :stuck(obstacle) => "{obstacle}"
+  }
+}
+
+test "a rule asks for its calls from left to right, and then answers" {
+  text = "f(n) = f(n - 1) - 2 * f(n - 2); f(5)"
+  expect step_of(text) == "f(4)"
+  expect step_of(text, [30]) == "f(3)"
+  expect step_of(text, [30, 4]) == "22"
+}
+
+test "a call in the arguments of another comes first" {
+  text = "a(m, n) = a(m - 1, a(m, n - 1)); a(2, 1)"
+  expect step_of(text) == "a(2, 0)"
+  expect step_of(text, [3]) == "a(1, 3)"
+  expect step_of(text, [3, 5]) == "5"
+}
+
+test "a stopping case wins wherever it's written" {
+  rules = "f(n) = 1; f(n) = 2 if n > 5; f(n) = 3 if n > 3; f(7) = 4"
+  expect [0, 4, 6, 7].map(n => step_of("{rules}; f({n})")) == ["1", "3", "2", "4"]
+  expect step_of("c(n, k) = 0; c(n, n) = 1; c(4, 4)") == "1"
+  expect step_of("c(n, k) = 0; c(n, n) = 1; c(4, 3)") == "0"
+}
+
+test "each relation compares as it should" {
+  (relation, expected) =
+    each(("<", "100"), ("<=", "110"), ("=", "010"), ("!=", "101"), (">=", "011"), (">", "001"))
+
+  results = [1, 2, 3].map(n => step_of("f(n) = 1 if n {relation} 2; f(n) = 0; f({n})"))
+  expect results.join("") == expected
+}
+
+test "a condition stops at the first comparison that settles it" {
+  expect step_of("f(n) = 1 if n > 0 and 6 / n = 2; f(n) = 0; f(0)") == "0"
+  expect step_of("f(n) = 1 if n = 0 or 6 / n = 2; f(n) = 0; f(0)") == "1"
+}
+
+test "min, max and a minus sign" {
+  expect step_of("f(n) = -min(4, n, 9) * 10 + max(1, n); f(3)") == "-27"
+}
+
+test "a call can be stuck" {
+  expect step_of("f(0) = 1; f(1)").contains("no_rule")
+  expect step_of(each("f(n) = 1 / n; f(0)", "f(n) = 1 if 1 / n > 0; f(0)"))
+    .contains("division_by_zero")
+}

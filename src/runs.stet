@@ -2,34 +2,75 @@
 import big { Integer }
 import ./evaluate { Definition, Obstacle }
 import ./formula { Call }
+import ./history {
+  Box, Event, answer_of, call_of, is_circle, is_sound, is_supported, is_waiting_for,
+}
 
 pub type Mode = from_scratch | remembering
 pub type CallLimit = Int where it >= 1
 
-// A call, the answers that it has had from the calls inside it, and the event that gave each.
-pub data Box { call: Call, answers: List<Integer> = [], answered_at: List<Size> = [] }
-
-pub type Event =
-  | opened(Call)
-  | closed(Box, Integer)
-  | reused(Call, Integer, Size)  // This names the event at which the call's own box closed.
-
 pub type Ending =
   | answered(Integer)
-  | circular(List<Call>)  // Each call needs the next, and the last is the first again.
+  | circular(List<Box>)  // Each box needs the next, and the last needs the first.
   | stuck(Call, Obstacle)
   | out_of_calls
 
 // `calls` counts the calls that opened a box, and those that reused an answer.
 pub data Run { mode: Mode, events: List<Event>, calls: Int, ending: Ending }
 
+pub data BothRuns { first: Run, second: Run }
+
+pub fn run_both(definition: Definition, question: Call, max_calls: CallLimit) -> BothRuns {
+  // When both runs finish, they give the same whole number.
+  claim if result.first.ending is :answered(a) and result.second.ending is :answered(b) { a == b }
+
+  first = run(definition, question, :from_scratch, max_calls)
+  second = run(definition, question, :remembering, max_calls)
+  proof if first.ending is :answered(_) and second.ending is :answered(_) {
+    history.answers_agree(
+      definition,
+      first.events,
+      first.events.size - 1,
+      second.events,
+      second.events.size - 1,
+    )
+  }
+
+  BothRuns { first, second }
+}
+
 pub fn run(definition: Definition, question: Call, mode: Mode, max_calls: CallLimit) -> Run {
+  // A box closes only after its calls have answered, and only a computed answer is reused.
+  claim is_sound(definition, result.events)
+  claim is_true_ending(definition, question, result.events, result.ending)
+  claim result.calls == result.events.count(event => event is not :closed(_, _))
+  claim if result.ending is :out_of_calls { result.calls == max_calls }
+
   var machine = Machine { definition, mode }
   machine.open_box(question)
   loop {
+    invariant machine.is_in_order()
+      and machine.is_asking(question)
+      and machine.definition == definition
+    invariant machine.calls <= max_calls
+
     if machine.advance(max_calls) is some(ending) {
       return Run { mode, events: machine.events, calls: machine.calls, ending }
     }
+  }
+}
+
+spec fn is_true_ending(
+  definition: Definition,
+  question: Call,
+  events: [Event],
+  ending: Ending,
+) -> Bool {
+  match ending {
+    :answered(value) =>
+      events.last() is some(last) and call_of(last) == question and answer_of(last) == value
+    :circular(boxes) => is_circle(definition, boxes, events)
+    :stuck(_, _) | :out_of_calls => true
   }
 }
 
@@ -44,17 +85,45 @@ type Machine {
   closed_at: Map<Call, Size> = Map(),  // the table: the event at which each call was answered
 }
 
+spec fn Machine.is_in_order(self) -> Bool {
+  is_sound(@definition, @events)
+    and @calls == @events.count(event => event is not :closed(_, _))
+    and every k in 0..@open.size { is_supported(@definition, @open[k], @events, @events.size) }
+    and every k in 1..@open.size { is_waiting_for(@definition, @open[k - 1], @open[k].call) }
+    and every call, depth in @depths { depth < @open.size and @open[depth].call == call }
+    and every call, at in @closed_at {
+      at < @events.size and @events[at] is :closed(box, _) and box.call == call
+    }
+}
+
+spec fn Machine.is_asking(self, question: Call) -> Bool {
+  @open.size > 0 and @open[0].call == question
+}
+
+spec fn Machine.needs(self, call: Call) -> Bool {
+  @open.size > 0 and is_waiting_for(@definition, @open[@open.size - 1], call)
+}
+
 // Takes one step in the innermost box, and returns the run's ending if that was its last.
 fn Machine.advance(edit self, max_calls: Int) -> Ending? {
+  proved require @is_in_order(), @open.size > 0, @calls <= max_calls
+  spec question = (old self).open[0].call
+  claim @is_in_order() and @calls <= max_calls and @definition == old @definition
+  claim if result is none { @is_asking(question) }
+  claim if result is some(ending) { is_true_ending(@definition, question, @events, ending) }
+  claim if result is some(:out_of_calls) { @calls == max_calls }
+
   innermost = @open[@open.size - 1]
-  match @definition.next_step(innermost.call, innermost.answers) {
+  step = @definition.next_step(innermost.call, innermost.answers)
+  prove history.step_of(@definition, innermost.call, innermost.answers) == step
+  match step {
     :stuck(obstacle) => return :stuck(innermost.call, obstacle)
     :gives(value) => {
       @close_box(value)
       if @open.is_empty() { return :answered(value) }
     }
     :needs(call) => {
-      if @depths.get(call) is some(depth) { return :circular(@chain_from(depth)) }
+      if @depths.get(call) is some(depth) { return :circular(@open[depth..]) }
       if @calls >= max_calls { return :out_of_calls }
       if @closed_at.get(call) is some(at) { @reuse(call, at) } else { @open_box(call) }
     }
@@ -64,6 +133,12 @@ fn Machine.advance(edit self, max_calls: Int) -> Ending? {
 }
 
 fn Machine.open_box(edit self, call: Call) {
+  proved require @is_in_order(), @open.is_empty() or @needs(call)
+  claim @is_in_order()
+  claim @is_asking(if (old @open).is_empty() { call } else { (old @open)[0].call })
+  claim @calls == old @calls + 1
+
+  proof history.stays_sound(@definition, @events, :opened(call))
   @events.push(:opened(call))
   @calls += 1
   @depths[call] = @open.size
@@ -71,16 +146,34 @@ fn Machine.open_box(edit self, call: Call) {
 }
 
 fn Machine.close_box(edit self, value: Integer) {
+  proved require @is_in_order(), @open.size > 0
+  proved require history.step_of(
+    @definition,
+    @open[@open.size - 1].call,
+    @open[@open.size - 1].answers,
+  ) == :gives(value)
+  claim @is_in_order()
+  claim @is_asking((old @open)[0].call)
+    or (@open.is_empty()
+      and is_true_ending(@definition, (old @open)[0].call, @events, :answered(value)))
+
   box = @open.pop() else panic("no box is open")
   _ = @depths.swap_remove(box.call)
   if @mode is :remembering { @closed_at[box.call] = @events.size }
   pass_back(edit @open, value, @events.size)
+  proof history.stays_sound(@definition, @events, :closed(box, value))
   @events.push(:closed(box, value))
 }
 
 fn Machine.reuse(edit self, call: Call, closed_at: Size) {
+  proved require @is_in_order(), @needs(call), @closed_at.get(call) == closed_at
+  claim @is_in_order()
+  claim @is_asking((old @open)[0].call)
+  claim @calls == old @calls + 1
+
   :closed(_, value) = @events[closed_at] else panic("the table names only boxes that closed")
   pass_back(edit @open, value, @events.size)
+  proof history.stays_sound(@definition, @events, :reused(call, value, closed_at))
   @events.push(:reused(call, value, closed_at))
   @calls += 1
 }
@@ -92,6 +185,5 @@ fn pass_back(edit open: List<Box>, value: Integer, at: Size) {
   caller.answered_at.push(at)
 }
 
-fn Machine.chain_from(self, depth: Size) -> List<Call> {
-  @open[depth..].map(box => box.call) + [@open[depth].call]
-}
+// Lists the calls of a circle, with the first one again at the end.
+pub fn chain_of(circle: [Box]) -> List<Call> { circle.map(box => box.call) + [circle[0].call] }

@@ -3,7 +3,7 @@ import ./samples { Tangle, ackermann, run_text, stairs }
 fn outcome(finished: Run) -> Text {
   match finished.ending {
     :answered(value) => value.decimal()
-    :circular(chain) => chain.map(call => call.text()).join(" ")
+    :circular(circle) => chain_of(circle).map(call => call.text()).join(" ")
     :stuck(call, _) => "stuck at {call.text()}"
     :out_of_calls => "out of calls"
   }

@@ -180,3 +180,33 @@ pub proof fn circles_have_no_answer(
     circles_have_no_answer(definition, boxes, events, next, other, closed.answered_at[shared])
   }
 }
+
+// The calls whose boxes are still open after these events, from the outermost.
+pub spec fn open_calls(events: [Event]) -> [Call] {
+  last = events.last() else return []
+  before = open_calls(events[..events.size - 1])
+  match last {
+    :opened(call) => before + [call]
+    :closed(_, _) => before[..max(before.size - 1, 0)]
+    :reused(_, _, _) => before
+  }
+}
+
+// Only the innermost box ever closes, and no call is opened inside itself.
+pub spec fn is_nested(events: [Event]) -> Bool {
+  last = events.last() else return true
+  before = events[..events.size - 1]
+  is_nested(before) and match last {
+    :opened(call) => not open_calls(before).has(call)
+    :closed(box, _) => open_calls(before).last() == box.call
+    :reused(_, _, _) => true
+  }
+}
+
+pub spec fn opens_no_call_twice(events: [Event]) -> Bool {
+  every later in 0..events.size {
+    every earlier in 0..later {
+      not (events[earlier] is :opened(a) and events[later] is :opened(b) and a == b)
+    }
+  }
+}

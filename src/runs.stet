@@ -41,7 +41,8 @@ pub fn run_both(definition: Definition, question: Call, max_calls: CallLimit) ->
 
 pub fn run(definition: Definition, question: Call, mode: Mode, max_calls: CallLimit) -> Run {
   // A box closes only after its calls have answered, and only a computed answer is reused.
-  claim is_sound(definition, result.events)
+  claim is_sound(definition, result.events) and history.is_nested(result.events)
+  claim if mode is :remembering { history.opens_no_call_twice(result.events) }
   claim is_true_ending(definition, question, result.events, result.ending)
   claim result.calls == result.events.count(event => event is not :closed(_, _))
   claim if result.ending is :out_of_calls { result.calls == max_calls }
@@ -52,7 +53,7 @@ pub fn run(definition: Definition, question: Call, mode: Mode, max_calls: CallLi
     invariant machine.is_in_order()
       and machine.is_asking(question)
       and machine.definition == definition
-    invariant machine.calls <= max_calls
+    invariant machine.calls <= max_calls and machine.mode == mode
 
     if machine.advance(max_calls) is some(ending) {
       return Run { mode, events: machine.events, calls: machine.calls, ending }
@@ -87,6 +88,8 @@ type Machine {
 
 spec fn Machine.is_in_order(self) -> Bool {
   is_sound(@definition, @events)
+    and @tracks_open_calls()
+    and (@mode is :from_scratch or @tracks_opened_calls())
     and @calls == @events.count(event => event is not :closed(_, _))
     and every k in 0..@open.size { is_supported(@definition, @open[k], @events, @events.size) }
     and every k in 1..@open.size { is_waiting_for(@definition, @open[k - 1], @open[k].call) }
@@ -94,6 +97,19 @@ spec fn Machine.is_in_order(self) -> Bool {
     and every call, at in @closed_at {
       at < @events.size and @events[at] is :closed(box, _) and box.call == call
     }
+}
+
+spec fn Machine.tracks_open_calls(self) -> Bool {
+  calls = history.open_calls(@events)
+  history.is_nested(@events) and calls.size == @open.size and every k in 0..@open.size {
+    calls[k] == @open[k].call and @depths.get(@open[k].call) == k
+  }
+}
+
+spec fn Machine.tracks_opened_calls(self) -> Bool {
+  history.opens_no_call_twice(@events) and every event in @events {
+    if event is :opened(call) { @depths.has(call) or @closed_at.has(call) }
+  }
 }
 
 spec fn Machine.is_asking(self, question: Call) -> Bool {
@@ -108,7 +124,10 @@ spec fn Machine.needs(self, call: Call) -> Bool {
 fn Machine.advance(edit self, max_calls: Int) -> Ending? {
   proved require @is_in_order(), @open.size > 0, @calls <= max_calls
   spec question = (old self).open[0].call
-  claim @is_in_order() and @calls <= max_calls and @definition == old @definition
+  claim @is_in_order()
+    and @calls <= max_calls
+    and @definition == old @definition
+    and @mode == old @mode
   claim if result is none { @is_asking(question) }
   claim if result is some(ending) { is_true_ending(@definition, question, @events, ending) }
   claim if result is some(:out_of_calls) { @calls == max_calls }
@@ -134,6 +153,7 @@ fn Machine.advance(edit self, max_calls: Int) -> Ending? {
 
 fn Machine.open_box(edit self, call: Call) {
   proved require @is_in_order(), @open.is_empty() or @needs(call)
+  proved require not @depths.has(call), not @closed_at.has(call)
   claim @is_in_order()
   claim @is_asking(if (old @open).is_empty() { call } else { (old @open)[0].call })
   claim @calls == old @calls + 1

@@ -1,0 +1,34 @@
+// Rectangles on the picture, and stretches of time in the animation.
+
+pub data Rect { x: Int, y: Int, width: Int, height: Int }
+
+pub fn Rect.right(self) -> Int { @x + @width }
+pub fn Rect.bottom(self) -> Int { @y + @height }
+pub fn Rect.center_x(self) -> Int { @x + @width / 2 }
+pub fn Rect.center_y(self) -> Int { @y + @height / 2 }
+
+// Returns a rectangle of another size with the same center.
+pub fn Rect.resized(self, width: Int, height: Int) -> Rect {
+  Rect { x: @center_x() - width / 2, y: @center_y() - height / 2, width, height }
+}
+
+// Times are in milliseconds from the start of the animation.
+pub data Span { start: Int, end: Int } where start <= end
+
+pub fn Span.part(self, from_percent: Int, to_percent: Int) -> Span {
+  length = @end - @start
+  Span { start: @start + length * from_percent / 100, end: @start + length * to_percent / 100 }
+}
+
+// All text that moves is monospaced, so that it can be measured without a font.
+pub fn text_width(text: Str, font_size: Int) -> Int {
+  (text.char_count() * font_size * 3).ceil_div(5)
+}
+
+// Returns the largest font size, up to `preferred`, at which the text fits.
+pub fn fitting_size(text: Str, width: Int, preferred: Int) -> Int {
+  (width * 5 / max(text.char_count() * 3, 1)).clamp(1, preferred)
+}
+
+expect text_width("f(−1)", 20) == 60
+expect fitting_size("f(−1)", 59, 20) == 19

@@ -1,0 +1,100 @@
+// What's written inside a box: the right side of its rule, with the call's numbers filled in.
+import big { Integer }
+import ./evaluate { Definition }
+import ./formula { Call, Term }
+import ./labels
+
+// `call` counts the rule's calls in the order that they're made. A call is usually one piece, which
+// is drawn as a chip. One with calls in its arguments can't be named yet, so it runs from the first
+// piece that has its number to the last.
+pub data Piece { text: Text, is_chip: Bool = false, call: Size? = none }
+
+// `rule` is the position of the rule that applies, if any does.
+pub data Row { rule: Size?, pieces: List<Piece> }
+
+pub fn of(definition: Definition, call: Call) -> Row {
+  // The run stops at a call whose rule can't be chosen, and the verdict says why.
+  found = definition.find_rule(call) catch _ { none }
+  rule = found else return Row { rule: none, pieces: [Piece { text: "?" }] }
+
+  var writer = Writer { definition, call }
+  writer.add_term(definition.rules[rule].body)
+  Row { rule, pieces: writer.pieces.map(piece => Piece { ..piece, text: piece.text.trim() }) }
+}
+
+type Writer {
+  definition: read Definition,
+  call: read Call,
+  pieces: List<Piece> = [],
+  calls: Size = 0,
+}
+
+fn Writer.add(edit self, text: Str) {
+  if @pieces.last() is some(last) and last.call is none {
+    @pieces[@pieces.size - 1].text.add(text)
+  } else {
+    @pieces.push(Piece { text })
+  }
+}
+
+fn Writer.add_term(edit self, term: Term) {
+  match term {
+    :number(number) => @add(labels.of_number(number))
+    :argument(position) => {
+      number = @call.arguments[position]
+      @add(if number.negative { "({labels.of_number(number)})" } else { labels.of_number(number) })
+    }
+    :negated(inner) => {
+      @add("−")
+      @add_term(inner)
+    }
+    :bracketed(inner) => {
+      @add("(")
+      @add_term(inner)
+      @add(")")
+    }
+    :chain(first, links) => {
+      @add_term(first)
+      for link in links {
+        @add(" {link.operator.symbol} ")
+        @add_term(link.operand)
+      }
+    }
+    :extreme(operator, first, others) => {
+      @add("{operator.symbol}(")
+      @add_arguments([first] + others)
+    }
+    :call(name, arguments) => @add_call(name, arguments)
+  }
+}
+
+fn Writer.add_call(edit self, name: Str, arguments: [Term]) {
+  first = @pieces.size
+  @pieces.push(Piece { text: "{name}(" })
+  @add_arguments(arguments)
+
+  last = @pieces.size - 1
+  @pieces[first].is_chip = first == last
+  @pieces[first].call = @calls
+  @pieces[last].call = @calls
+  @calls += 1
+}
+
+fn Writer.add_arguments(edit self, arguments: [Term]) {
+  for position, argument in arguments {
+    if position > 0 { @add(", ") }
+    if @value_of(argument) is some(value) {
+      @add(labels.of_number(value))
+    } else {
+      @add_term(argument)
+    }
+  }
+
+  @add(")")
+}
+
+// An argument such as 1 / 0 has no value, and is left as it's written.
+fn Writer.value_of(self, term: Term) -> Integer? {
+  if term.has_calls() { return none }
+  @definition.plain_value(term, @call) catch _ { none }
+}

@@ -1,0 +1,41 @@
+import ./samples { Tangle, run_text, stairs }
+
+fn told(text: Str, mode: Mode, max_boxes: Int) -> Text {
+  actions = beats_of(run_text(text, mode), max_boxes, 0).map(beat => match beat.action {
+    :open(call) => "{call.text()}["
+    :close(_, value) => "]={value}"
+    :reuse(call, value) => "{call.text()}:{value}"
+    :skip(call, some(value)) => "{call.text()}>>{value}"
+    :skip(call, none) => "{call.text()}>>"
+  })
+
+  actions.join(" ")
+}
+
+test "a short run is told in full" {
+  expect told("{stairs}; ways(3)", :remembering, 9)
+    == "ways(3)[ ways(2)[ ways(1)[ ]=1 ways(0)[ ]=1 ]=2 ways(1):1 ]=3"
+}
+
+test "a long run skips calls, but closes every box that it opened" {
+  expect told("{stairs}; ways(9)", :from_scratch, 2)
+    == "ways(9)[ ways(8)[ ways(7)>>21 ways(6)>>13 ]=34 ways(7)>>21 ]=55"
+  expect told("f(n) = f(n + 1); f(0)", :from_scratch, 2) == "f(0)[ f(1)[ f(2)>>"
+}
+
+test "the beats cover every event once, in order of time" (
+  tangle: Tangle,
+  mode: Mode,
+  limit: samples.Spot,
+) {
+  run = run_text(tangle.text(), mode)
+  var next_event = 0, time = 700
+  for beat in beats_of(run, limit + 1, 700) {
+    expect beat.first_event == next_event and beat.end_event > next_event
+    expect beat.span.start == time and beat.span.end > time
+    next_event = beat.end_event
+    time = beat.span.end
+  }
+
+  expect next_event == run.events.size
+}

@@ -1,0 +1,212 @@
+// The nested boxes of one run, and the camera that follows them.
+//
+// The whole scene is one line of arithmetic along y = 0. A call starts as a chip on that line,
+// grows into a box that holds its rule, and shrinks into a number. The boxes around it stretch to
+// fit.
+import big { Integer }
+import ./camera
+import ./cast { Actor, ActorId, Cast, Color, Paint, Pose }
+import ./formula { Call }
+import ./geometry { Rect, Span, text_width }
+import ./labels
+import ./palette
+import ./rows { Piece }
+
+const font_size = 20
+const title_size = 18
+const chip_height = 36
+const chip_padding = 10
+const gap = 8
+const box_padding = 12
+const title_height = 36
+
+const framed_levels = 4
+
+// Boxes further out are hidden or out of view, and are left until they're near.
+const moving_levels = 14
+
+// Something in a row. Plain symbols have no card.
+data Item { text: Text, words: ActorId, card: ActorId?, call: Size?, paint: Paint, ink: Color }
+
+// What's in one box. `active` is the item of the latest call, and `calls` is how many it has made.
+data Level { left: Int, items: List<Item>, active: Size = 0, calls: Size = 0 }
+
+// The first level holds just the question. Each of the others is inside the one before.
+pub type Stage {
+  pub readonly window: Rect,
+  pub readonly actors: Cast,
+  pub readonly camera: Actor,
+  levels: List<Level>,
+}
+
+pub fn Stage.new(window: Rect, question: Call) -> Stage {
+  text = labels.of_call(question)
+  area = Rect { x: 0, y: -chip_height / 2, width: chip_width(text), height: chip_height }
+  view = Pose { area: camera.around(window, area), paint: palette.plain }
+  var stage = Stage {
+    window,
+    actors: Cast {},
+    camera: Actor { figure: :camera, enters: 0, first: view },
+    levels: [],
+  }
+
+  chip = stage.new_item(Piece { text, is_chip: true, call: 0 }, area, 0)
+  stage.levels.push(Level { left: 0, items: [chip] })
+  stage.arrange(Span { start: 0, end: 0 })
+  stage
+}
+
+// Grows the next call into a box that holds `pieces`.
+pub fn Stage.open(edit self, call: Call, pieces: [Piece], paint: Paint, span: Span) {
+  @take_next_call(call, paint, span)
+  level = @levels[@levels.size - 1]
+  left = level.left + level.items[..level.active].sum(item => item.width() + gap) + box_padding
+  seed = @active_area()
+  items = pieces.map(piece => @new_item(piece, seed, span.start))
+  @levels.push(Level { left, items })
+  @arrange(span)
+}
+
+// Shrinks the innermost box into its answer.
+pub fn Stage.close(edit self, value: Integer, span: Span) {
+  level = @levels.pop() else panic("the question's own level is never closed")
+  @answer(value, palette.computed, palette.white, span)
+  for item in level.items { @dismiss(item, @active_area(), span) }
+}
+
+// Lights up the next call, without opening it.
+pub fn Stage.ask(edit self, call: Call, paint: Paint, span: Span) {
+  @take_next_call(call, paint, span)
+  @arrange(span)
+}
+
+// Turns the latest call into a number.
+pub fn Stage.answer(edit self, value: Integer, paint: Paint, ink: Color, span: Span) {
+  text = labels.of_number(value)
+  words = @actors.add(:words(text), hidden_in(@active_area(), palette.pen(ink)), span.start)
+  edit item = @active_item()
+  title = item.words
+  item = Item { ..item, text, words, paint, ink }
+  @arrange(span)
+  @actors.fade_out(title, @active_area().resized(0, 0), span)
+}
+
+// Says where on the picture the latest call is.
+pub fn Stage.active_on_screen(self) -> Rect {
+  camera.on_screen(@window, @camera.last_pose().area, @active_area())
+}
+
+fn Stage.active_item(self) -> edit Item {
+  @levels[@levels.size - 1].items[@levels[@levels.size - 1].active]
+}
+
+fn Stage.active_area(self) -> Rect {
+  @actors.pose(@active_item().card else panic("a call has a card")).area
+}
+
+// Makes the next call the active item. If it's spread over several items, they merge into a chip.
+fn Stage.take_next_call(edit self, call: Call, paint: Paint, span: Span) {
+  var level = @levels.pop() else panic("the question's own level is never closed")
+  first =
+    level.items.find_where(item => item.call == level.calls) else panic("a row has every call")
+  last = level.items.find_last_where(item => item.call == level.calls) else first
+  if last > first {
+    seed = @actors.pose(level.items[first].words).area
+    for item in level.items[first..last + 1] { @dismiss(item, seed, span) }
+    level.items.remove_range(first + 1, last + 1)
+    level.items[first] =
+      @new_item(Piece { text: labels.of_call(call), is_chip: true }, seed, span.start)
+  }
+
+  level.items[first].paint = paint
+  level.active = first
+  level.calls += 1
+  @levels.push(level)
+}
+
+fn Stage.new_item(edit self, piece: Piece, seed: Rect, time: Int) -> Item {
+  card: ActorId? = if piece.is_chip {
+    @actors.add(:card, hidden_in(seed, palette.plain), time)
+  } else {
+    none
+  }
+
+  words = @actors.add(:words(piece.text), hidden_in(seed, palette.pen(palette.ink)), time)
+  Item { text: piece.text, words, card, call: piece.call, paint: palette.plain, ink: palette.ink }
+}
+
+fn hidden_in(area: Rect, paint: Paint) -> Pose {
+  Pose { area: area.resized(0, 0), paint, opacity: 0 }
+}
+
+fn Stage.dismiss(edit self, item: Item, into: Rect, span: Span) {
+  @actors.fade_out(item.words, into.resized(0, 0), span)
+  if item.card is some(card) { @actors.fade_out(card, into.resized(0, 0), span) }
+}
+
+fn chip_width(text: Str) -> Int {
+  max(text_width(text, font_size) + 2 * chip_padding, chip_height)
+}
+
+fn Item.width(self) -> Int {
+  if @card is none { text_width(@text, font_size) } else { chip_width(@text) }
+}
+
+// Moves everything to its place, from the innermost row outward, and has the camera follow.
+fn Stage.arrange(edit self, span: Span) {
+  var boxes = List<Rect>(), contents: Rect? = none
+  for level in reverse @levels.last_items(moving_levels) {
+    box = contents.map(inside => box_around(inside, level.items[level.active].text))
+    contents = place_row(edit @actors, level, box, span)
+    if box is some(area) { boxes.push(area) }
+  }
+
+  focus = @active_area_or_start()
+  view = camera.follow(
+    @window,
+    if boxes.is_empty() { [focus] } else { boxes.first_items(framed_levels) },
+    focus,
+  )
+  @camera.move(Pose { area: view, paint: palette.plain }, span)
+}
+
+// Until a row has made a call, its active item is its first, which may have no card.
+fn Stage.active_area_or_start(self) -> Rect {
+  item = @active_item()
+  @actors.pose(item.card else item.words).area
+}
+
+fn box_around(contents: Rect, title: Str) -> Rect {
+  Rect {
+    x: contents.x - box_padding,
+    y: contents.y - title_height,
+    width: max(contents.width, text_width(title, title_size)) + 2 * box_padding,
+    height: contents.height + title_height + box_padding,
+  }
+}
+
+// Places a row whose active item may be an open `box`, and returns the area that it covers.
+fn place_row(edit actors: Cast, level: Level, box: Rect?, span: Span) -> Rect {
+  var x = level.left
+  for position, item in level.items {
+    var area = Rect { x, y: -chip_height / 2, width: item.width(), height: chip_height }
+    var words = area.resized(area.width, font_size)
+    if position == level.active and box is some(open) {
+      area = open
+      width = text_width(item.text, title_size)
+      words = Rect {
+        x: x + box_padding,
+        y: open.y + (title_height - title_size) / 2,
+        width,
+        height: title_size,
+      }
+    }
+
+    if item.card is some(card) { actors.move(card, Pose { area, paint: item.paint }, span) }
+    actors.move(item.words, Pose { area: words, paint: palette.pen(item.ink) }, span)
+    x = area.right() + gap
+  }
+
+  tallest = box else Rect { x, y: -chip_height / 2, width: 0, height: chip_height }
+  Rect { ..tallest, x: level.left, width: x - gap - level.left }
+}

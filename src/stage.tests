@@ -1,0 +1,59 @@
+const window = Rect { x: 0, y: 0, width: 580, height: 320 }
+
+fn f(n: Int) -> Call { Call { name: "f", arguments: [Integer.from_int(n)] } }
+fn second(n: Int) -> Span { Span { start: n * 1000, end: n * 1000 + 1000 } }
+fn chip(n: Int, call: Size) -> Piece { Piece { text: "f({n})", is_chip: true, call } }
+
+// Lists the text that's on the stage, from left to right.
+fn Stage.reading(self) -> Text {
+  present = @actors.actors.filter(actor => actor.leaves is none)
+  present
+    .sorted_by(actor => actor.last_pose().area.x)
+    .filter_map(actor => if actor.figure is :words(text) { text } else { none })
+    .join(" ")
+}
+
+fn encloses(outer: Rect, inner: Rect) -> Bool {
+  outer.x < inner.x
+    and inner.right() < outer.right()
+    and outer.y < inner.y
+    and inner.bottom() < outer.bottom()
+}
+
+test "a chip opens into a box, and the box shrinks into a number" {
+  var stage = Stage(window, f(2))
+  stage.open(f(2), [chip(1, 0), Piece { text: "+" }, chip(0, 1)], palette.plain, second(0))
+  stage.open(f(1), [Piece { text: "7" }], palette.plain, second(1))
+  expect stage.reading() == "f(2) f(1) 7 + f(0)"
+  stage.close(Integer.from_int(7), second(2))
+  expect stage.reading() == "f(2) 7 + f(0)"
+  stage.ask(f(0), palette.remembered, second(3))
+  stage.answer(Integer.from_int(1), palette.remembered, palette.ink, second(4))
+  expect stage.reading() == "f(2) 7 + 1"
+  stage.close(Integer.from_int(8), second(5))
+  expect stage.reading() == "8"
+}
+
+test "a call around another becomes one box, once its argument is known" {
+  var stage = Stage(window, f(2))
+  pieces = [Piece { text: "f(", call: 1 }, chip(1, 0), Piece { text: ")", call: 1 }]
+  stage.open(f(2), pieces, palette.plain, second(0))
+  stage.open(f(1), [Piece { text: "5" }], palette.plain, second(1))
+  stage.close(Integer.from_int(5), second(2))
+  expect stage.reading() == "f(2) f( 5 )"
+  stage.open(f(5), [Piece { text: "9" }], palette.plain, second(3))
+  expect stage.reading() == "f(2) f(5) 9"
+}
+
+test "at any depth, the newest box is inside its caller's, and in view" {
+  var stage = Stage(window, f(0)), caller: ActorId? = none
+  for n in 0..60 {
+    stage.open(f(n), [Piece { text: "1 +" }, chip(n + 1, 0)], palette.plain, second(n))
+    level = stage.levels[n]
+    card = level.items[level.active].card else panic("a box has a card")
+    box = stage.actors.pose(card).area
+    expect encloses(stage.camera.last_pose().area, box)
+    if caller is some(outer) { expect encloses(stage.actors.pose(outer).area, box) }
+    caller = card
+  }
+}

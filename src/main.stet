@@ -1,34 +1,55 @@
-// The command: reads a formula, runs it twice, and says how that went.
+// The command: reads a formula, runs it twice, writes the animation, and says how the runs went.
 import cli
 import io
 import ./evaluate { Definition }
 import ./parser
+import ./picture
 import ./runs
+import ./smil { Playback, Speed }
 import ./verdict
 
 const exit_no_answer: u8 = 1
 const exit_bad_input: u8 = 2
+const exit_not_written: u8 = 3
 
 // Animates a recursive formula as boxes within boxes, from scratch and then with remembered
 // answers.
 data Options {
   file: cli.File?,  // the formula. Without it, standard input is read
+  out: cli.File?,  // where to save the SVG. Without it, the SVG is printed
   ask: Text?,  // the call to work out, in place of the formula's own question
+  speed: Speed = 1.0,  // 2 plays twice as fast, and 0.5 half as fast
+  is_looping: Bool,  // start again after the ending
+  max_boxes: BoxLimit = 200,  // skip ahead after drawing this many boxes of a run
   max_calls: runs.CallLimit = 100_000,  // give up on a run after this many calls
   max_digits: DigitLimit = 5_000,  // give up on a number that's longer than this
 }
 
+type BoxLimit = Int where it >= 1
 type DigitLimit = Int where 1 <= it <= 1_000_000_000
 
-Options is cli.Cli { file as "FILE", ask as "--ask CALL" }
+Options is cli.Cli {
+  file as "FILE", out as "-o --out", ask as "--ask CALL", is_looping as "--loop"
+}
 
 fn read_formula(file: cli.File?) -> Text {
   if file is some(named) { return io.read_text(named.path()) }
   io.read_stdin().into_text() else fail io.error("standard input", :not_utf8)
 }
 
+fn overwrites_formula(options: Options) -> Bool {
+  options.file is some(file)
+    and options.out is some(out)
+    and io.is_same_file(file.path(), out.path())
+}
+
 fn main() -> u8 {
   options = cli.read<Options>("boxes") catch e { return cli.report(e) }
+  is_same = overwrites_formula(options) catch e { return io.report(exit_bad_input, "boxes: {e}") }
+  if is_same {
+    return cli.report(cli.invalid("boxes", "--out is the formula's own file"))
+  }
+
   text = read_formula(options.file) catch e { return io.report(exit_bad_input, "boxes: {e}") }
   typed = parser.parse(text, options.ask) catch mistake {
     io.print_error("boxes: {mistake.explanation()}")
@@ -38,6 +59,12 @@ fn main() -> u8 {
   definition = Definition { rules: typed.rules, max_digits: options.max_digits }
   both = runs.run_both(definition, typed.question, options.max_calls)
   outcome = verdict.of(typed.question, both)
+
+  playback = Playback { speed: options.speed, is_looping: options.is_looping }
+  svg = picture.draw(typed, definition, both, outcome, options.max_boxes, playback)
+  io.save_or_print(options.out?.path(), add => add(svg)) catch e {
+    return io.report(exit_not_written, "boxes: {e}")
+  }
 
   io.print_error(outcome.lines().join("\n"))
   if outcome.has_answer { 0 } else { exit_no_answer }

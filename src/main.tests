@@ -1,5 +1,5 @@
 // These tests run the real main on a simulated machine.
-import server/scenarios { CommandResult, run_command }
+import server/scenarios { CommandResult, read_file, run_command }
 import ./samples { stairs }
 
 fn with_tool(scene: fn()) {
@@ -34,5 +34,31 @@ test "bad input exits with 2" with scenarios {
     }
 
     expect run_command("stairs --max-calls 0").exit_code == 2
+  })
+}
+
+test "the picture is printed, or saved with --out" with scenarios {
+  with_tool(() => {
+    printed = run_command("stairs").stdout
+    expect printed.starts_with("<svg ") and printed.ends_with("</svg>\n")
+    expect run_command("stairs -o out.svg").stdout == ""
+    expect read_file("out.svg") == printed
+    expect run_command("stairs -o missing/out.svg").exit_code == 3
+  })
+}
+
+test "the formula's own file is never overwritten" with scenarios {
+  with_tool(() => {
+    before = read_file("stairs")
+    expect run_command("stairs -o ./stairs").exit_code == 2
+    expect read_file("stairs") == before
+  })
+}
+
+test "--speed and --loop change the timing" with scenarios {
+  with_tool(() => {
+    expect run_command("stairs").stdout.contains("begin='900ms'")
+    expect run_command("stairs --speed 2 --loop").stdout.contains("begin='show.begin+450ms'")
+    expect run_command("stairs --speed 0").exit_code == 2
   })
 }

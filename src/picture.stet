@@ -1,0 +1,99 @@
+// Puts the whole animation together: the title, the two runs side by side, and the verdict.
+import markup
+import ./cast { Cast, Pose }
+import ./evaluate { Definition }
+import ./formula { Formula }
+import ./geometry { Rect, Span }
+import ./labels
+import ./palette
+import ./panel { Panel }
+import ./runs { BothRuns }
+import ./smil { Playback }
+import ./story { Beat }
+import ./verdict { Verdict }
+
+const margin = 26
+const gutter = 28
+const inner_width = 2 * panel.width + gutter
+const title_bottom = 70
+
+const opening_pause = 900  // milliseconds
+const ending_time = 1500
+const pause_before_loop = 7000
+
+const style: Html = embed "style.html"
+
+pub fn draw(
+  typed: Formula,
+  definition: Definition,
+  both: BothRuns,
+  outcome: Verdict,
+  max_boxes: Int,
+  playback: Playback,
+) -> Text {
+  left = Rect { x: margin, y: title_bottom, width: panel.width, height: panel.height }
+  right = Rect { ..left, x: left.right() + gutter }
+  full_scale = max(both.first.calls, both.second.calls)
+
+  var first = Panel(definition, typed.question, both.first, left, full_scale)
+  var second = Panel(definition, typed.question, both.second, right, full_scale)
+  halfway = perform(edit first, story.beats_of(both.first, max_boxes, opening_pause))
+  end = perform(edit second, story.beats_of(both.second, max_boxes, halfway))
+
+  var footer = Cast {}
+  bottom =
+    write_verdict(edit footer, outcome, left.bottom() + 12, Span { start: end - ending_time, end })
+
+  title = typed.title else "What is {labels.of_call(typed.question)}?"
+  (width, height) = (inner_width + 2 * margin, bottom + margin)
+  svg: Html = """
+    <svg xmlns="http://www.w3.org/2000/svg" viewBox="0 0 {width} {height}" role="img">
+    <title>{title}</title>
+    <desc>{outcome.headline}. {outcome.detail}</desc>
+    {style}
+    <rect width="{width}" height="{height}" fill="{smil.css(palette.paper)}">{playback.clock(end + pause_before_loop)}</rect>
+    <text class="title" x="{margin}" y="36" font-size="{geometry.fitting_size(title, inner_width, 28)}">{title}</text>
+    {first.draw(playback)}
+    {second.draw(playback)}
+    {playback.draw(footer)}</svg>
+
+    """
+  svg.xml()
+}
+
+// Plays a whole run, and returns the time at which it's over.
+fn perform(edit side: Panel, beats: [Beat]) -> Int {
+  for beat in beats { side.play(beat) }
+  start = beats[beats.size - 1].span.end
+  side.finish(Span { start, end: start + ending_time })
+  start + ending_time
+}
+
+// Returns where the verdict's last line ends.
+fn write_verdict(edit footer: Cast, outcome: Verdict, top: Int, span: Span) -> Int {
+  color = if outcome.has_answer { palette.ink } else { palette.red }
+  var y = top
+
+  // The answer is written in full, so a long one takes several lines.
+  size = max(geometry.fitting_size(outcome.headline, inner_width, 28), 14)
+  for line in outcome.headline.char_list().chunks(inner_width / geometry.text_width("0", size)) {
+    text = line.map(char => "{char}").join("")
+    area = Rect { x: margin, y, width: geometry.text_width(text, size), height: size }
+    _ = footer.fade_in(:words(text), Pose { area, paint: palette.pen(color) }, span)
+    y += size * 4 / 3
+  }
+
+  area = Rect {
+    x: margin,
+    y,
+    width: inner_width,
+    height: geometry.fitting_size(outcome.detail, inner_width, 19),
+  }
+
+  _ = footer.fade_in(
+    :sentence(outcome.detail),
+    Pose { area, paint: palette.pen(palette.ink) },
+    span,
+  )
+  area.bottom()
+}

@@ -1,0 +1,9 @@
+<style>
+text { font-family: system-ui, "Segoe UI", "Liberation Sans", sans-serif; dominant-baseline: central; text-rendering: geometricPrecision }
+rect { stroke-width: 1.6 }
+.words { font-family: Menlo, "DejaVu Sans Mono", "Liberation Mono", Consolas, monospace; text-anchor: middle }
+.title { font-weight: 700; fill: #1f2937 }
+.heading { font-size: 20px; font-weight: 700; fill: #1f2937 }
+.floor { fill: #fff }
+.frame { fill: none; stroke: #c9ccd3 }
+</style>

@@ -63,6 +63,14 @@ pub fn Cast.fade_out(edit self, id: ActorId, area: Rect, span: Span) {
   @remove(id, span.end)
 }
 
+// Adds an actor that travels to the center of `to`, and fades once it's there.
+pub fn Cast.fly(edit self, take figure: Figure, pose: Pose, to: Rect, span: Span) {
+  id = @add(figure, pose, span.start)
+  area = to.resized(pose.area.width, pose.area.height)
+  @move(id, Pose { ..pose, area }, span.part(0, 80))
+  @fade_out(id, area, span.part(80, 100))
+}
+
 // Puts new text in the place of the old, if there was any, and keeps its id in `current`.
 pub fn Cast.rewrite(edit self, edit current: ActorId?, take figure: Figure, pose: Pose, time: Int) {
   if current is some(id) {

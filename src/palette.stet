@@ -3,7 +3,6 @@ import ./cast { Color, Paint }
 
 pub const paper: Color = 0xF7F5F0
 pub const ink: Color = 0x1F2937
-pub const faint_ink: Color = 0x646B78
 pub const white: Color = 0xFFFFFF
 pub const red: Color = 0xC81E1E
 
@@ -11,6 +10,8 @@ pub const plain = Paint { fill: white, stroke: 0xC9CCD3 }
 pub const empty = Paint { fill: 0xE7E4DC, stroke: 0xE7E4DC }
 pub const computed = Paint { fill: 0x2F3E5C, stroke: 0x2F3E5C }
 pub const remembered = Paint { fill: 0xFFD54A, stroke: 0xC99700 }
+pub const stored = Paint { fill: 0xFFF6D1, stroke: 0xE0BC4C }
+pub const repeated = Paint { fill: 0xFFE3CC, stroke: 0xE07B2A }
 pub const stopped = Paint { fill: 0xFFDCDC, stroke: red }
 
 // Boxes for the same call share a color, so that repeated work looks repeated.

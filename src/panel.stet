@@ -1,9 +1,13 @@
-// One side of the picture. It plays a run's beats on its stage, its meter and its caption.
+// One side of the picture. It plays a run's beats on its stage, its table, its meter and its
+// caption.
+import big { Integer }
 import markup
-import ./cast { ActorId, Cast, Color, Paint, Pose }
+import ./board { Board }
+import ./cast { Actor, ActorId, Cast, Color, Paint, Pose }
 import ./evaluate { Definition }
 import ./formula { Call }
 import ./geometry { Rect, Span }
+import ./history { Event }
 import ./labels
 import ./meter { Meter }
 import ./palette
@@ -13,75 +17,127 @@ import ./smil { Playback }
 import ./stage { Stage }
 import ./story { Beat }
 
-pub const width = 580
-pub const height = 408
-
 const meter_height = 42
 const stage_top = 52
 const stage_height = 320
 const caption_size = 17
+const board_top = stage_top + stage_height + 62
+
+pub const width = 580
+pub const height = board_top + board.height
 
 pub type Panel {
   definition: read Definition,
   run: read Run,
   area: Rect,
   stage: Stage,
+  board: Board,
   meter: Meter,
   overlay: Cast = Cast {},
   caption: ActorId? = none,
   paints: Map<Call, Paint> = Map(),
 }
 
+// `full_scale` is the number of calls that fills the meter.
 pub fn Panel.new(
   definition: Definition,
-  question: Call,
   run: Run,
+  beats: [Beat],
   area: Rect,
   full_scale: Int,
 ) -> Panel {
+  question = beats[0].action.call()
   Panel {
     definition,
     run,
     area,
     stage: Stage(Rect { ..area, y: area.y + stage_top, height: stage_height }, question),
+    board: Board(Rect { ..area, y: area.y + board_top, height: board.height }, run, beats),
     meter: Meter(Rect { ..area, height: meter_height }, full_scale),
   }
 }
 
-pub fn Panel.play(edit self, beat: Beat) {
-  span = beat.span
-  @meter.add(@run.events[beat.first_event..beat.end_event], span.part(0, 65))
+pub fn Panel.perform(edit self, beats: [Beat], ending: Span) {
+  for beat in beats { @play(beat) }
+  @finish(ending)
+}
+
+fn Panel.play(edit self, beat: Beat) {
+  events = @run.events[beat.first_event..beat.end_event]
+  @meter.add(events, beat.span.part(0, 65))
   match beat.action {
-    :open(call) => {
-      @say("{labels.of_call(call)} opens a box", span.start)
-      @stage.open(call, rows.of(@definition, call).pieces, @paint_of(call), span.part(0, 65))
-    }
-    :close(call, value) => {
-      @say("{labels.of_call(call)} answers {labels.of_number(value)}", span.start)
-      @stage.close(value, span.part(0, if @run.mode is :remembering { 45 } else { 65 }))
-    }
-    :reuse(call, value) => {
-      @say("{labels.of_call(call)} is already in the table: {labels.of_number(value)}", span.start)
-      @stage.ask(call, palette.remembered, span.part(0, 20))
-      @stage.answer(value, palette.remembered, palette.ink, span.part(70, 90))
-    }
-    :skip(call, answer) => {
-      calls =
-        @run.events[beat.first_event..beat.end_event].count(event => event is not :closed(_, _))
-      @say(
-        "Skipping ahead: {calls.with_noun("call", "calls")} for {labels.of_call(call)}",
-        span.start,
+    :open(call) => @open(call, beat.span)
+    :close(call, value) => @close(call, value, events, beat.span)
+    :reuse(call, value) => @reuse(call, value, beat.span)
+    :skip(call, answer) => @skip(call, answer, events, beat.span)
+  }
+}
+
+fn Panel.open(edit self, call: Call, span: Span) {
+  @say("{labels.of_call(call)} opens a box", span.start)
+  @stage.open(call, rows.of(@definition, call).pieces, @paint_of(call), span.part(0, 65))
+}
+
+fn Panel.close(edit self, call: Call, value: Integer, events: [Event], span: Span) {
+  @say("{labels.of_call(call)} answers {labels.of_number(value)}", span.start)
+  shrinking = span.part(0, if @run.mode is :remembering { 45 } else { 65 })
+  @stage.close(value, shrinking)
+  @board.scroll_to(call, shrinking)
+  match @run.mode {
+    :from_scratch => @board.record(events, span.part(50, 90))
+    :remembering => {
+      @fly(
+        value,
+        palette.stored,
+        @stage.active_on_screen(),
+        @board.on_screen(call),
+        span.part(50, 100),
       )
-      @stage.ask(call, @paint_of(call), span.part(0, 25))
-      if answer is some(value) {
-        @stage.answer(value, palette.computed, palette.white, span.part(50, 80))
-      }
+      @board.record(events, span.part(88, 100))
     }
   }
 }
 
+fn Panel.reuse(edit self, call: Call, value: Integer, span: Span) {
+  @say("{labels.of_call(call)} is already in the table, so no box opens", span.start)
+  (asking, landing) = (span.part(0, 20), span.part(70, 90))
+  @stage.ask(call, palette.stored, asking)
+  @board.scroll_to(call, asking)
+  @board.repaint(call, palette.remembered, asking)
+
+  @fly(
+    value,
+    palette.remembered,
+    @board.on_screen(call),
+    @stage.active_on_screen(),
+    span.part(25, 80),
+  )
+  @stage.answer(value, palette.remembered, palette.ink, landing)
+  @board.repaint(call, palette.stored, landing)
+}
+
+fn Panel.skip(edit self, call: Call, answer: Integer?, events: [Event], span: Span) {
+  calls = events.count(event => event is not :closed(_, _)).with_noun("call", "calls")
+  @say("Skipping ahead: {calls} for {labels.of_call(call)}", span.start)
+  @stage.ask(call, @paint_of(call), span.part(0, 25))
+  @board.record(events, span.part(25, 50))
+  if answer is some(value) {
+    @board.scroll_to(call, span.part(0, 25))
+    @stage.answer(value, palette.computed, palette.white, span.part(50, 80))
+  }
+}
+
+// Flies a number across the panel. It fades as it lands.
+fn Panel.fly(edit self, value: Integer, paint: Paint, from: Rect, to: Rect, span: Span) {
+  text = labels.of_number(value)
+  ink = palette.pen(palette.ink)
+  card = Pose { area: from.resized(stage.chip_width(text), stage.chip_height), paint }
+  @overlay.fly(:card, card, to, span)
+  @overlay.fly(:words(text), Pose { area: from.resized(0, stage.font_size), paint: ink }, to, span)
+}
+
 // Shows how the run ended.
-pub fn Panel.finish(edit self, span: Span) {
+fn Panel.finish(edit self, span: Span) {
   calls = @run.calls.with_noun("call", "calls")
   match @run.ending {
     :answered(value) => @say("Finished with {labels.of_number(value)}, after {calls}", span.start)
@@ -106,18 +162,25 @@ fn Panel.paint_of(edit self, call: Call) -> Paint {
 }
 
 pub fn Panel.draw(self, playback: Playback) -> Html {
-  heading = match @run.mode {
-    :from_scratch => "1. From scratch"
-    :remembering => "2. Remembering answers"
+  (heading, table_heading) = match @run.mode {
+    :from_scratch => ("1. From scratch", "HOW OFTEN EACH CALL WAS WORKED OUT")
+    :remembering => ("2. Remembering answers", "TABLE OF ANSWERS")
   }
 
-  window = @stage.window
   """
     <text class="heading" x="{@area.x}" y="{@area.y + 13}">{heading}</text>
     {playback.draw(@meter.actors)}
-    <rect class="floor" x="{window.x}" y="{window.y}" width="{window.width}" height="{window.height}"/>
-    {playback.window(window, @stage.camera, @stage.actors)}
-    <rect class="frame" x="{window.x}" y="{window.y}" width="{window.width}" height="{window.height}"/>
+    {framed(playback, @stage.window, @stage.camera, @stage.actors)}
+    <text class="note" x="{@area.x}" y="{@board.window.y - 12}">{table_heading}</text>
+    {framed(playback, @board.window, @board.camera, @board.actors)}
     {playback.draw(@overlay)}
+    """
+}
+
+fn framed(playback: Playback, area: Rect, camera: Actor, scene: Cast) -> Html {
+  """
+    <rect class="floor" x="{area.x}" y="{area.y}" width="{area.width}" height="{area.height}"/>
+    {playback.window(area, camera, scene)}
+    <rect class="frame" x="{area.x}" y="{area.y}" width="{area.width}" height="{area.height}"/>
     """
 }

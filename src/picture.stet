@@ -35,14 +35,18 @@ pub fn draw(
   right = Rect { ..left, x: left.right() + gutter }
   full_scale = max(both.first.calls, both.second.calls)
 
-  var first = Panel(definition, typed.question, both.first, left, full_scale)
-  var second = Panel(definition, typed.question, both.second, right, full_scale)
-  halfway = perform(edit first, story.beats_of(both.first, max_boxes, opening_pause))
-  end = perform(edit second, story.beats_of(both.second, max_boxes, halfway))
+  first_beats = story.beats_of(both.first, max_boxes, opening_pause)
+  first_ending = ending_after(first_beats)
+  second_beats = story.beats_of(both.second, max_boxes, first_ending.end)
+  ending = ending_after(second_beats)
+
+  var first = Panel(definition, both.first, first_beats, left, full_scale)
+  var second = Panel(definition, both.second, second_beats, right, full_scale)
+  first.perform(first_beats, first_ending)
+  second.perform(second_beats, ending)
 
   var footer = Cast {}
-  bottom =
-    write_verdict(edit footer, outcome, left.bottom() + 12, Span { start: end - ending_time, end })
+  bottom = write_verdict(edit footer, outcome, left.bottom() + 20, ending)
 
   title = typed.title else "What is {labels.of_call(typed.question)}?"
   (width, height) = (inner_width + 2 * margin, bottom + margin)
@@ -51,7 +55,7 @@ pub fn draw(
     <title>{title}</title>
     <desc>{outcome.headline}. {outcome.detail}</desc>
     {style}
-    <rect width="{width}" height="{height}" fill="{smil.css(palette.paper)}">{playback.clock(end + pause_before_loop)}</rect>
+    <rect width="{width}" height="{height}" fill="{smil.css(palette.paper)}">{playback.clock(ending.end + pause_before_loop)}</rect>
     <text class="title" x="{margin}" y="36" font-size="{geometry.fitting_size(title, inner_width, 28)}">{title}</text>
     {first.draw(playback)}
     {second.draw(playback)}
@@ -61,12 +65,9 @@ pub fn draw(
   svg.xml()
 }
 
-// Plays a whole run, and returns the time at which it's over.
-fn perform(edit side: Panel, beats: [Beat]) -> Int {
-  for beat in beats { side.play(beat) }
+fn ending_after(beats: [Beat]) -> Span {
   start = beats[beats.size - 1].span.end
-  side.finish(Span { start, end: start + ending_time })
-  start + ending_time
+  Span { start, end: start + ending_time }
 }
 
 // Returns where the verdict's last line ends.

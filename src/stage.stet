@@ -12,9 +12,9 @@ import ./labels
 import ./palette
 import ./rows { Piece }
 
-const font_size = 20
+pub const font_size = 20
 const title_size = 18
-const chip_height = 36
+pub const chip_height = 36
 const chip_padding = 10
 const gap = 8
 const box_padding = 12
@@ -144,7 +144,7 @@ fn Stage.dismiss(edit self, item: Item, into: Rect, span: Span) {
   if item.card is some(card) { @actors.fade_out(card, into.resized(0, 0), span) }
 }
 
-fn chip_width(text: Str) -> Int {
+pub fn chip_width(text: Str) -> Int {
   max(text_width(text, font_size) + 2 * chip_padding, chip_height)
 }
 

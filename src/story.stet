@@ -11,6 +11,12 @@ pub type Action =
   | reuse(Call, Integer)
   | skip(Call, Integer?)  // A whole call at once, with its answer if it ever gives one.
 
+pub fn Action.call(self) -> Call {
+  match self {
+    :open(call) | :close(call, _) | :reuse(call, _) | :skip(call, _) => call
+  }
+}
+
 // A beat stands for the run's events from `first_event` up to, but not including, `end_event`.
 pub data Beat { action: Action, first_event: Size, end_event: Size, span: Span }
 

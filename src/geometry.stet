@@ -12,6 +12,22 @@ pub fn Rect.resized(self, width: Int, height: Int) -> Rect {
   Rect { x: @center_x() - width / 2, y: @center_y() - height / 2, width, height }
 }
 
+// Places things from left to right in rows like `first_row`, and starts a new row when one is full.
+pub fn flow(widths: [Int], first_row: Rect, gap: Int) -> List<Rect> {
+  var places = List<Rect>(), x = first_row.x, y = first_row.y
+  for width in widths {
+    if x > first_row.x and x + width > first_row.right() {
+      x = first_row.x
+      y += first_row.height + gap
+    }
+
+    places.push(Rect { x, y, width, height: first_row.height })
+    x += width + gap
+  }
+
+  places
+}
+
 // Times are in milliseconds from the start of the animation.
 pub data Span { start: Int, end: Int } where start <= end
 
@@ -32,3 +48,6 @@ pub fn fitting_size(text: Str, width: Int, preferred: Int) -> Int {
 
 expect text_width("f(−1)", 20) == 60
 expect fitting_size("f(−1)", 59, 20) == 19
+
+expect flow([60, 35, 1], Rect { x: 10, y: 0, width: 100, height: 20 }, 5).map(at => (at.x, at.y))
+  == [(10, 0), (75, 0), (10, 25)]

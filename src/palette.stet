@@ -8,6 +8,7 @@ pub const red: Color = 0xC81E1E
 
 pub const plain = Paint { fill: white, stroke: 0xC9CCD3 }
 pub const empty = Paint { fill: 0xE7E4DC, stroke: 0xE7E4DC }
+pub const in_use = Paint { fill: 0xDCEBFF, stroke: 0x2F3E5C }
 pub const computed = Paint { fill: 0x2F3E5C, stroke: 0x2F3E5C }
 pub const remembered = Paint { fill: 0xFFD54A, stroke: 0xC99700 }
 pub const stored = Paint { fill: 0xFFF6D1, stroke: 0xE0BC4C }

@@ -5,6 +5,7 @@ import ./evaluate { Definition }
 import ./formula { Formula }
 import ./geometry { Rect, Span }
 import ./labels
+import ./legend { Legend }
 import ./palette
 import ./panel { Panel }
 import ./runs { BothRuns }
@@ -15,7 +16,7 @@ import ./verdict { Verdict }
 const margin = 26
 const gutter = 28
 const inner_width = 2 * panel.width + gutter
-const title_bottom = 70
+const title_bottom = 64
 
 const opening_pause = 900  // milliseconds
 const ending_time = 1500
@@ -31,7 +32,8 @@ pub fn draw(
   max_boxes: Int,
   playback: Playback,
 ) -> Text {
-  left = Rect { x: margin, y: title_bottom, width: panel.width, height: panel.height }
+  var rules = Legend(definition, margin, title_bottom, inner_width)
+  left = Rect { x: margin, y: rules.bottom + 24, width: panel.width, height: panel.height }
   right = Rect { ..left, x: left.right() + gutter }
   full_scale = max(both.first.calls, both.second.calls)
 
@@ -44,6 +46,8 @@ pub fn draw(
   var second = Panel(definition, both.second, second_beats, right, full_scale)
   first.perform(first_beats, first_ending)
   second.perform(second_beats, ending)
+  rules.follow(first_beats, both.first.ending, first_ending)
+  rules.follow(second_beats, both.second.ending, ending)
 
   var footer = Cast {}
   bottom = write_verdict(edit footer, outcome, left.bottom() + 20, ending)
@@ -57,6 +61,7 @@ pub fn draw(
     {style}
     <rect width="{width}" height="{height}" fill="{smil.css(palette.paper)}">{playback.clock(ending.end + pause_before_loop)}</rect>
     <text class="title" x="{margin}" y="36" font-size="{geometry.fitting_size(title, inner_width, 28)}">{title}</text>
+    {playback.draw(rules.actors)}
     {first.draw(playback)}
     {second.draw(playback)}
     {playback.draw(footer)}</svg>

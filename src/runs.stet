@@ -207,3 +207,12 @@ fn pass_back(edit open: List<Box>, value: Integer, at: Size) {
 
 // Lists the calls of a circle, with the first one again at the end.
 pub fn chain_of(circle: [Box]) -> List<Call> { circle.map(box => box.call) + [circle[0].call] }
+
+// Lists the calls that stopped the run.
+pub fn Ending.culprits(self) -> List<Call> {
+  match self {
+    :circular(circle) => circle.map(box => box.call)
+    :stuck(call, _) => [call]
+    :answered(_) | :out_of_calls => []
+  }
+}

@@ -11,6 +11,7 @@ pub type Figure =
   | card
   | words(Text)     // monospaced, and centered on the area
   | sentence(Text)  // in an ordinary font, from the area's left edge
+  | arrow           // curves from the area's bottom right to its top left, and can only fade
   | camera          // Its area is the part of a scene that a window shows.
 
 pub data Move { span: Span, pose: Pose }

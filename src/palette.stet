@@ -14,6 +14,7 @@ pub const remembered = Paint { fill: 0xFFD54A, stroke: 0xC99700 }
 pub const stored = Paint { fill: 0xFFF6D1, stroke: 0xE0BC4C }
 pub const repeated = Paint { fill: 0xFFE3CC, stroke: 0xE07B2A }
 pub const stopped = Paint { fill: 0xFFDCDC, stroke: red }
+pub const culprit = Paint { fill: red, stroke: red }
 
 // Boxes for the same call share a color, so that repeated work looks repeated.
 pub const boxes: [Paint] = [

@@ -59,7 +59,16 @@ pub fn Panel.new(
 
 pub fn Panel.perform(edit self, beats: [Beat], ending: Span) {
   for beat in beats { @play(beat) }
-  @finish(ending)
+  @report(ending.start)
+  if @run.ending is :answered(_) { return }
+
+  @stage.blame(@run.ending.culprits(), ending.part(0, 25))
+
+  // If the run stopped inside a call that was skipped, only the footer can show the circle.
+  was_skipped = beats[beats.size - 1].action is :skip(_, none)
+  if @run.ending is :circular(circle) and not was_skipped {
+    @stage.show_circle(circle[0].call, ending.part(25, 100))
+  }
 }
 
 fn Panel.play(edit self, beat: Beat) {
@@ -136,16 +145,16 @@ fn Panel.fly(edit self, value: Integer, paint: Paint, from: Rect, to: Rect, span
   @overlay.fly(:words(text), Pose { area: from.resized(0, stage.font_size), paint: ink }, to, span)
 }
 
-// Shows how the run ended.
-fn Panel.finish(edit self, span: Span) {
+// Says how the run ended.
+fn Panel.report(edit self, time: Int) {
   calls = @run.calls.with_noun("call", "calls")
   match @run.ending {
-    :answered(value) => @say("Finished with {labels.of_number(value)}, after {calls}", span.start)
+    :answered(value) => @say("Finished with {labels.of_number(value)}, after {calls}", time)
     :circular(circle) =>
-      @say("Stopped: {labels.of_call(circle[0].call)} depends on itself", span.start, palette.red)
+      @say("Stopped: {labels.of_call(circle[0].call)} depends on itself", time, palette.red)
     :stuck(call, _) =>
-      @say("Stopped: {labels.of_call(call)} can't be worked out", span.start, palette.red)
-    :out_of_calls => @say("Gave up after {calls}", span.start, palette.red)
+      @say("Stopped: {labels.of_call(call)} can't be worked out", time, palette.red)
+    :out_of_calls => @say("Gave up after {calls}", time, palette.red)
   }
 }
 

@@ -112,3 +112,24 @@ test "the tables end up with every count and every answer, even if calls were sk
     expect panel.overlay.actors.count(actor => actor.first.paint == palette.remembered) == 2
   })
 }
+
+fn count_painted(panel: Panel, paint: Paint) -> Int {
+  panel.stage.actors.actors.count(
+    actor => actor.figure is :card and actor.last_pose().paint == paint
+  )
+}
+
+test "just the boxes of a circle turn red, and an arrow in view closes it" {
+  watch("f(9) = f(0); f(n) = 1 + f((n + 1) mod 3); f(9)", each(Mode.all), 100, (panel, _) => {
+    expect count_painted(panel, palette.stopped) == 3 and count_painted(panel, palette.culprit) == 1
+    arrow =
+      panel.stage.actors.actors.first_where(actor => actor.figure is :arrow) else panic("no arrow")
+    expect has_center_in(arrow.last_pose().area, panel.stage.camera.last_pose().area)
+  })
+}
+
+test "a circle that ends in a skipped call turns the boxes that were drawn red" {
+  watch("f(n) = f((n + 1) mod 9); f(0)", each(Mode.all), 4, (panel, _) => {
+    expect count_painted(panel, palette.stopped) == 4
+  })
+}

@@ -1,7 +1,7 @@
 // Puts the whole animation together: the title, the two runs side by side, and the verdict.
 import markup
-import ./cast { Cast, Pose }
 import ./evaluate { Definition }
+import ./footer { Footer }
 import ./formula { Formula }
 import ./geometry { Rect, Span }
 import ./labels
@@ -19,7 +19,7 @@ const inner_width = 2 * panel.width + gutter
 const title_bottom = 64
 
 const opening_pause = 900  // milliseconds
-const ending_time = 1500
+const ending_time = 2000
 const pause_before_loop = 7000
 
 const style: Html = embed "style.html"
@@ -49,11 +49,10 @@ pub fn draw(
   rules.follow(first_beats, both.first.ending, first_ending)
   rules.follow(second_beats, both.second.ending, ending)
 
-  var footer = Cast {}
-  bottom = write_verdict(edit footer, outcome, left.bottom() + 20, ending)
+  footer = Footer(outcome, margin, left.bottom() + 10, inner_width, ending)
 
   title = typed.title else "What is {labels.of_call(typed.question)}?"
-  (width, height) = (inner_width + 2 * margin, bottom + margin)
+  (width, height) = (inner_width + 2 * margin, footer.area.bottom() + margin)
   svg: Html = """
     <svg xmlns="http://www.w3.org/2000/svg" viewBox="0 0 {width} {height}" role="img">
     <title>{title}</title>
@@ -64,7 +63,7 @@ pub fn draw(
     {playback.draw(rules.actors)}
     {first.draw(playback)}
     {second.draw(playback)}
-    {playback.draw(footer)}</svg>
+    {playback.draw(footer.actors)}</svg>
 
     """
   svg.xml()
@@ -73,33 +72,4 @@ pub fn draw(
 fn ending_after(beats: [Beat]) -> Span {
   start = beats[beats.size - 1].span.end
   Span { start, end: start + ending_time }
-}
-
-// Returns where the verdict's last line ends.
-fn write_verdict(edit footer: Cast, outcome: Verdict, top: Int, span: Span) -> Int {
-  color = if outcome.has_answer { palette.ink } else { palette.red }
-  var y = top
-
-  // The answer is written in full, so a long one takes several lines.
-  size = max(geometry.fitting_size(outcome.headline, inner_width, 28), 14)
-  for line in outcome.headline.char_list().chunks(inner_width / geometry.text_width("0", size)) {
-    text = line.map(char => "{char}").join("")
-    area = Rect { x: margin, y, width: geometry.text_width(text, size), height: size }
-    _ = footer.fade_in(:words(text), Pose { area, paint: palette.pen(color) }, span)
-    y += size * 4 / 3
-  }
-
-  area = Rect {
-    x: margin,
-    y,
-    width: inner_width,
-    height: geometry.fitting_size(outcome.detail, inner_width, 19),
-  }
-
-  _ = footer.fade_in(
-    :sentence(outcome.detail),
-    Pose { area, paint: palette.pen(palette.ink) },
-    span,
-  )
-  area.bottom()
 }

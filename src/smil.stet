@@ -78,8 +78,15 @@ fn Playback.element(self, actor: Actor) -> Html {
       moves = @animations(actor, [:x, :center_y, :font_size, :fill, :opacity])
       "<text x='{area.x}' y='{area.center_y()}' font-size='{area.height}' fill='{fill}' opacity='{opacity}'>{text}{moves}</text>"
     }
+    :arrow => "<path class='arrow' d='{arrow_path(area)}' stroke='{fill}' opacity='{opacity}'>{@animation(actor, :opacity)}</path>"
     :camera => ""
   }
+}
+
+// The curve swings out to the right, so that it always arrives pointing left.
+fn arrow_path(area: Rect) -> Text {
+  swing = max(area.x, area.right()) + 36
+  "M{area.right()} {area.bottom()}C{swing} {area.y} {swing} {area.y} {area.x} {area.y}m9 -6l-9 6l9 6"
 }
 
 fn Playback.with_lifetime(self, actor: Actor, element: Html) -> Html {

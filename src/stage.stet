@@ -29,7 +29,7 @@ const moving_levels = 14
 data Item { text: Text, words: ActorId, card: ActorId?, call: Size?, paint: Paint, ink: Color }
 
 // What's in one box. `active` is the item of the latest call, and `calls` is how many it has made.
-data Level { left: Int, items: List<Item>, active: Size = 0, calls: Size = 0 }
+data Level { owner: Call?, left: Int, items: List<Item>, active: Size = 0, calls: Size = 0 }
 
 // The first level holds just the question. Each of the others is inside the one before.
 pub type Stage {
@@ -51,7 +51,7 @@ pub fn Stage.new(window: Rect, question: Call) -> Stage {
   }
 
   chip = stage.new_item(Piece { text, is_chip: true, call: 0 }, area, 0)
-  stage.levels.push(Level { left: 0, items: [chip] })
+  stage.levels.push(Level { owner: none, left: 0, items: [chip] })
   stage.arrange(Span { start: 0, end: 0 })
   stage
 }
@@ -63,7 +63,7 @@ pub fn Stage.open(edit self, call: Call, pieces: [Piece], paint: Paint, span: Sp
   left = level.left + level.items[..level.active].sum(item => item.width() + gap) + box_padding
   seed = @active_area()
   items = pieces.map(piece => @new_item(piece, seed, span.start))
-  @levels.push(Level { left, items })
+  @levels.push(Level { owner: call, left, items })
   @arrange(span)
 }
 
@@ -91,6 +91,39 @@ pub fn Stage.answer(edit self, value: Integer, paint: Paint, ink: Color, span: S
   @actors.fade_out(title, @active_area().resized(0, 0), span)
 }
 
+// Turns the open boxes for these calls red.
+pub fn Stage.blame(edit self, calls: [Call], span: Span) {
+  blamed = Set.of(calls)
+  for depth in 1..@levels.size {
+    if @levels[depth].owner is some(owner) and blamed.has(owner) {
+      edit caller = @levels[depth - 1]
+      caller.items[caller.active].paint = palette.stopped
+    }
+  }
+
+  @arrange(span)
+}
+
+// Lights up the next call, which is already open further out, and points from one to the other. The
+// camera pulls back to show both, unless they're too far apart.
+pub fn Stage.show_circle(edit self, call: Call, span: Span) {
+  @ask(call, palette.culprit, span.part(0, 40))
+  @active_item().ink = palette.white
+  @arrange(span.part(40, 50))
+
+  depth =
+    @levels.find_where(level => level.owner == call) else panic("a circle starts at an open box")
+  if @levels.size - depth >= moving_levels { return }
+  item = @levels[depth - 1].items[@levels[depth - 1].active]
+  (box, title, chip) = (@area_of(item), @actors.pose(item.words).area, @active_area())
+  (x, y) = (title.right() + gap, title.center_y())
+  area = Rect { x, y, width: chip.right() - chip_padding - x, height: chip.y - y }
+  _ = @actors.fade_in(:arrow, Pose { area, paint: palette.culprit }, span.part(50, 100))
+
+  view = camera.around(@window, Rect { ..box, width: max(box.width, chip.right() + 36 - box.x) })
+  @camera.move(Pose { area: view, paint: palette.plain }, span.part(50, 100))
+}
+
 // Says where on the picture the latest call is.
 pub fn Stage.active_on_screen(self) -> Rect {
   camera.on_screen(@window, @camera.last_pose().area, @active_area())
@@ -100,9 +133,10 @@ fn Stage.active_item(self) -> edit Item {
   @levels[@levels.size - 1].items[@levels[@levels.size - 1].active]
 }
 
-fn Stage.active_area(self) -> Rect {
-  @actors.pose(@active_item().card else panic("a call has a card")).area
-}
+// Until a row has made a call, its active item is its first.
+fn Stage.active_area(self) -> Rect { @area_of(@active_item()) }
+
+fn Stage.area_of(self, item: Item) -> Rect { @actors.pose(item.card else item.words).area }
 
 // Makes the next call the active item. If it's spread over several items, they merge into a chip.
 fn Stage.take_next_call(edit self, call: Call, paint: Paint, span: Span) {
@@ -161,19 +195,13 @@ fn Stage.arrange(edit self, span: Span) {
     if box is some(area) { boxes.push(area) }
   }
 
-  focus = @active_area_or_start()
+  focus = @active_area()
   view = camera.follow(
     @window,
     if boxes.is_empty() { [focus] } else { boxes.first_items(framed_levels) },
     focus,
   )
   @camera.move(Pose { area: view, paint: palette.plain }, span)
-}
-
-// Until a row has made a call, its active item is its first, which may have no card.
-fn Stage.active_area_or_start(self) -> Rect {
-  item = @active_item()
-  @actors.pose(item.card else item.words).area
 }
 
 fn box_around(contents: Rect, title: Str) -> Rect {

@@ -5,6 +5,7 @@ rect { stroke-width: 1.6 }
 .title { font-weight: 700; fill: #1f2937 }
 .heading { font-size: 20px; font-weight: 700; fill: #1f2937 }
 .note { font-size: 12px; letter-spacing: 1px; fill: #646b78 }
+.arrow { fill: none; stroke-width: 3; stroke-linecap: round; stroke-linejoin: round }
 .floor { fill: #fff }
 .frame { fill: none; stroke: #c9ccd3 }
 </style>

@@ -12,8 +12,10 @@ pub fn of_number(number: Integer) -> Text {
   with_minus_signs("{digits.first_bytes(digits_kept)}…{digits.last_bytes(digits_kept)}")
 }
 
-pub fn of_call(call: Call) -> Text {
-  "{call.name}({call.arguments.map(argument => of_number(argument)).join(", ")})"
+pub fn of_call(call: Call) -> Text { "{call.name}{of_arguments(call)}" }
+
+pub fn of_arguments(call: Call) -> Text {
+  "({call.arguments.map(argument => of_number(argument)).join(", ")})"
 }
 
 fn with_minus_signs(text: Str) -> Text { text.replace("-", "−") }

@@ -11,6 +11,7 @@ import ./history { Event }
 import ./labels
 import ./meter { Meter }
 import ./palette
+import ./recap
 import ./rows
 import ./runs { Run }
 import ./smil { Playback }
@@ -35,7 +36,7 @@ pub type Panel {
   meter: Meter,
   overlay: Cast = Cast {},
   caption: ActorId? = none,
-  paints: Map<Call, Paint> = Map(),
+  paints: Map<Call, Paint>,
 }
 
 // `full_scale` is the number of calls that fills the meter.
@@ -54,6 +55,7 @@ pub fn Panel.new(
     stage: Stage(Rect { ..area, y: area.y + stage_top, height: stage_height }, question),
     board: Board(Rect { ..area, y: area.y + board_top, height: board.height }, run, beats),
     meter: Meter(Rect { ..area, height: meter_height }, full_scale),
+    paints: paints_for(run),
   }
 }
 
@@ -84,7 +86,7 @@ fn Panel.play(edit self, beat: Beat) {
 
 fn Panel.open(edit self, call: Call, span: Span) {
   @say("{labels.of_call(call)} opens a box", span.start)
-  @stage.open(call, rows.of(@definition, call).pieces, @paint_of(call), span.part(0, 65))
+  @stage.open(call, rows.of(@definition, call).pieces, @paints[call], span.part(0, 65))
 }
 
 fn Panel.close(edit self, call: Call, value: Integer, events: [Event], span: Span) {
@@ -128,7 +130,7 @@ fn Panel.reuse(edit self, call: Call, value: Integer, span: Span) {
 fn Panel.skip(edit self, call: Call, answer: Integer?, events: [Event], span: Span) {
   calls = events.count(event => event is not :closed(_, _)).with_noun("call", "calls")
   @say("Skipping ahead: {calls} for {labels.of_call(call)}", span.start)
-  @stage.ask(call, @paint_of(call), span.part(0, 25))
+  @stage.ask(call, @paints[call], span.part(0, 25))
   @board.record(events, span.part(25, 50))
   if answer is some(value) {
     @board.scroll_to(call, span.part(0, 25))
@@ -165,9 +167,44 @@ fn Panel.say(edit self, text: Text, time: Int, color: Color = palette.ink) {
 }
 
 // Both runs meet calls for the first time in the same order, so they give them the same colors.
-fn Panel.paint_of(edit self, call: Call) -> Paint {
-  next = palette.boxes[@paints.size % palette.boxes.size]
-  @paints.get_or_insert(call, next)
+fn paints_for(run: Run) -> Map<Call, Paint> {
+  var paints = Map<Call, Paint>()
+  for event in run.events {
+    if event is :opened(call) and not paints.has(call) {
+      paints[call] = palette.boxes[paints.size % palette.boxes.size]
+    }
+  }
+
+  paints
+}
+
+// Covers the stage with a map of all the calls.
+pub fn Panel.show_recap(edit self, span: Span) {
+  window = @stage.window
+  tiles = recap.tiles_of(@run.events, window.resized(window.width - 24, window.height - 24))
+  if tiles.is_empty() { return }
+
+  cover = Pose {
+    area: window.resized(window.width - 4, window.height - 4),
+    paint: palette.pen(palette.white),
+  }
+
+  _ = @overlay.fade_in(:card, cover, span.part(0, 30))
+  for tile in tiles {
+    paint = if tile.is_reused { palette.remembered } else { @paints[tile.call] }
+    area = tile.area.resized(max(tile.area.width - 3, 1), tile.area.height - 3)
+    _ = @overlay.fade_in(:card, Pose { area, paint }, span.part(30, 100))
+
+    // A narrow tile has room for just the call's numbers.
+    size = min(area.height - 4, 15)
+    texts = [labels.of_call(tile.call), labels.of_arguments(tile.call)]
+    if size >= 8
+        and texts.first_where(text => geometry.text_width(text, size) + 4 <= area.width)
+          is some(text) {
+      words = Pose { area: area.resized(area.width, size), paint: palette.pen(palette.ink) }
+      _ = @overlay.fade_in(:words(text), words, span.part(30, 100))
+    }
+  }
 }
 
 pub fn Panel.draw(self, playback: Playback) -> Html {

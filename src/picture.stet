@@ -46,6 +46,11 @@ pub fn draw(
   var second = Panel(definition, both.second, second_beats, right, full_scale)
   first.perform(first_beats, first_ending)
   second.perform(second_beats, ending)
+  if both.first.ending is :answered(_) {
+    first.show_recap(first_ending.part(40, 100))
+    second.show_recap(ending.part(40, 100))
+  }
+
   rules.follow(first_beats, both.first.ending, first_ending)
   rules.follow(second_beats, both.second.ending, ending)
 

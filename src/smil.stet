@@ -68,7 +68,7 @@ fn Playback.element(self, actor: Actor) -> Html {
   match actor.figure {
     :card => {
       moves = @animations(actor, [:x, :y, :width, :height, :fill, :stroke, :opacity])
-      "<rect x='{area.x}' y='{area.y}' width='{area.width}' height='{area.height}' rx='9' fill='{fill}' stroke='{css(pose.paint.stroke)}' opacity='{opacity}'>{moves}</rect>"
+      "<rect x='{area.x}' y='{area.y}' width='{area.width}' height='{area.height}' rx='{corner_radius(actor)}' fill='{fill}' stroke='{css(pose.paint.stroke)}' opacity='{opacity}'>{moves}</rect>"
     }
     :words(text) => {
       moves = @animations(actor, [:center_x, :center_y, :font_size, :fill, :opacity])
@@ -81,6 +81,12 @@ fn Playback.element(self, actor: Actor) -> Html {
     :arrow => "<path class='arrow' d='{arrow_path(area)}' stroke='{fill}' opacity='{opacity}'>{@animation(actor, :opacity)}</path>"
     :camera => ""
   }
+}
+
+// A card that's always small has tighter corners.
+fn corner_radius(actor: Actor) -> Int {
+  poses = actor.moves.map(move => move.pose) + [actor.first]
+  min((poses.map(pose => min(pose.area.width, pose.area.height)).max() else 0) / 3, 9)
 }
 
 // The curve swings out to the right, so that it always arrives pointing left.

@@ -1,0 +1,75 @@
+// A map of all the calls of a finished run, with each one under the call that made it.
+//
+// A call is as wide as the work that it takes from scratch. So both runs' maps have the same shape,
+// and the space under a reused answer is the work that was saved.
+import ./formula { Call }
+import ./geometry { Rect }
+import ./history { Event }
+
+const tallest_row = 44
+const shortest_row = 9
+const narrowest_tile = 3
+
+pub data Tile { call: Call, is_reused: Bool, area: Rect }
+
+// How many stopping cases a call reaches from scratch, and how many rows its calls fill.
+data Extent { leaves: Int, rows: Int }
+
+// The run must also have finished from scratch, or there may be too many leaves to count. Returns
+// no tiles if it went too deep to draw, and leaves out any that are too narrow to see.
+pub fn tiles_of(events: [Event], area: Rect) -> List<Tile> {
+  extents = extents_of(events)
+  whole = extents[extents.size - 1]
+  row_height = min(area.height / whole.rows, tallest_row)
+  if row_height < shortest_row { return [] }
+
+  top = area.center_y() - whole.rows * row_height / 2
+  var tiles = List<Tile>()
+  add_tiles(edit tiles, events, extents, events.size - 1, Rect {
+    ..area,
+    y: top,
+    height: row_height,
+  })
+
+  tiles
+}
+
+fn extents_of(events: [Event]) -> List<Extent> {
+  var extents = List<Extent>()
+  for event in events {
+    extents.push(match event {
+      :opened(_) => Extent { leaves: 0, rows: 0 }
+      :reused(_, _, closed_at) => extents[closed_at]
+      :closed(box, _) => Extent {
+        leaves: max(box.answered_at.sum(at => extents[at].leaves), 1),
+        rows: 1 + (box.answered_at.map(at => extents[at].rows).max() else 0),
+      }
+    })
+  }
+
+  extents
+}
+
+fn add_tiles(edit tiles: List<Tile>, events: [Event], extents: [Extent], at: Size, area: Rect) {
+  if area.width < narrowest_tile { return }
+  match events[at] {
+    :opened(_) => panic("an answer never comes from the opening of a box")
+    :reused(call, _, _) => tiles.push(Tile { call, is_reused: true, area })
+    :closed(box, _) => {
+      tiles.push(Tile { call: box.call, is_reused: false, area })
+      var leaves = 0, x = area.x
+      for inner in box.answered_at {
+        leaves += extents[inner].leaves
+        right = area.x + area.width * leaves / extents[at].leaves
+        add_tiles(edit tiles, events, extents, inner, Rect {
+          ..area,
+          x,
+          y: area.bottom(),
+          width: right - x,
+        })
+
+        x = right
+      }
+    }
+  }
+}

@@ -7,7 +7,11 @@ fn paints_of(text: Str) -> List<List<Paint>> {
   definition = Definition { rules: parser.parse(text).rules, max_digits: 100 }
   run = run_text(text, :from_scratch)
   var legend = Legend(definition, 0, 0, 1000)
-  legend.follow(story.beats_of(run, 100, 0), run.ending, Span { start: 900_000, end: 901_000 })
+  legend.follow(story.beats_of(definition, run, 100, 0), run.ending, Span {
+    start: 900_000,
+    end: 901_000,
+  })
+
   legend.cards.map(card => legend.actors.actors[card].moves.map(move => move.pose.paint))
 }
 

@@ -20,12 +20,12 @@ data Options {
   ask: Text?,  // the call to work out, in place of the formula's own question
   speed: Speed = 1.0,  // 2 plays twice as fast, and 0.5 half as fast
   is_looping: Bool,  // start again after the ending
-  max_boxes: BoxLimit = 200,  // skip ahead after drawing this many boxes of a run
+  max_shown: ShownLimit = 200,  // show about this many calls of a run, and then skip ahead
   max_calls: runs.CallLimit = 100_000,  // give up on a run after this many calls
   max_digits: DigitLimit = 5_000,  // give up on a number that's longer than this
 }
 
-type BoxLimit = Int where it >= 1
+type ShownLimit = Int where it >= 1
 type DigitLimit = Int where 1 <= it <= 1_000_000_000
 
 Options is cli.Cli {
@@ -61,7 +61,7 @@ fn main() -> u8 {
   outcome = verdict.of(typed.question, both)
 
   playback = Playback { speed: options.speed, is_looping: options.is_looping }
-  svg = picture.draw(typed, definition, both, outcome, options.max_boxes, playback)
+  svg = picture.draw(typed, definition, both, outcome, options.max_shown, playback)
   io.save_or_print(options.out?.path(), add => add(svg)) catch e {
     return io.report(exit_not_written, "boxes: {e}")
   }

@@ -5,11 +5,11 @@ import ./runs { Mode }
 import ./samples { Spot, Tangle, ackermann, stairs }
 
 // Plays a formula on a panel, and hands it over.
-fn watch(text: Str, mode: Mode, max_boxes: Int, check: fn(Panel, Run)) {
+fn watch(text: Str, mode: Mode, max_shown: Int, check: fn(Panel, Run)) {
   parsed = parser.parse(text)
   definition = Definition { rules: parsed.rules, max_digits: 100 }
   run = runs.run(definition, parsed.question, mode, 2000)
-  beats = story.beats_of(run, max_boxes, 100)
+  beats = story.beats_of(definition, run, max_shown, 100)
   end = beats[beats.size - 1].span.end
   var panel = Panel(definition, run, beats, Rect { x: 0, y: 0, width, height }, run.calls)
   panel.perform(beats, Span { start: end, end: end + 1000 })
@@ -99,13 +99,13 @@ test "what's seen keeps the rules when boxes nest deeply, or the table scrolls" 
 }
 
 test "the tables end up with every count and every answer, even if calls were skipped" {
-  max_boxes = each(3, 100)
-  watch("{stairs}; ways(4)", :from_scratch, max_boxes, (panel, _) => {
+  max_shown = each(6, 100)
+  watch("{stairs}; ways(4)", :from_scratch, max_shown, (panel, _) => {
     expect last_words(panel.board.actors).sorted()
       == ["ways(0) ×2", "ways(1) ×3", "ways(2) ×2", "ways(3) ×1", "ways(4) ×1"]
   })
 
-  watch("{stairs}; ways(4)", :remembering, max_boxes, (panel, _) => {
+  watch("{stairs}; ways(4)", :remembering, max_shown, (panel, _) => {
     expect last_words(panel.board.actors)
       == ["ways(1) = 1", "ways(0) = 1", "ways(2) = 2", "ways(3) = 3", "ways(4) = 5"]
     expect last_words(panel.meter.actors) == ["7 calls, 2 reused"]

@@ -29,7 +29,7 @@ pub fn draw(
   definition: Definition,
   both: BothRuns,
   outcome: Verdict,
-  max_boxes: Int,
+  max_shown: Int,
   playback: Playback,
 ) -> Text {
   var rules = Legend(definition, margin, title_bottom, inner_width)
@@ -37,9 +37,9 @@ pub fn draw(
   right = Rect { ..left, x: left.right() + gutter }
   full_scale = max(both.first.calls, both.second.calls)
 
-  first_beats = story.beats_of(both.first, max_boxes, opening_pause)
+  first_beats = story.beats_of(definition, both.first, max_shown, opening_pause)
   first_ending = ending_after(first_beats)
-  second_beats = story.beats_of(both.second, max_boxes, first_ending.end)
+  second_beats = story.beats_of(definition, both.second, max_shown, first_ending.end)
   ending = ending_after(second_beats)
 
   var first = Panel(definition, both.first, first_beats, left, full_scale)

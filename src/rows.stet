@@ -9,17 +9,20 @@ import ./labels
 // piece that has its number to the last.
 pub data Piece { text: Text, is_chip: Bool = false, call: Size? = none }
 
-// `rule` is the position of the rule that applies, if any does.
-pub data Row { rule: Size?, pieces: List<Piece> }
+// `calls` is how many calls the rule makes.
+pub data Row { calls: Size, pieces: List<Piece> }
 
 pub fn of(definition: Definition, call: Call) -> Row {
   // The run stops at a call whose rule can't be chosen, and the verdict says why.
   found = definition.find_rule(call) catch _ { none }
-  rule = found else return Row { rule: none, pieces: [Piece { text: "?" }] }
+  rule = found else return Row { calls: 0, pieces: [Piece { text: "?" }] }
 
   var writer = Writer { definition, call }
   writer.add_term(definition.rules[rule].body)
-  Row { rule, pieces: writer.pieces.map(piece => Piece { ..piece, text: piece.text.trim() }) }
+  Row {
+    calls: writer.calls,
+    pieces: writer.pieces.map(piece => Piece { ..piece, text: piece.text.trim() }),
+  }
 }
 
 type Writer {

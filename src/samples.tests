@@ -6,9 +6,12 @@ import ./runs { Mode, Run }
 pub const stairs = "ways(n) = ways(n - 1) + ways(n - 2); ways(0) = 1; ways(1) = 1"
 pub const ackermann = "a(0, n) = n + 1; a(m, 0) = a(m - 1, 1); a(m, n) = a(m - 1, a(m, n - 1))"
 
+pub fn definition_of(text: Str) -> Definition {
+  Definition { rules: parser.parse(text).rules, max_digits: 1000 }
+}
+
 pub fn run_text(text: Str, mode: Mode, max_calls: Int = 10_000) -> Run {
-  parsed = parser.parse(text)
-  runs.run(Definition { rules: parsed.rules, max_digits: 1000 }, parsed.question, mode, max_calls)
+  runs.run(definition_of(text), parser.parse(text).question, mode, max_calls)
 }
 
 // A function on 0 to 5, whose rules call each other freely. So it often repeats a call, and often

@@ -1,8 +1,10 @@
 // Turns a run into the beats of its animation, and gives each one its time.
 import big { Integer }
+import ./evaluate { Definition }
 import ./formula { Call }
 import ./geometry { Span }
 import ./history { Event }
+import ./rows
 import ./runs { Mode, Run }
 
 pub type Action =
@@ -20,13 +22,14 @@ pub fn Action.call(self) -> Call {
 // A beat stands for the run's events from `first_event` up to, but not including, `end_event`.
 pub data Beat { action: Action, first_event: Size, end_event: Size, span: Span }
 
-// After `max_boxes` boxes, the calls that are left are skipped over whole. Every box that was
-// opened still waits for its calls, and the counts still include them.
-pub fn beats_of(run: Run, max_boxes: Int, start: Int) -> List<Beat> {
-  var beats = List<Beat>(), first_event: Size = 0, boxes = 0, time = start
+// Each call that's written in a box takes a beat. Once `max_shown` have been written, no more boxes
+// open, and the calls that are left are skipped over whole. Every box that was opened still waits
+// for its calls, and the counts still include them.
+pub fn beats_of(definition: Definition, run: Run, max_shown: Int, start: Int) -> List<Beat> {
+  var beats = List<Beat>(), first_event: Size = 0, written = 0, time = start
   while first_event < run.events.size {
-    (action, end_event) = next_action(run.events, first_event, may_open: boxes < max_boxes)
-    if action is :open(_) { boxes += 1 }
+    (action, end_event) = next_action(run.events, first_event, may_open: written < max_shown)
+    if action is :open(call) { written += rows.of(definition, call).calls }
     span = Span { start: time, end: time + duration(action, run.mode, beats.size) }
     beats.push(Beat { action, first_event, end_event, span })
     first_event = end_event

@@ -1,13 +1,14 @@
-import ./samples { Tangle, run_text, stairs }
+import ./samples { Tangle, definition_of, run_text, stairs }
 
-fn told(text: Str, mode: Mode, max_boxes: Int) -> Text {
-  actions = beats_of(run_text(text, mode), max_boxes, 0).map(beat => match beat.action {
-    :open(call) => "{call.text()}["
-    :close(_, value) => "]={value}"
-    :reuse(call, value) => "{call.text()}:{value}"
-    :skip(call, some(value)) => "{call.text()}>>{value}"
-    :skip(call, none) => "{call.text()}>>"
-  })
+fn told(text: Str, mode: Mode, max_shown: Int) -> Text {
+  actions = beats_of(definition_of(text), run_text(text, mode), max_shown, 0)
+    .map(beat => match beat.action {
+      :open(call) => "{call.text()}["
+      :close(_, value) => "]={value}"
+      :reuse(call, value) => "{call.text()}:{value}"
+      :skip(call, some(value)) => "{call.text()}>>{value}"
+      :skip(call, none) => "{call.text()}>>"
+    })
 
   actions.join(" ")
 }
@@ -18,7 +19,7 @@ test "a short run is told in full" {
 }
 
 test "a long run skips calls, but closes every box that it opened" {
-  expect told("{stairs}; ways(9)", :from_scratch, 2)
+  expect told("{stairs}; ways(9)", :from_scratch, 4)
     == "ways(9)[ ways(8)[ ways(7)>>21 ways(6)>>13 ]=34 ways(7)>>21 ]=55"
   expect told("f(n) = f(n + 1); f(0)", :from_scratch, 2) == "f(0)[ f(1)[ f(2)>>"
 }
@@ -30,7 +31,7 @@ test "the beats cover every event once, in order of time" (
 ) {
   run = run_text(tangle.text(), mode)
   var next_event = 0, time = 700
-  for beat in beats_of(run, limit + 1, 700) {
+  for beat in beats_of(definition_of(tangle.text()), run, limit + 1, 700) {
     expect beat.first_event == next_event and beat.end_event > next_event
     expect beat.span.start == time and beat.span.end > time
     next_event = beat.end_event
@@ -38,4 +39,10 @@ test "the beats cover every event once, in order of time" (
   }
 
   expect next_event == run.events.size
+}
+
+test "a rule with many calls opens few boxes" {
+  calls = List.filled_by(300, n => "f(n - {n + 1})").join(" + ")
+  text = "f(n) = 1 if n < 1; f(n) = {calls}; f(5)"
+  expect beats_of(definition_of(text), run_text(text, :remembering), 200, 0).size == 302
 }

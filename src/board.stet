@@ -121,6 +121,8 @@ pub fn Board.scroll_to(edit self, call: Call, span: Span) {
   @camera.move(Pose { ..view, area: Rect { ..view.area, y } }, span)
 }
 
+pub fn Board.scroll_to_top(edit self, span: Span) { @camera.move(@camera.first, span) }
+
 pub fn Board.on_screen(self, call: Call) -> Rect {
   camera.on_screen(@window, @camera.last_pose().area, @area_of(call))
 }

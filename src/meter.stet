@@ -48,7 +48,7 @@ fn Meter.stretch(edit self, bar: ActorId, calls: Int, span: Span) {
 fn Meter.write_count(edit self, time: Int) {
   calls = @calls.with_noun("call", "calls")
   text = if @reused > 0 { "{calls}, {@reused.with_commas()} reused" } else { calls }
-  size = geometry.fitting_size(text, @area.width / 2, count_size)
+  size = geometry.fitting_size(text, @area.width * 45 / 100, count_size)
   width = text_width(text, size)
   area = Rect {
     x: @area.right() - width,

@@ -62,6 +62,9 @@ pub fn Panel.new(
 pub fn Panel.perform(edit self, beats: [Beat], ending: Span) {
   for beat in beats { @play(beat) }
   @report(ending.start)
+
+  // The calls that were worked out first are usually the most repeated.
+  if @run.mode is :from_scratch { @board.scroll_to_top(ending) }
   if @run.ending is :answered(_) { return }
 
   @stage.blame(@run.ending.culprits(), ending.part(0, 25))

@@ -133,3 +133,10 @@ test "a circle that ends in a skipped call turns the boxes that were drawn red" 
     expect count_painted(panel, palette.stopped) == 4
   })
 }
+
+test "a long tally ends at its top" {
+  watch("{stairs}; ways(14)", :from_scratch, 40, (panel, _) => {
+    views = panel.board.camera.moves.map(move => move.pose.area.y)
+    expect views.any(y => y > 0) and views.last() == 0
+  })
+}

@@ -8,7 +8,7 @@ import ./history { Event }
 
 const tallest_row = 44
 const shortest_row = 9
-const narrowest_tile = 3
+const narrowest_tile = 5
 
 pub data Tile { call: Call, is_reused: Bool, area: Rect }
 
@@ -16,7 +16,7 @@ pub data Tile { call: Call, is_reused: Bool, area: Rect }
 data Extent { leaves: Int, rows: Int }
 
 // The run must also have finished from scratch, or there may be too many leaves to count. Returns
-// no tiles if it went too deep to draw, and leaves out any that are too narrow to see.
+// no tiles if it went too deep to draw.
 pub fn tiles_of(events: [Event], area: Rect) -> List<Tile> {
   extents = extents_of(events)
   whole = extents[extents.size - 1]
@@ -51,10 +51,15 @@ fn extents_of(events: [Event]) -> List<Extent> {
 }
 
 fn add_tiles(edit tiles: List<Tile>, events: [Event], extents: [Extent], at: Size, area: Rect) {
-  if area.width < narrowest_tile { return }
+  if area.width == 0 { return }
   match events[at] {
     :opened(_) => panic("an answer never comes from the opening of a box")
     :reused(call, _, _) => tiles.push(Tile { call, is_reused: true, area })
+    // A call that's too narrow to divide is one sliver, which reaches as deep as its calls do.
+    :closed(box, _) if area.width < narrowest_tile => {
+      sliver = Rect { ..area, height: area.height * extents[at].rows }
+      tiles.push(Tile { call: box.call, is_reused: false, area: sliver })
+    }
     :closed(box, _) => {
       tiles.push(Tile { call: box.call, is_reused: false, area })
       var leaves = 0, x = area.x

@@ -31,3 +31,14 @@ test "a run that's too deep has no map" {
   expect tiles_for("f(0) = 1; f(n) = f(n - 1); f(9)", :from_scratch).size == 10
   expect tiles_for("f(0) = 1; f(n) = f(n - 1); f(10)", :from_scratch).is_empty()
 }
+
+test "a crowded map still reaches its last row" {
+  tiles = tiles_of(run_text("{stairs}; ways(16)", :from_scratch).events, Rect {
+    x: 0,
+    y: 0,
+    width: 600,
+    height: 160,
+  })
+
+  expect tiles.map(tile => tile.area.bottom()).max() == 160
+}

@@ -157,8 +157,8 @@ fn Panel.report(edit self, time: Int) {
     :answered(value) => @say("Finished with {labels.of_number(value)}, after {calls}", time)
     :circular(circle) =>
       @say("Stopped: {labels.of_call(circle[0].call)} depends on itself", time, palette.red)
-    :stuck(call, _) =>
-      @say("Stopped: {labels.of_call(call)} can't be worked out", time, palette.red)
+    :stuck(box, _) =>
+      @say("Stopped: {labels.of_call(box.call)} can't be worked out", time, palette.red)
     :out_of_calls => @say("Gave up after {calls}", time, palette.red)
   }
 }

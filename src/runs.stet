@@ -12,7 +12,7 @@ pub type CallLimit = Int where it >= 1
 pub type Ending =
   | answered(Integer)
   | circular(List<Box>)  // Each box needs the next, and the last needs the first.
-  | stuck(Call, Obstacle)
+  | stuck(Box, Obstacle)
   | out_of_calls
 
 // `calls` counts the calls that opened a box, and those that reused an answer.
@@ -71,7 +71,9 @@ spec fn is_true_ending(
     :answered(value) =>
       events.last() is some(last) and call_of(last) == question and answer_of(last) == value
     :circular(boxes) => is_circle(definition, boxes, events)
-    :stuck(_, _) | :out_of_calls => true
+    :stuck(box, obstacle) => is_supported(definition, box, events, events.size)
+      and history.step_of(definition, box.call, box.answers) == :stuck(obstacle)
+    :out_of_calls => true
   }
 }
 
@@ -136,7 +138,7 @@ fn Machine.advance(edit self, max_calls: Int) -> Ending? {
   step = @definition.next_step(innermost.call, innermost.answers)
   prove history.step_of(@definition, innermost.call, innermost.answers) == step
   match step {
-    :stuck(obstacle) => return :stuck(innermost.call, obstacle)
+    :stuck(obstacle) => return :stuck(innermost, obstacle)
     :gives(value) => {
       @close_box(value)
       if @open.is_empty() { return :answered(value) }
@@ -212,7 +214,7 @@ pub fn chain_of(circle: [Box]) -> List<Call> { circle.map(box => box.call) + [ci
 pub fn Ending.culprits(self) -> List<Call> {
   match self {
     :circular(circle) => circle.map(box => box.call)
-    :stuck(call, _) => [call]
+    :stuck(box, _) => [box.call]
     :answered(_) | :out_of_calls => []
   }
 }

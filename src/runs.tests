@@ -4,7 +4,7 @@ fn outcome(finished: Run) -> Text {
   match finished.ending {
     :answered(value) => value.decimal()
     :circular(circle) => chain_of(circle).map(call => call.text()).join(" ")
-    :stuck(call, _) => "stuck at {call.text()}"
+    :stuck(box, _) => "stuck at {box.call.text()}"
     :out_of_calls => "out of calls"
   }
 }

@@ -22,17 +22,17 @@ pub fn of(question: Call, both: BothRuns) -> Verdict {
       detail: "The definition is circular: {labels.of_call(circle[0].call)} depends on itself.",
       chain: runs.chain_of(circle),
     }
-    :stuck(call, :no_rule) => Verdict {
+    :stuck(box, :no_rule) => Verdict {
       headline: no_answer,
-      detail: "No rule covers {labels.of_call(call)}. Is a stopping case missing?",
+      detail: "No rule covers {labels.of_call(box.call)}. Is a stopping case missing?",
     }
-    :stuck(call, :arithmetic(error)) => Verdict {
+    :stuck(box, :arithmetic(error)) => Verdict {
       headline: if error is :too_many_digits {
         "{labels.of_call(question)} didn't finish"
       } else {
         no_answer
       },
-      detail: "{labels.of_call(call)} {error.message}.",
+      detail: "{labels.of_call(box.call)} {error.message}.",
     }
     :out_of_calls => Verdict {
       headline: "{labels.of_call(question)} didn't finish",

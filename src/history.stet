@@ -75,8 +75,6 @@ pub proof fn answers_agree(definition: Definition, a: [Event], i: Int, b: [Event
   decreases (i, j, 1, 0)
   claim answer_of(a[i]) == answer_of(b[j])
 
-  prove is_justified(definition, a, i) and is_justified(definition, b, j)
-
   if a[i] is :reused(_, _, at) {
     answers_agree(definition, a, at, b, j)
   } else if b[j] is :reused(_, _, at) {
@@ -84,8 +82,6 @@ pub proof fn answers_agree(definition: Definition, a: [Event], i: Int, b: [Event
   } else if a[i] is :closed(left, _) and b[j] is :closed(right, _) {
     shared = min(left.answers.size, right.answers.size)
     boxes_agree(definition, a, i, left, b, j, right, shared)
-    prove left.answers[..left.answers.size] == left.answers
-    prove right.answers[..right.answers.size] == right.answers
 
     // Neither box has more answers, or it would have asked for a call where the other one closed.
     prove if shared < left.answers.size {
@@ -97,11 +93,6 @@ pub proof fn answers_agree(definition: Definition, a: [Event], i: Int, b: [Event
       right.answered_at[shared] < j
         and step_of(definition, right.call, right.answers[..shared]) is some(:needs(_))
     }
-
-    prove step_of(definition, left.call, left.answers[..shared])
-      == step_of(definition, right.call, right.answers[..shared])
-    prove left.answers.size == right.answers.size
-    prove left.answers == right.answers
   }
 }
 
@@ -158,8 +149,6 @@ pub proof fn circles_have_no_answer(
   decreases j
   claim answer_of(other[j]) is none
 
-  prove is_justified(definition, other, j)
-
   if other[j] is :reused(_, _, at) {
     circles_have_no_answer(definition, boxes, events, k, other, at)
   } else if other[j] is :closed(closed, _) {
@@ -167,15 +156,12 @@ pub proof fn circles_have_no_answer(
     next = if k + 1 < boxes.size { k + 1 } else { 0 }
     shared = min(waiting.answers.size, closed.answers.size)
     boxes_agree(definition, events, events.size, waiting, other, j, closed, shared)
-    prove waiting.answers[..waiting.answers.size] == waiting.answers
-    prove closed.answers[..closed.answers.size] == closed.answers
-    prove step_of(definition, waiting.call, waiting.answers[..shared])
-      == step_of(definition, closed.call, closed.answers[..shared])
     prove if shared < waiting.answers.size {
       waiting.answered_at[shared] < events.size
         and step_of(definition, waiting.call, waiting.answers[..shared]) is some(:needs(_))
     }
 
+    // So the closed box had an answer for the circle's next call, from a still earlier event.
     prove shared < closed.answers.size
     circles_have_no_answer(definition, boxes, events, next, other, closed.answered_at[shared])
   }

@@ -50,10 +50,8 @@ pub fn run(definition: Definition, question: Call, mode: Mode, max_calls: CallLi
   var machine = Machine { definition, mode }
   machine.open_box(question)
   loop {
-    invariant machine.is_in_order()
-      and machine.is_asking(question)
-      and machine.definition == definition
-    invariant machine.calls <= max_calls and machine.mode == mode
+    // Each step keeps the record sound, and the question's own box stays open until the last.
+    invariant machine.is_in_order() and machine.is_asking(question)
 
     if machine.advance(max_calls) is some(ending) {
       return Run { mode, events: machine.events, calls: machine.calls, ending }
@@ -88,6 +86,8 @@ type Machine {
   closed_at: Map<Call, Size> = Map(),  // the table: the event at which each call was answered
 }
 
+// The record is sound so far, each open box waits for the next, and both maps point where they
+// should.
 spec fn Machine.is_in_order(self) -> Bool {
   is_sound(@definition, @events)
     and @tracks_open_calls()
@@ -108,6 +108,7 @@ spec fn Machine.tracks_open_calls(self) -> Bool {
   }
 }
 
+// A call that was ever opened is still open or is in the table, so it can't be opened again.
 spec fn Machine.tracks_opened_calls(self) -> Bool {
   history.opens_no_call_twice(@events) and every event in @events {
     if event is :opened(call) { @depths.has(call) or @closed_at.has(call) }
@@ -195,7 +196,6 @@ fn Machine.reuse(edit self, call: Call, closed_at: Size) {
 
   :closed(_, value) = @events[closed_at] else panic("the table names only boxes that closed")
   pass_back(edit @open, value, @events.size)
-  proof history.stays_sound(@definition, @events, :reused(call, value, closed_at))
   @events.push(:reused(call, value, closed_at))
   @calls += 1
 }

@@ -15,3 +15,21 @@
 4. An answer is reused only after it has been worked out, and the second run works nothing out twice.
 5. A call that depends on itself is stopped, and its chain is shown. No other call is called circular.
 6. The call counts that are shown are the calls that were really made.
+
+## Other rules that a user would notice
+- A reused answer counts as a call. The call that would close a circle is never made, so it doesn't.
+- If only the second run finishes, its answer stands, and the summary says how many calls the first
+  would have taken, or that it's at least 10^40.
+- A run also stops at a call that no rule covers, a division by zero or a negative power. 0 ^ 0 is 1,
+  and a remainder has the sign of its divisor.
+- Two rules with the same left side and the same condition are refused. So are a call in a condition,
+  brackets around a comparison, and arithmetic that's nested more than 100 deep.
+- Names are ASCII. `− × · ÷ ≤ ≥ ≠ ==`, a comma before `if`, and a closing `otherwise` are accepted.
+- A number that's longer than 15 characters loses its middle in a box, and a chain of more than 60
+  calls loses its middle in the picture. The final answer is always written in full, and the terminal
+  gets the whole chain.
+- Each run starts slowly and speeds up. After skipping ahead, its table lists only the calls that
+  appeared on the stage.
+- The closing maps are drawn only if the first run finished, and went no more than 32 calls deep.
+- A viewer that can't animate SVG shows the ending.
+- `-o` never overwrites the formula's own file.

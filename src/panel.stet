@@ -198,12 +198,7 @@ pub fn Panel.show_recap(edit self, span: Span) {
     area = tile.area.resized(max(tile.area.width - 3, 1), tile.area.height - 3)
     _ = @overlay.fade_in(:card, Pose { area, paint }, span.part(30, 100))
 
-    // A narrow tile has room for just the call's numbers.
-    size = min(area.height - 4, 15)
-    texts = [labels.of_call(tile.call), labels.of_arguments(tile.call)]
-    if size >= 8
-        and texts.first_where(text => geometry.text_width(text, size) + 4 <= area.width)
-          is some(text) {
+    if recap.label_of(tile.call, area) is some((text, size)) {
       words = Pose { area: area.resized(area.width, size), paint: palette.pen(palette.ink) }
       _ = @overlay.fade_in(:words(text), words, span.part(30, 100))
     }

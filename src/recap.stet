@@ -5,10 +5,13 @@
 import ./formula { Call }
 import ./geometry { Rect }
 import ./history { Event }
+import ./labels
 
 const tallest_row = 44
 const shortest_row = 9
 const narrowest_tile = 5
+const smallest_font = 10
+const largest_font = 15
 
 pub data Tile { call: Call, is_reused: Bool, area: Rect }
 
@@ -32,6 +35,18 @@ pub fn tiles_of(events: [Event], area: Rect) -> List<Tile> {
   })
 
   tiles
+}
+
+// Returns what to write on a tile, and in what size. A narrow one has room for just the call's
+// numbers.
+pub fn label_of(call: Call, area: Rect) -> (Text, Int)? {
+  if area.height < smallest_font + 2 { return none }
+  for text in [labels.of_call(call), labels.of_arguments(call)] {
+    size = geometry.fitting_size(text, area.width - 4, min(area.height - 2, largest_font))
+    if size >= smallest_font { return (text, size) }
+  }
+
+  none
 }
 
 fn extents_of(events: [Event]) -> List<Extent> {

@@ -1,3 +1,4 @@
+import ./parser
 import ./runs { Mode }
 import ./samples { Tangle, run_text, stairs }
 
@@ -41,4 +42,11 @@ test "a crowded map still reaches its last row" {
   })
 
   expect tiles.map(tile => tile.area.bottom()).max() == 160
+}
+
+test "a label shrinks, and then loses its name, to fit its tile" {
+  call = parser.parse("{stairs}; ways(12)").question
+  labeled = [99, 58, 40, 20].map(width => label_of(call, Rect { x: 0, y: 0, width, height: 30 }))
+  expect labeled[0] == ("ways(12)", 15) and labeled[1] == ("ways(12)", 11)
+  expect labeled[2] == ("(12)", 15) and labeled[3] is none
 }

@@ -24,6 +24,9 @@ pub fn run_both(definition: Definition, question: Call, max_calls: CallLimit) ->
   // When both runs finish, they give the same whole number.
   claim if result.first.ending is :answered(a) and result.second.ending is :answered(b) { a == b }
 
+  // It's the second run that remembers.
+  claim history.opens_no_call_twice(result.second.events)
+
   first = run(definition, question, :from_scratch, max_calls)
   second = run(definition, question, :remembering, max_calls)
   proof if first.ending is :answered(_) and second.ending is :answered(_) {

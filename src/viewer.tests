@@ -1,0 +1,176 @@
+// Plays an SVG as a browser would, so that tests can ask what's on the screen at any time. It goes
+// by the rules of SVG and SMIL, and shares no code with smil.stet. It doesn't ease a move, so only
+// the times at which one starts and ends are a browser's.
+import html { Tag }
+import ./geometry { Rect }
+
+pub data Movie { elements: List<Element>, period: Int? }
+
+data Element { tag: Tag, parent: Size?, text: Text = "", animations: List<Animation> = [] }
+
+// A `set` is an animation with one value.
+data Animation {
+  attribute: Text,
+  begin: Int,
+  end: Int,
+  repeats: Bool,
+  values: List<Text>,
+  key_times: List<F64>,
+}
+
+pub fn Movie.new(svg: Str) -> Movie {
+  var elements = List<Element>(), open = List<Size>(), period: Int? = none
+  for token in html.tokens(svg) {
+    match token {
+      :start(tag) if tag.name == "animate" or tag.name == "set" => {
+        if tag.get("id") == "show" {
+          expect tag.get("begin") == "0s;show.end"
+          period = milliseconds(attribute(tag, "dur"))
+        } else {
+          elements[open[open.size - 1]].animations.push(animation_of(tag))
+        }
+      }
+      :start(tag) => {
+        elements.push(Element { tag, parent: open.last() })
+        if not tag.is_self_closing { open.push(elements.size - 1) }
+      }
+      :end(_) => _ = open.pop()
+      :text(text) => if open.last() is some(at) { elements[at].text.add(text) }
+      :comment(_) => {}
+    }
+  }
+
+  Movie { elements, period }
+}
+
+fn attribute(tag: Tag, name: Str) -> Str { tag.get(name) else panic("{tag.name} has no {name}") }
+fn number(text: Str) -> F64 { text.to_float() else panic("{text} isn't a number") }
+fn whole(value: F64) -> Int { value.round().to_int() else panic("not a number") }
+fn milliseconds(text: Str) -> Int { whole(number(text.strip_suffix("ms") else panic("no unit"))) }
+
+fn animation_of(tag: Tag) -> Animation {
+  written = attribute(tag, "begin")
+  begin = milliseconds(written.trim_prefix("show.begin+"))
+  Animation {
+    attribute: attribute(tag, "attributename").lower_ascii(),
+    begin,
+    end: begin + milliseconds(attribute(tag, "dur")),
+    repeats: written.starts_with("show.begin+"),
+    values: (tag.get("to") else attribute(tag, "values")).split(';').map(value => "{value}"),
+    key_times: (tag.get("keytimes") else "0").split(';').map(time => number(time)),
+  }
+}
+
+// An attribute is `progress` of the way between two values.
+data Blend { from: Str, to: Str, progress: F64 = 0.0 }
+
+fn Movie.blend(self, element: Element, name: Str, time: Int) -> Blend? {
+  for animation in element.animations {
+    if animation.attribute != name { continue }
+    now = if animation.repeats and @period is some(period) { time % period } else { time }
+    if now < animation.begin or now >= animation.end { continue }
+
+    (keys, values) = (animation.key_times, animation.values)
+    fraction = F64(now - animation.begin) / F64(animation.end - animation.begin)
+    at = keys.partition_point(key => key <= fraction) - 1
+    if at == keys.size - 1 { return Blend { from: values[at], to: values[at] } }
+    progress = (fraction - keys[at]) / (keys[at + 1] - keys[at])
+    return Blend { from: values[at], to: values[at + 1], progress }
+  }
+
+  value = try element.tag.get(name)
+  Blend { from: value, to: value }
+}
+
+// A color is its red, green and blue.
+fn numbers_in(value: Str) -> List<F64> {
+  digits = value.strip_prefix("#") else return value.words().map(word => number(word))
+  digits.bytes.chunks(2).map(pair => F64(pair.parse_digits(16) else panic("not a color")))
+}
+
+fn Movie.numbers(self, element: Element, name: Str, time: Int) -> List<F64> {
+  blend = @blend(element, name, time) else return []
+  (from, to) = (numbers_in(blend.from), numbers_in(blend.to))
+  List.filled_by(from.size, at => from[at] + (to[at] - from[at]) * blend.progress)
+}
+
+fn Movie.length(self, element: Element, name: Str, time: Int) -> Int {
+  whole(@numbers(element, name, time).first() else 0.0)
+}
+
+fn Movie.color(self, element: Element, name: Str, time: Int) -> Int? {
+  [red, green, blue] = @numbers(element, name, time) else return none
+  whole(red) * 0x10000 + whole(green) * 0x100 + whole(blue)
+}
+
+fn Movie.area(self, element: Element, time: Int) -> Rect {
+  if element.tag.get("d") is some(path) {
+    curve = path.cut('m').0.replace("M", "").replace("C", " ")
+    points = curve.words().map(word => whole(number(word)))
+    (x, y) = (points[6], points[7])
+    return Rect { x, y, width: points[0] - x, height: points[1] - y }
+  }
+
+  Rect {
+    x: @length(element, "x", time),
+    y: @length(element, "y", time),
+    width: @length(element, "width", time),
+    height: @length(element, if element.tag.name == "text" { "font-size" } else { "height" }, time),
+  }
+}
+
+// An `svg` element, which shows the part `view` of its contents in `frame`.
+pub data Window { frame: Rect, view: Rect }
+
+// A `rect`, a `text` or a `path`. A text's area is the point that it's anchored at, and its font
+// size. A path's runs from its end to its start. `id` is the same at all times, and is larger for
+// what's drawn later.
+pub data Shape {
+  id: Size,
+  tag: Text,
+  class: Text,
+  text: Text,
+  area: Rect,
+  fill: Int?,
+  stroke: Int?,
+  opacity: Int,  // a percentage
+  window: Window,
+}
+
+pub fn Movie.shapes_at(self, time: Int) -> List<Shape> {
+  var shapes = List<Shape>(), windows = Map<Size, Window>()  // the window of each displayed group
+  for id, element in @elements {
+    outer = if element.parent is some(parent) { windows.get(parent) } else { none }
+    if id > 0 and outer is none { continue }
+    if @blend(element, "display", time)?.from == "none" { continue }
+
+    if element.tag.name == "svg" {
+      view = @numbers(element, "viewbox", time).map(value => whole(value))
+      windows[id] = Window {
+        frame: @area(element, time),
+        view: Rect { x: view[0], y: view[1], width: view[2], height: view[3] },
+      }
+
+      continue
+    }
+
+    window: Window = outer else panic("the picture is an svg element")
+    if element.tag.name == "g" {
+      windows[id] = window
+    } else if ["rect", "text", "path"].has(element.tag.name) {
+      shapes.push(Shape {
+        id,
+        tag: element.tag.name,
+        class: element.tag.get("class") else "",
+        text: element.text,
+        area: @area(element, time),
+        fill: @color(element, "fill", time),
+        stroke: @color(element, "stroke", time),
+        opacity: whole(100.0 * (@numbers(element, "opacity", time).first() else 1.0)),
+        window,
+      })
+    }
+  }
+
+  shapes
+}

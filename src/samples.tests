@@ -28,18 +28,22 @@ pub type Knot =
 
 pub fn later_than(n: Int, spot: Spot) -> Int { n + 1 + spot % 2 }
 
-pub fn Tangle.text(self) -> Text {
-  var text = "f(0)\nf(n) = n\n"
-  for n, knot in @knots {
-    body = match knot {
-      :constant(value) => "{value}"
-      :difference(left, right) => "f({left}) - f({right})"
-      :later(left, right) => "f({later_than(n, left)}) + 2f({later_than(n, right)})"
-      :nested(inner) => "1 + f(f({inner}) mod 6)"
-    }
+pub fn Tangle.text(self) -> Text { text_of(@knots) }
 
-    text.add("f({n}) = {body}\n")
+pub fn text_of(knots: [Knot]) -> Text {
+  var text = "f(0)\nf(n) = n\n"
+  for n in 0..knots.size { text.add("{rule_for(knots, n)}\n") }
+  text
+}
+
+pub fn rule_for(knots: [Knot], n: Int) -> Text {
+  body = match knots.get(n) {
+    none => return "f(n) = n"
+    some(:constant(value)) => "{value}"
+    some(:difference(left, right)) => "f({left}) - f({right})"
+    some(:later(left, right)) => "f({later_than(n, left)}) + 2f({later_than(n, right)})"
+    some(:nested(inner)) => "1 + f(f({inner}) mod 6)"
   }
 
-  text
+  "f({n}) = {body}"
 }

@@ -3,8 +3,8 @@ import ./parser
 import ./runs { Mode }
 import ./samples { Knot, Tangle }
 import ./screen { Screen, Side }
-import ./storyboard { Shot, Storyboard }
-import ./viewer { Movie }
+import ./storyboard { Flight, Shot, Storyboard }
+import ./viewer { Movie, Shape, Trip }
 
 // `steps` says when each run takes each of its steps.
 data Show { movie: Movie, steps: List<List<Span>> }
@@ -27,6 +27,25 @@ fn check_bar(seen: Screen, side: Side, shot: Shot, most_calls: Int) {
   expect dark.area.width == (track.area.width * (shot.calls - shot.reused)).ceil_div(most_calls)
 }
 
+fn flier(movie: Movie, trip: Trip, time: Int) -> Shape {
+  shapes = Screen(movie, time).band(0, 10_000)
+  number = screen.readable(shapes).first_where(shape => shape.id == trip.id)
+    else panic("a flying number can't be read")
+  expect screen.card_at(shapes, number) is not none
+  number
+}
+
+fn check_flight(movie: Movie, side: Side, trip: Trip, flight: Flight, step: Span) {
+  (start, end) = (flier(movie, trip, trip.span.start), flier(movie, trip, trip.span.end))
+  expect start.text == flight.number and trip.span.end <= step.end
+  (from, to) = if flight.is_reused { (side.table, side.stage) } else { (side.stage, side.table) }
+  expect Screen(movie, trip.span.start).card_under(from, start.area) == flight.from
+
+  // A new cell is still fading in when its number gets there.
+  arrival = if flight.is_reused { trip.span.end } else { step.end - 1 }
+  expect Screen(movie, arrival).card_under(to, end.area) == flight.to
+}
+
 fn check_show(knots: [Knot], max_shown: Int) {
   show = show_of(samples.text_of(knots), max_shown)
   boards = Mode.all.map(mode => Storyboard(knots, mode, max_shown))
@@ -34,6 +53,7 @@ fn check_show(knots: [Knot], max_shown: Int) {
   expect sides.map(side => side.heading.text) == ["1. From scratch", "2. Remembering answers"]
   expect sides[0].stage.right() < sides[1].stage.x and sides[0].stage.y == sides[1].stage.y
 
+  trips = show.movie.trips()
   for position, side in sides {
     (steps, shots) = (show.steps[position], boards[position].shots)
     waiting = Screen(show.movie, steps[0].start - 1).frame(side)
@@ -44,6 +64,12 @@ fn check_show(knots: [Knot], max_shown: Int) {
       seen = Screen(show.movie, steps[at].end - 1)
       expect seen.frame(side) == shot.frame
       check_bar(seen, side, shot, boards[0].calls)
+
+      flying = trips.filter(trip => steps[at].start <= trip.span.start < steps[at].end)
+      expect flying.size == if shot.flight is none { 0 } else { 1 }
+      if shot.flight is some(flight) {
+        check_flight(show.movie, side, flying[0], flight, steps[at])
+      }
     }
   }
 }

@@ -112,3 +112,11 @@ pub fn Screen.frame(self, side: Side) -> Frame {
     lit_rules: @rules_in(palette.in_use.fill),
   }
 }
+
+// Reads the topmost card at a point of the picture, in the window at `frame`.
+pub fn Screen.card_under(self, frame: Rect, point: Rect) -> Text? {
+  if not has_point(frame, point) { return none }
+  scene = @scene(frame)
+  card = try scene.last_where(shape => shape.tag == "rect" and has_point(shape.on_screen(), point))
+  texts(readable(scene).filter(text => card_at(scene, text)?.id == card.id)).join(" ")
+}

@@ -13,7 +13,10 @@ pub data Frame {
   lit_rules: List<Text>,
 }
 
-pub data Shot { frame: Frame, calls: Int, reused: Int }
+// A number that flies from the card that reads `from` to the one that reads `to`.
+pub data Flight { number: Text, from: Text, to: Text, is_reused: Bool }
+
+pub data Shot { frame: Frame, calls: Int, reused: Int, flight: Flight? = none }
 
 data Cell { times: Int, answer: Int }
 data OpenBox { n: Int, answers: List<Int> = [] }
@@ -52,6 +55,7 @@ fn Storyboard.ask(edit self, n: Int, callers: [Int], is_shown: Bool) -> Int {
     @reused += 1
     if is_shown {
       @land(known, "f({n}) is already in the table, so no box opens", none)
+      @fly(Flight { number: signed(known), from: entry(n, known), to: "f({n})", is_reused: true })
     }
 
     return known
@@ -66,8 +70,16 @@ fn Storyboard.ask(edit self, n: Int, callers: [Int], is_shown: Bool) -> Int {
   value = @work_out(n, callers, is_shown)
   _ = @open.pop()
   @land(value, "f({n}) answers {signed(value)}", n)
+  if @mode is :remembering {
+    number = signed(value)
+    @fly(Flight { number, from: number, to: entry(n, value), is_reused: false })
+  }
+
   value
 }
+
+fn Storyboard.fly(edit self, flight: Flight) { @shots[@shots.size - 1].flight = flight }
+fn entry(n: Int, answer: Int) -> Text { "f({n}) = {signed(answer)}" }
 
 fn Storyboard.skip(edit self, n: Int, callers: [Int]) -> Int {
   earlier = @calls - 1
@@ -129,7 +141,7 @@ fn OpenBox.slot(self, position: Size, argument: Str) -> Text {
 fn Storyboard.shoot(edit self, caption: Text, row: Text, lit: Int?) {
   table = @cells.map((n, cell) => match @mode {
     :from_scratch => "f({n}) ×{cell.times.with_commas()}"
-    :remembering => "f({n}) = {signed(cell.answer)}"
+    :remembering => entry(n, cell.answer)
   })
 
   frame = Frame {

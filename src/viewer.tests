@@ -2,7 +2,7 @@
 // by the rules of SVG and SMIL, and shares no code with smil.stet. It doesn't ease a move, so only
 // the times at which one starts and ends are a browser's.
 import html { Tag }
-import ./geometry { Rect }
+import ./geometry { Rect, Span }
 
 pub data Movie { elements: List<Element>, period: Int? }
 
@@ -135,6 +135,32 @@ pub data Shape {
   stroke: Int?,
   opacity: Int,  // a percentage
   window: Window,
+}
+
+// Says where on the picture a shape is seen.
+pub fn Shape.on_screen(self) -> Rect {
+  (frame, view) = (@window.frame, @window.view)
+  Rect {
+    x: frame.x + (@area.x - view.x) * frame.width / view.width,
+    y: frame.y + (@area.y - view.y) * frame.height / view.height,
+    width: @area.width * frame.width / view.width,
+    height: @area.height * frame.height / view.height,
+  }
+}
+
+pub data Trip { id: Size, span: Span }
+
+// Lists the texts that travel up or down the picture itself, and not inside a window.
+pub fn Movie.trips(self) -> List<Trip> {
+  var trips = List<Trip>()
+  for id, element in @elements {
+    if element.tag.name != "text" or @elements[element.parent else 0].parent != 0 { continue }
+    if element.animations.first_where(animation => animation.attribute == "y") is some(move) {
+      trips.push(Trip { id, span: Span { start: move.begin, end: move.end } })
+    }
+  }
+
+  trips
 }
 
 pub fn Movie.shapes_at(self, time: Int) -> List<Shape> {

@@ -9,11 +9,13 @@ import ./viewer { Movie, Shape, Trip }
 // `steps` says when each run takes each of its steps.
 data Show { movie: Movie, steps: List<List<Span>> }
 
-fn show_of(text: Str, max_shown: Int, max_calls: Int = 10_000) -> Show {
+const long_after = 10_000_000
+
+fn show_of(text: Str, max_shown: Int, playback: Playback = Playback {}) -> Show {
   typed = parser.parse(text)
   definition = Definition { rules: typed.rules, max_digits: 100 }
-  both = runs.run_both(definition, typed.question, max_calls)
-  svg = draw(typed, definition, both, verdict.of(typed.question, both), max_shown, Playback {})
+  both = runs.run_both(definition, typed.question, 2000)
+  svg = draw(typed, definition, both, verdict.of(typed.question, both), max_shown, playback)
   first = story.beats_of(definition, both.first, max_shown, opening_pause)
   second = story.beats_of(definition, both.second, max_shown, ending_after(first).end)
   Show { movie: Movie(svg), steps: [first.map(beat => beat.span), second.map(beat => beat.span)] }
@@ -46,12 +48,85 @@ fn check_flight(movie: Movie, side: Side, trip: Trip, flight: Flight, step: Span
   expect Screen(movie, arrival).card_under(to, end.area) == flight.to
 }
 
+// The most calls that a Tangle can make. A map of many more leaves out those that are too narrow.
+const most_in_a_tangle = 127
+
+fn check_map(seen: Screen, side: Side, board: Storyboard, has_every_call: Bool) {
+  map = seen.map(side)
+  cards = map.filter(shape => shape.tag == "rect")
+  (cover, tiles) = (cards[0], cards[1..])
+  expect tiles.all(tile => screen.encloses(cover.area, tile.area))
+  expect screen.texts(screen.readable(map)).first() == "f(0)"
+  if not has_every_call { return }
+
+  rows = Set.of(tiles.map(tile => tile.area.y)).keys().sorted()
+  expect tiles.map(tile => (rows.find(tile.area.y) else -1, tile.fill == palette.remembered.fill))
+    == board.branches.map(branch => (branch.depth, branch.is_reused))
+  for label in screen.readable(map) {
+    at = tiles.find_where(tile => screen.has_point(tile.area, label.area)) else panic("no tile")
+    expect label.text.trim_prefix("f") == "({board.branches[at].n})"
+  }
+}
+
+fn check_circle(seen: Screen, side: Side, board: Storyboard) {
+  chain = board.chain.map(n => "f({n})")
+  expect seen.caption(side) == "Stopped: {chain[0]} depends on itself"
+  expect seen.map(side).is_empty()
+  titles = seen.titles(side)
+  expect screen.texts(titles) == board.shots[board.shots.size - 1].frame.boxes
+  expect seen.boxes(side).map(box => box.fill == palette.stopped.fill)
+    == titles.map(title => chain.has(title.text))
+
+  // An arrow leads from the call that repeats to the title of its box.
+  scene = seen.scene(side.stage)
+  arrows = scene.filter(shape => shape.class == "arrow").map(shape => shape.area)
+  expect arrows.size == if board.ends_in_a_skip { 0 } else { 1 }
+  for arrow in arrows {
+    start = Rect { ..arrow, x: arrow.right(), y: arrow.bottom() }
+    chip = scene.last_where(card => card.tag == "rect" and screen.has_point(card.area, start))
+    expect chip?.fill == palette.culprit.fill
+    on_chip = screen.readable(scene).filter(text => screen.card_at(scene, text)?.id == chip?.id)
+    expect screen.texts(on_chip) == [chain[0]]
+    expect titles.first_where(title => title.area.y == arrow.y)?.text == chain[0]
+    view = scene[0].window.view
+    expect screen.has_point(view, arrow) and screen.has_point(view, start)
+  }
+}
+
+fn check_ending(seen: Screen, knots: [Knot], boards: [Storyboard]) {
+  for position, side in seen.sides() {
+    board = boards[position]
+    (last, frame) = (board.shots[board.shots.size - 1].frame, seen.frame(side))
+    expect (frame.counter, frame.table) == (last.counter, last.table)
+    if board.answer is some(answer) {
+      calls = board.calls.with_noun("call", "calls")
+      expect frame.caption == "Finished with {storyboard.signed(answer)}, after {calls}"
+      check_map(seen, side, board, has_every_call: boards[0].calls <= most_in_a_tangle)
+    } else {
+      check_circle(seen, side, board)
+    }
+  }
+
+  (chain, footer) = (boards[0].chain, seen.footer().filter(text => text != "→"))
+  headline = if boards[0].answer is some(answer) { "f(0) = {answer}" } else { "f(0) has no answer" }
+  expect footer[0] == headline and footer[2..] == chain.map(n => "f({n})")
+  expect footer[1].starts_with(
+    if chain.is_empty() { "Both runs agree" } else { "The definition is circular" }
+  )
+  expect seen.footer().count(text => text == "→") == max(chain.size - 1, 0)
+  expect Set.of(seen.rules_in(palette.stopped.fill))
+    == Set.of(chain.map(n => samples.rule_for(knots, n)))
+  expect seen.band(0, Int.max_value()).all(shape => screen.encloses(shape.window.view, shape.area))
+}
+
 fn check_show(knots: [Knot], max_shown: Int) {
   show = show_of(samples.text_of(knots), max_shown)
   boards = Mode.all.map(mode => Storyboard(knots, mode, max_shown))
   sides = Screen(show.movie, 0).sides()
   expect sides.map(side => side.heading.text) == ["1. From scratch", "2. Remembering answers"]
   expect sides[0].stage.right() < sides[1].stage.x and sides[0].stage.y == sides[1].stage.y
+
+  check_ending(Screen(show.movie, long_after), knots, boards)
 
   trips = show.movie.trips()
   for position, side in sides {
@@ -76,7 +151,7 @@ fn check_show(knots: [Knot], max_shown: Int) {
 
 type ShownLimit = Int where 1 <= it <= 16
 
-test "after every step, each side shows what plain recursion has done" (
+test "after every step, and at the end, each side shows what plain recursion has done" (
   tangle: Tangle,
   max_shown: ShownLimit,
 ) {
@@ -95,8 +170,51 @@ test "so it does with negative answers, reused ones and skipped calls" {
   check_show(knots, each(1, 4, 200))
 }
 
+test "so it does with a circle that's inside other boxes" {
+  knots: List<Knot> = [:later(0, 1), :difference(4, 2), :nested(4), :nested(1), :constant(3)]
+  check_show(knots, each(1, 5, 200))
+}
+
 test "so it does when boxes nest deeply" {
   check_show(List.filled_by(36, n => if n % 2 == 0 { Knot.later(1, 0) } else { :constant(3) }), 200)
 }
 
 test "so it does when the tables scroll" { check_show(List.filled(14, Knot.later(0, 1)), 30) }
+
+fn ending_of(text: Str) -> Screen { Screen(show_of(text, 6).movie, long_after) }
+fn captions(seen: Screen) -> List<Text> { seen.sides().map(side => seen.caption(side)) }
+
+test "if only the second run finishes, its answer stands, and there are no maps" {
+  seen = ending_of("{samples.stairs}; ways(30)")
+  expect captions(seen) == ["Gave up after 2,000 calls", "Finished with 1346269, after 59 calls"]
+  expect seen.footer()
+    == ["ways(30) = 1346269", "Remembering took 59 calls. From scratch it would take 2,692,537."]
+  expect seen.sides().all(side => seen.map(side).is_empty())
+}
+
+test "only the call that can't be worked out, and its rule, turn red" {
+  seen = ending_of("f(n) = 1 + g(n - 1); g(n) = 6 / n; f(1)")
+  expect captions(seen) == List.filled(2, "Stopped: g(0) can't be worked out")
+  expect seen.footer() == ["f(1) has no answer", "g(0) divides by zero."]
+  expect seen.rules_in(palette.stopped.fill) == ["g(n) = 6 / n"]
+  for side in seen.sides() {
+    expect seen.boxes(side).map(box => box.fill == palette.stopped.fill) == [false, true]
+  }
+}
+
+test "a circle that's too long for an arrow still has its chain shown" {
+  seen = Screen(show_of("f(n) = f((n + 1) mod 20); f(0)", 200).movie, long_after)
+  expect seen.footer()[2..].filter(text => text != "→") == List.filled_by(21, n => "f({n % 20})")
+  for side in seen.sides() { expect seen.row(side) == "f(0)" }
+}
+
+test "a loop plays all of the animation, rests on the ending, and then plays it again" {
+  text = "{samples.stairs}; ways(3)"
+  (once, looped) =
+    (show_of(text, 200).movie, show_of(text, 200, Playback { is_looping: true }).movie)
+  period = looped.period else panic("the loop has no clock")
+  expect once.shapes_at(period - 5000) == once.shapes_at(long_after)
+  for time in 0..period by 700 {
+    expect looped.shapes_at(period + time) == once.shapes_at(time)
+  }
+}

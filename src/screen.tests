@@ -120,3 +120,12 @@ pub fn Screen.card_under(self, frame: Rect, point: Rect) -> Text? {
   card = try scene.last_where(shape => shape.tag == "rect" and has_point(shape.on_screen(), point))
   texts(readable(scene).filter(text => card_at(scene, text)?.id == card.id)).join(" ")
 }
+
+pub fn Screen.footer(self) -> List<Text> {
+  texts(readable(@band(@sides()[0].table.bottom(), Int.max_value())))
+}
+
+// Lists the cards and labels that are drawn over a stage.
+pub fn Screen.map(self, side: Side) -> List<Shape> {
+  @part(side, side.stage.y + 1, side.stage.bottom())
+}

@@ -18,6 +18,9 @@ pub data Flight { number: Text, from: Text, to: Text, is_reused: Bool }
 
 pub data Shot { frame: Frame, calls: Int, reused: Int, flight: Flight? = none }
 
+// A call that was made, and how many calls it's inside.
+pub data Branch { n: Int, depth: Int, is_reused: Bool }
+
 data Cell { times: Int, answer: Int }
 data OpenBox { n: Int, answers: List<Int> = [] }
 type Circle { chain: List<Int> }
@@ -33,11 +36,19 @@ pub type Storyboard {
   reused: Int = 0,
   pub readonly calls: Int = 0,
   pub readonly shots: List<Shot> = [],
+  pub readonly branches: List<Branch> = [],
+  pub readonly answer: Int? = none,
+  pub readonly chain: List<Int> = [],  // If there's no answer, this is the circle.
+  pub readonly ends_in_a_skip: Bool = false,
 }
 
 pub fn Storyboard.new(knots: [Knot], mode: Mode, max_shown: Int) -> Storyboard {
   var board = Storyboard { knots, mode, max_shown }
-  _ = board.ask(0, [], is_shown: true) catch _ { 0 }
+  _ = {
+    board.answer = board.ask(0, [], is_shown: true)
+  } catch circle {
+    board.chain = circle.chain
+  }
 
   // The table lists only the calls that appear on the stage.
   seen = board.seen
@@ -50,6 +61,12 @@ pub fn signed(number: Int) -> Text { "{number}".replace("-", "−") }
 fn Storyboard.ask(edit self, n: Int, callers: [Int], is_shown: Bool) -> Int {
   if callers.find(n) is some(first) { fail Circle { chain: callers[first..] + [n] } }
   @calls += 1
+  @branches.push(Branch {
+    n,
+    depth: callers.size,
+    is_reused: @mode is :remembering and @cells.has(n),
+  })
+
   if is_shown { @seen.add("f({n})") }
   if @mode is :remembering and @cells.get(n)?.answer is some(known) {
     @reused += 1
@@ -85,6 +102,7 @@ fn Storyboard.skip(edit self, n: Int, callers: [Int]) -> Int {
   earlier = @calls - 1
   value = @work_out(n, callers, is_shown: false) catch circle {
     @shoot(skipping(@calls - earlier, n), @row(n), none)
+    @ends_in_a_skip = true
     fail circle
   }
 

@@ -18,10 +18,18 @@ pub table ArithmeticError | message: Str {
   too_many_digits         | "makes a number with more digits than --max-digits allows"
 }
 
+pub type DigitLimit = Int where 1 <= it <= 1_000_000_000
+
 // Fails if the result would have more than `max_digits` digits, so that a formula such as
 // f(n) = f(n - 1) ^ 2 can't fill the memory.
-pub fn Operator.apply(self, left: Integer, right: Integer, max_digits: Size) -> Integer {
-  claim if succeeds { is_exact(self, left.value(), right.value(), result.value()) }
+pub fn Operator.apply(self, left: Integer, right: Integer, max_digits: DigitLimit) -> Integer {
+  claim if succeeds {
+    result.value() == exact(self, left.value(), right.value(), max_digits)
+  }
+
+  claim if fails error {
+    exact(self, left.value(), right.value(), max_digits) fails error
+  }
 
   value = match self {
     :add => left.add(right)
@@ -38,28 +46,49 @@ pub fn Operator.apply(self, left: Integer, right: Integer, max_digits: Size) -> 
   value
 }
 
-spec fn is_exact(operator: Operator, left: Int, right: Int, value: Int) -> Bool {
-  match operator {
-    :add => value == left + right
-    :subtract => value == left - right
-    :multiply => value == left * right
-    :divide => right != 0 and value == left.floor_div(right)
-    :remainder => right != 0 and value == left.floor_mod(right)
-    :power => right >= 0 and value == big.power(left, right)
-    :min => value == min(left, right)
-    :max => value == max(left, right)
+// What an operator gives on paper, or why it gives nothing.
+pub spec fn exact(operator: Operator, left: Int, right: Int, max_digits: Int) -> Int
+    fails ArithmeticError {
+  if operator is :divide | :remainder and right == 0 { fail :division_by_zero }
+  if operator is :power and right < 0 { fail :negative_power }
+  value = match operator {
+    :add => left + right
+    :subtract => left - right
+    :multiply => left * right
+    :divide => left.floor_div(right)
+    :remainder => left.floor_mod(right)
+    :power => big.power(left, right)
+    :min => min(left, right)
+    :max => max(left, right)
   }
+
+  if is_too_long(value, max_digits) { fail :too_many_digits }
+  value
 }
 
+spec fn is_too_long(value: Int, digits: Int) -> Bool { value.abs() >= big.power(10, digits) }
+
 fn divide(left: Integer, right: Integer) -> big.Division {
+  claim fails == (right.value() == 0)
+  claim if fails error { error is :division_by_zero }
+  claim if succeeds {
+    result.quotient.value() == left.value().floor_div(right.value())
+      and result.remainder.value() == left.value().floor_mod(right.value())
+  }
+
   left.div_rem_floor(right) else fail ArithmeticError.division_by_zero
 }
 
-fn raise(base: Integer, exponent: Integer, max_digits: Size) -> Integer {
-  claim if succeeds {
-    is_exact(:power, base.value(), exponent.value(), result.value())
+fn raise(base: Integer, exponent: Integer, max_digits: DigitLimit) -> Integer {
+  spec power = big.power(base.value(), exponent.value())
+  claim if succeeds { exponent.value() >= 0 and result.value() == power }
+  claim if fails error {
+    exact(:power, base.value(), exponent.value(), max_digits) fails error
   }
 
+  proof exponent.equals_by_value(Integer.from_int(0))
+  proof exponent.magnitude.equals_by_value(big.Nat.from_u64(0))
+  prove exponent.negative == (exponent.value() < 0)
   if exponent.negative { fail ArithmeticError.negative_power }
   if exponent.is_zero() { return Integer.from_int(1) }
 
@@ -71,6 +100,7 @@ fn raise(base: Integer, exponent: Integer, max_digits: Size) -> Integer {
   }
 
   // A digit holds less than 4 bits, so this refuses a hopeless power before any work is done on it.
+  proof powers_grow(base.value(), exponent.value(), bits - 1, max_digits)
   times = exponent.to_int() else fail ArithmeticError.too_many_digits
   if i128(bits - 1) * times > 4 * max_digits { fail ArithmeticError.too_many_digits }
   base.pow(Size.of(times) else fail ArithmeticError.too_many_digits)
@@ -84,7 +114,51 @@ proof fn small_powers(base: Int, exponent: Int) {
   if exponent > 1 { small_powers(base, exponent - 1) }
 }
 
+proof fn powers_grow(base: Int, exponent: Int, bits: Int, digits: Int) {
+  require bits >= 0, base.abs() >= big.power(2, bits), exponent >= 0, digits >= 0
+  claim if bits * exponent >= 4 * digits { is_too_long(big.power(base, exponent), digits) }
+
+  power_is_at_least(base, exponent, bits)
+  digits_hold_3_to_4_bits(digits)
+  if bits * exponent >= 4 * digits { big.power_of_two_is_monotonic(4 * digits, bits * exponent) }
+}
+
+proof fn power_is_at_least(base: Int, exponent: Int, bits: Int) {
+  require bits >= 0, base.abs() >= big.power(2, bits), exponent >= 0
+  decreases exponent
+  claim big.power(base, exponent).abs() >= big.power(2, bits * exponent)
+
+  if exponent > 0 {
+    power_is_at_least(base, exponent - 1, bits)
+    big.exponents_add(2, bits, bits * (exponent - 1))
+  }
+}
+
+proof fn digits_hold_3_to_4_bits(digits: Int) {
+  require digits >= 0
+  decreases digits
+  claim big.power(2, 3 * digits) <= big.power(10, digits) <= big.power(2, 4 * digits)
+
+  if digits > 0 {
+    digits_hold_3_to_4_bits(digits - 1)
+    prove big.power(2, 3 * digits) == 8 * big.power(2, 3 * digits - 3) by {
+      unfold big.power(2, 3 * digits) 3
+    }
+
+    prove big.power(2, 4 * digits) == 16 * big.power(2, 4 * digits - 4) by {
+      unfold big.power(2, 4 * digits) 4
+    }
+  }
+}
+
 fn has_more_digits(number: Integer, digits: Size) -> Bool {
+  claim result == is_too_long(number.value(), digits) by {
+    digits_hold_3_to_4_bits(digits)
+    if number.magnitude.bit_length() <= 3 * digits {
+      big.power_of_two_is_monotonic(number.magnitude.bit_length(), 3 * digits)
+    }
+  }
+
   // A digit holds more than 3 bits, which settles nearly every case without making a power of ten.
   number.magnitude.bit_length() > 3 * digits
     and number.magnitude.compare(big.Nat.from_u64(10).pow(digits)) >= 0

@@ -1,4 +1,4 @@
-fn calculate(left: Str, operator: Operator, right: Str, max_digits: Size = 100) -> Text {
+fn calculate(left: Str, operator: Operator, right: Str, max_digits: DigitLimit = 100) -> Text {
   operator.apply(whole(left), whole(right), max_digits).decimal()
 }
 

@@ -1,10 +1,10 @@
 // Works on one call at a time. It never follows a call: it says which one it needs answered next.
 import big { Integer }
-import ./arithmetic { ArithmeticError }
+import ./arithmetic { ArithmeticError, DigitLimit }
 import ./formula { Call, Comparison, Condition, Pattern, Rule, Term }
 
 // All that a call's answer can depend on.
-pub data Definition { rules: List<Rule>, max_digits: Size }
+pub data Definition { rules: List<Rule>, max_digits: DigitLimit }
 
 pub type Step = needs(Call) | gives(Integer) | stuck(Obstacle)
 pub type Obstacle = no_rule | arithmetic(ArithmeticError)
@@ -92,7 +92,7 @@ pub fn Definition.plain_value(self, term: Term, call: Call) -> Integer {
 
 // `answers` has those that haven't been used yet. Calls use them from left to right, and a call in
 // the arguments of another comes before it.
-data Scope { arguments: [Integer], answers: [Integer], max_digits: Size }
+data Scope { arguments: [Integer], answers: [Integer], max_digits: DigitLimit }
 
 fn Scope.value(edit self, term: Term) -> Integer {
   match term {

@@ -1,6 +1,7 @@
 // The command: reads a formula, runs it twice, writes the animation, and says how the runs went.
 import cli
 import io
+import ./arithmetic { DigitLimit }
 import ./evaluate { Definition }
 import ./parser
 import ./picture
@@ -26,7 +27,6 @@ data Options {
 }
 
 type ShownLimit = Int where it >= 1
-type DigitLimit = Int where 1 <= it <= 1_000_000_000
 
 Options is cli.Cli {
   file as "FILE", out as "-o --out", ask as "--ask CALL", is_looping as "--loop"

@@ -2,6 +2,8 @@
 import big { Integer }
 import ./arithmetic { ArithmeticError, DigitLimit }
 import ./formula { Call, Comparison, Condition, Pattern, Rule, Term }
+import ./lockstep { work_of }
+import ./meaning { Place }
 
 // All that a call's answer can depend on.
 pub data Definition { rules: List<Rule>, max_digits: DigitLimit }
@@ -29,7 +31,7 @@ type NoRule {}
 
 fn Definition.answer(self, call: Call, answers: [Integer]) -> Step {
   rule = @rules[@find_rule(call) else fail NoRule {}]
-  var scope = Scope { arguments: call.arguments, answers, max_digits: @max_digits }
+  var scope = Scope { definition: self, arguments: call.arguments, answers }
   :gives(scope.value(rule.body))
 }
 
@@ -86,37 +88,96 @@ fn Definition.is_true(self, comparison: Comparison, call: Call) -> Bool {
 
 // Works out a part of `call`'s rule that makes no calls.
 pub fn Definition.plain_value(self, term: Term, call: Call) -> Integer {
-  var scope = Scope { arguments: call.arguments, answers: [], max_digits: @max_digits }
+  var scope = Scope { definition: self, arguments: call.arguments, answers: [] }
   scope.value(term) catch Unanswered(_) { panic("the term makes a call") }
 }
 
 // `answers` has those that haven't been used yet. Calls use them from left to right, and a call in
 // the arguments of another comes before it.
-data Scope { arguments: [Integer], answers: [Integer], max_digits: DigitLimit }
+data Scope { definition: read Definition, arguments: [Integer], answers: [Integer] }
+
+spec fn Scope.place(self, depth: Size) -> Place {
+  Place { definition: @definition, arguments: meaning.values_of(@arguments), depth }
+}
 
 fn Scope.value(edit self, term: Term) -> Integer {
+  spec start = old self
+  claim @definition == start.definition and @arguments == start.arguments
+  claim if succeeds {
+    every depth: Size {
+      work_of(start.place(depth), term).leaves(start.answers, lockstep.finished(result), @answers)
+    }
+  }
+
+  claim if fails Unanswered(next) {
+    every depth: Size {
+      work_of(start.place(depth), term)
+        .waits_for(start.answers, meaning.of(start.definition, next.call, depth))
+    }
+  }
+
+  claim if fails ArithmeticError(error) {
+    every depth: Size {
+      work_of(start.place(depth), term).ends_as(start.answers, :stuck(:arithmetic(error)))
+    }
+  }
+
   match term {
     :number(number) => number
     :argument(position) => @arguments[position]
     :negated(inner) => @value(inner).neg()
     :bracketed(inner) => @value(inner)
     :call(name, terms) => {
-      arguments = terms.map(argument => @value(argument))
+      var arguments = List<Integer>()
+      for next, argument in terms {
+        invariant @definition == start.definition and @arguments == start.arguments
+        invariant every depth: Size {
+          work_of(start.place(depth), term).leaves(
+            start.answers,
+            lockstep.rest_of_call(start.place(depth), name, arguments, terms, next),
+            @answers,
+          )
+        }
+
+        arguments.push(@value(argument))
+      }
+
       answer: Integer = @answers.first() else fail Unanswered { call: Call { name, arguments } }
       @answers = @answers[1..]
       answer
     }
     :chain(first, links) => {
       var total = @value(first)
-      for link in links {
-        total = link.operator.apply(total, @value(link.operand), @max_digits)
+      for next, link in links {
+        invariant @definition == start.definition and @arguments == start.arguments
+        invariant every depth: Size {
+          work_of(start.place(depth), term).leaves(
+            start.answers,
+            lockstep.rest_of_chain(start.place(depth), total, links, next),
+            @answers,
+          )
+        }
+
+        total = link.operator.apply(total, @value(link.operand), @definition.max_digits)
       }
 
       total
     }
     :extreme(operator, first, others) => {
       var best = @value(first)
-      for other in others { best = operator.apply(best, @value(other), @max_digits) }
+      for next, other in others {
+        invariant @definition == start.definition and @arguments == start.arguments
+        invariant every depth: Size {
+          work_of(start.place(depth), term).leaves(
+            start.answers,
+            lockstep.rest_of_extreme(start.place(depth), best, operator, others, next),
+            @answers,
+          )
+        }
+
+        best = operator.apply(best, @value(other), @definition.max_digits)
+      }
+
       best
     }
   }

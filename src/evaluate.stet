@@ -17,6 +17,8 @@ type Rank = only_numbers | special | general
 
 // Says what `call` does next, once the first calls in its rule have given these `answers`.
 pub fn Definition.next_step(self, call: Call, answers: [Integer]) -> Step {
+  claim every depth: Size { lockstep.is_right(self, call, answers, result, depth) }
+
   @answer(call, answers) catch e {
     match e {
       Unanswered(unanswered) => :needs(unanswered.call)
@@ -38,8 +40,20 @@ fn Definition.answer(self, call: Call, answers: [Integer]) -> Step {
 // Returns the position of the rule that applies to `call`. Fails if a condition can't be worked
 // out.
 pub fn Definition.find_rule(self, call: Call) -> Size? {
-  for rank in Rank.all {
+  spec arguments = meaning.values_of(call.arguments)
+  spec choice = meaning.rule_for(self, call.name, arguments)
+  claim if succeeds {
+    if result is some(position) { choice == :rule(position) } else { choice is :nothing }
+  }
+
+  claim if fails error { choice == :undecided(:stuck(:arithmetic(error))) }
+
+  for round, rank in Rank.all {
+    invariant choice == meaning.rule_from(self, call.name, arguments, round, 0)
+
     for position, rule in @rules {
+      invariant choice == meaning.rule_from(self, call.name, arguments, round, position)
+
       if rank_of(rule) != rank or not matches(rule, call) { continue }
       condition = rule.condition else return position
       if @holds(condition, call) { return position }
@@ -50,14 +64,23 @@ pub fn Definition.find_rule(self, call: Call) -> Size? {
 }
 
 fn rank_of(rule: Rule) -> Rank {
+  claim Int(result) == meaning.round_of(rule)
+
   if rule.patterns.all(pattern => pattern is :exactly(_)) { return :only_numbers }
   is_general = rule.condition is none and rule.patterns.all(pattern => pattern is :anything)
   if is_general { :general } else { :special }
 }
 
 fn matches(rule: Rule, call: Call) -> Bool {
+  claim result == meaning.fits(rule, call.name, meaning.values_of(call.arguments))
+
   if rule.name != call.name or rule.patterns.size != call.arguments.size { return false }
   for position, pattern in rule.patterns {
+    proof if pattern is :exactly(number) { call.arguments[position].equals_by_value(number) }
+    proof if pattern is :same_as(earlier) and earlier < call.arguments.size {
+      call.arguments[position].equals_by_value(call.arguments[earlier])
+    }
+
     fits = match pattern {
       :exactly(number) => call.arguments[position] == number
       :anything => true
@@ -71,7 +94,37 @@ fn matches(rule: Rule, call: Call) -> Bool {
 }
 
 fn Definition.holds(self, condition: Condition, call: Call) -> Bool {
-  condition.alternatives.any(comparisons => comparisons.all(each_one => @is_true(each_one, call)))
+  spec truth = meaning.any_holds(@place(call), condition.alternatives, 0)
+  claim if succeeds {
+    truth == if result { :yes } else { :no }
+  }
+
+  claim if fails error { truth == :undecided(:stuck(:arithmetic(error))) }
+
+  for next, comparisons in condition.alternatives {
+    invariant truth == meaning.any_holds(@place(call), condition.alternatives, next)
+
+    if @are_true(comparisons, call) { return true }
+  }
+
+  false
+}
+
+fn Definition.are_true(self, comparisons: [Comparison], call: Call) -> Bool {
+  spec truth = meaning.all_hold(@place(call), comparisons, 0)
+  claim if succeeds {
+    truth == if result { :yes } else { :no }
+  }
+
+  claim if fails error { truth == :undecided(:stuck(:arithmetic(error))) }
+
+  for next, comparison in comparisons {
+    invariant truth == meaning.all_hold(@place(call), comparisons, next)
+
+    if not @is_true(comparison, call) { return false }
+  }
+
+  true
 }
 
 fn Definition.is_true(self, comparison: Comparison, call: Call) -> Bool {
@@ -88,8 +141,16 @@ fn Definition.is_true(self, comparison: Comparison, call: Call) -> Bool {
 
 // Works out a part of `call`'s rule that makes no calls.
 pub fn Definition.plain_value(self, term: Term, call: Call) -> Integer {
+  spec outcome = meaning.of_term(@place(call), term)
+  claim if succeeds { outcome == :value(result.value()) }
+  claim if fails error { outcome == :stuck(:arithmetic(error)) }
+
   var scope = Scope { definition: self, arguments: call.arguments, answers: [] }
   scope.value(term) catch Unanswered(_) { panic("the term makes a call") }
+}
+
+spec fn Definition.place(self, call: Call) -> Place {
+  Place { definition: self, arguments: meaning.values_of(call.arguments), depth: 0 }
 }
 
 // `answers` has those that haven't been used yet. Calls use them from left to right, and a call in

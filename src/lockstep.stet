@@ -2,7 +2,8 @@
 // plain recursion makes the calls itself, so this says when the two are the same.
 import big { Integer }
 import ./arithmetic { Operator }
-import ./formula { Link, Term }
+import ./evaluate { Definition, Step }
+import ./formula { Call, Link, Term }
 import ./meaning { Outcome, Place }
 
 // Lists how each call in a term turns out, in the order that they're made.
@@ -116,4 +117,33 @@ pub spec fn Work.waits_for(self, answers: [Integer], needed: Outcome) -> Bool {
 
 pub spec fn Work.ends_as(self, answers: [Integer], outcome: Outcome) -> Bool {
   not agree(answers, @calls) or @outcome == outcome
+}
+
+// The work in a call's rule, whose own calls may nest `depth` deep.
+pub spec fn work_in(definition: Definition, call: Call, depth: Size) -> Work {
+  arguments = meaning.values_of(call.arguments)
+  calls = match meaning.rule_for(definition, call.name, arguments) {
+    :rule(position) =>
+      calls_in(Place { definition, arguments, depth }, definition.rules[position].body)
+    :nothing | :undecided(_) => []
+  }
+
+  Work { calls, outcome: meaning.of(definition, call, depth + 1) }
+}
+
+// Plain recursion takes this `step` too, once its first calls have given these `answers`.
+pub spec fn is_right(
+  definition: Definition,
+  call: Call,
+  answers: [Integer],
+  step: Step,
+  depth: Size,
+) -> Bool {
+  work = work_in(definition, call, depth)
+  match step {
+    :needs(next) => work.waits_for(answers, meaning.of(definition, next, depth))
+    :gives(value) => work.ends_as(answers, :value(value.value()))
+      and (answers.size >= work.calls.size or not agree(answers, work.calls))
+    :stuck(obstacle) => work.ends_as(answers, :stuck(obstacle))
+  }
 }

@@ -167,26 +167,65 @@ pub proof fn circles_have_no_answer(
   }
 }
 
-// The calls whose boxes are still open after these events, from the outermost.
-pub spec fn open_calls(events: [Event]) -> [Call] {
-  last = events.last() else return []
-  before = open_calls(events[..events.size - 1])
-  match last {
-    :opened(call) => before + [call]
-    :closed(_, _) => before[..max(before.size - 1, 0)]
-    :reused(_, _, _) => before
+// The boxes that are still open after these events, from the outermost.
+pub spec fn open_boxes(events: [Event]) -> [Box] {
+  claim result.size <= events.size
+  claim every box in result { box.answers.size == box.answered_at.size <= events.size }
+
+  if events.size == 0 or events.size > Size.max_items() { return [] }
+  now = events.size - 1
+  before = open_boxes(events[..now])
+  match events[now] {
+    :opened(call) => before + [Box { call }]
+    :closed(_, value) => with_answer(before[..max(before.size - 1, 0)], value, now)
+    :reused(_, value, _) => with_answer(before, value, now)
   }
 }
 
-// Only the innermost box ever closes, and no call is opened inside itself.
-pub spec fn is_nested(events: [Event]) -> Bool {
-  last = events.last() else return true
-  before = events[..events.size - 1]
-  is_nested(before) and match last {
-    :opened(call) => not open_calls(before).has(call)
-    :closed(box, _) => open_calls(before).last() == box.call
-    :reused(_, _, _) => true
+// Gives an answer to the innermost box.
+pub spec fn with_answer(open: [Box], value: Integer, now: Size) -> [Box] {
+  require every box in open { box.answers.size == box.answered_at.size < Size.max_items() }
+
+  box = open.last() else return []
+  answered = Box { ..box, answers: box.answers + [value], answered_at: box.answered_at + [now] }
+  open[..open.size - 1] + [answered]
+}
+
+pub spec fn is_open(open: [Box], call: Call) -> Bool {
+  any box in open { box.call == call }
+}
+
+// Only the innermost box ever closes. A call is made only if that box needs it next, and never
+// inside itself.
+pub spec fn is_next(definition: Definition, before: [Event], event: Event) -> Bool {
+  open = open_boxes(before)
+  innermost = open.last() else return before.size == 0 and event is :opened(_)
+  match event {
+    :opened(call) | :reused(call, _, _) =>
+      is_waiting_for(definition, innermost, call) and not is_open(open, call)
+    :closed(box, _) => box == innermost
   }
+}
+
+pub spec fn is_nested(definition: Definition, events: [Event]) -> Bool {
+  every now in 0..events.size { is_next(definition, events[..now], events[now]) }
+}
+
+pub proof fn stays_nested(definition: Definition, events: [Event], event: Event) {
+  require is_nested(definition, events), is_next(definition, events, event)
+  claim is_nested(definition, events + [event])
+}
+
+// Each box has had its answers from these events, and is waiting for the next box's call.
+pub spec fn is_chain(definition: Definition, open: [Box], events: [Event]) -> Bool {
+  every k in 0..open.size { is_supported(definition, open[k], events, events.size) }
+    and every k in 1..open.size { is_waiting_for(definition, open[k - 1], open[k].call) }
+}
+
+pub spec fn calls_made(events: [Event]) -> Int { events.count(event => event is not :closed(_, _)) }
+
+pub spec fn reuses_nothing(events: [Event]) -> Bool {
+  every event in events { event is not :reused(_, _, _) }
 }
 
 pub spec fn opens_no_call_twice(events: [Event]) -> Bool {

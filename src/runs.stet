@@ -2,9 +2,7 @@
 import big { Integer }
 import ./evaluate { Definition, Obstacle }
 import ./formula { Call }
-import ./history {
-  Box, Event, answer_of, call_of, is_circle, is_sound, is_supported, is_waiting_for,
-}
+import ./history { Box, Event, answer_of, call_of, is_circle, is_sound, is_waiting_for }
 
 pub type Mode = from_scratch | remembering
 pub type CallLimit = Int where it >= 1
@@ -24,7 +22,8 @@ pub fn run_both(definition: Definition, question: Call, max_calls: CallLimit) ->
   // When both runs finish, they give the same whole number.
   claim if result.first.ending is :answered(a) and result.second.ending is :answered(b) { a == b }
 
-  // It's the second run that remembers.
+  // It's the second run that remembers, and only the second.
+  claim history.reuses_nothing(result.first.events)
   claim history.opens_no_call_twice(result.second.events)
 
   first = run(definition, question, :from_scratch, max_calls)
@@ -44,10 +43,16 @@ pub fn run_both(definition: Definition, question: Call, max_calls: CallLimit) ->
 
 pub fn run(definition: Definition, question: Call, mode: Mode, max_calls: CallLimit) -> Run {
   // A box closes only after its calls have answered, and only a computed answer is reused.
-  claim is_sound(definition, result.events) and history.is_nested(result.events)
-  claim if mode is :remembering { history.opens_no_call_twice(result.events) }
+  claim is_sound(definition, result.events) and history.is_nested(definition, result.events)
+  claim result.mode == mode
+  claim if mode is :remembering {
+    history.opens_no_call_twice(result.events)
+  } else {
+    history.reuses_nothing(result.events)
+  }
+
   claim is_true_ending(definition, question, result.events, result.ending)
-  claim result.calls == result.events.count(event => event is not :closed(_, _))
+  claim result.calls == history.calls_made(result.events)
   claim if result.ending is :out_of_calls { result.calls == max_calls }
 
   var machine = Machine { definition, mode }
@@ -68,14 +73,24 @@ spec fn is_true_ending(
   events: [Event],
   ending: Ending,
 ) -> Bool {
-  match ending {
-    :answered(value) =>
-      events.last() is some(last) and call_of(last) == question and answer_of(last) == value
-    :circular(boxes) => is_circle(definition, boxes, events)
-    :stuck(box, obstacle) => is_supported(definition, box, events, events.size)
-      and history.step_of(definition, box.call, box.answers) == :stuck(obstacle)
-    :out_of_calls => true
-  }
+  open = history.open_boxes(events)
+  events.first() == :opened(question)
+    and history.is_chain(definition, open, events)
+    and (open.size == 0 or open[0].call == question)
+    and match ending {
+      :answered(value) => open.size == 0
+        and events.last() is some(last)
+        and call_of(last) == question
+        and answer_of(last) == value
+      :circular(boxes) => is_circle(definition, boxes, events)
+        and boxes.size <= open.size
+        and boxes == open[open.size - boxes.size..]
+      :stuck(box, obstacle) => open.last() == box
+        and history.step_of(definition, box.call, box.answers) == :stuck(obstacle)
+      :out_of_calls => open.last() is some(box)
+        and history.step_of(definition, box.call, box.answers) is some(:needs(call))
+        and not history.is_open(open, call)
+    }
 }
 
 // The open boxes are kept in a list and not on the program's stack, so they can nest to any depth.
@@ -94,10 +109,13 @@ type Machine {
 spec fn Machine.is_in_order(self) -> Bool {
   is_sound(@definition, @events)
     and @tracks_open_calls()
-    and (@mode is :from_scratch or @tracks_opened_calls())
-    and @calls == @events.count(event => event is not :closed(_, _))
-    and every k in 0..@open.size { is_supported(@definition, @open[k], @events, @events.size) }
-    and every k in 1..@open.size { is_waiting_for(@definition, @open[k - 1], @open[k].call) }
+    and (if @mode is :remembering {
+      @tracks_opened_calls()
+    } else {
+      @closed_at.is_empty() and history.reuses_nothing(@events)
+    })
+    and @calls == history.calls_made(@events)
+    and history.is_chain(@definition, @open, @events)
     and every call, depth in @depths { depth < @open.size and @open[depth].call == call }
     and every call, at in @closed_at {
       at < @events.size and @events[at] is :closed(box, _) and box.call == call
@@ -105,10 +123,10 @@ spec fn Machine.is_in_order(self) -> Bool {
 }
 
 spec fn Machine.tracks_open_calls(self) -> Bool {
-  calls = history.open_calls(@events)
-  history.is_nested(@events) and calls.size == @open.size and every k in 0..@open.size {
-    calls[k] == @open[k].call and @depths.get(@open[k].call) == k
-  }
+  history.is_nested(@definition, @events)
+    and @open == history.open_boxes(@events)
+    and (@open.size == 0 or @events.first() == :opened(@open[0].call))
+    and every k in 0..@open.size { @depths.get(@open[k].call) == k }
 }
 
 // A call that was ever opened is still open or is in the table, so it can't be opened again.
@@ -158,13 +176,14 @@ fn Machine.advance(edit self, max_calls: Int) -> Ending? {
 }
 
 fn Machine.open_box(edit self, call: Call) {
-  proved require @is_in_order(), @open.is_empty() or @needs(call)
+  proved require @is_in_order(), (@open.is_empty() and @events.is_empty()) or @needs(call)
   proved require not @depths.has(call), not @closed_at.has(call)
   claim @is_in_order()
   claim @is_asking(if (old @open).is_empty() { call } else { (old @open)[0].call })
   claim @calls == old @calls + 1
 
   proof history.stays_sound(@definition, @events, :opened(call))
+  proof history.stays_nested(@definition, @events, :opened(call))
   @events.push(:opened(call))
   @calls += 1
   @depths[call] = @open.size
@@ -188,17 +207,21 @@ fn Machine.close_box(edit self, value: Integer) {
   if @mode is :remembering { @closed_at[box.call] = @events.size }
   pass_back(edit @open, value, @events.size)
   proof history.stays_sound(@definition, @events, :closed(box, value))
+  proof history.stays_nested(@definition, @events, :closed(box, value))
   @events.push(:closed(box, value))
 }
 
 fn Machine.reuse(edit self, call: Call, closed_at: Size) {
   proved require @is_in_order(), @needs(call), @closed_at.get(call) == closed_at
+  proved require not @depths.has(call)
   claim @is_in_order()
   claim @is_asking((old @open)[0].call)
   claim @calls == old @calls + 1
 
   :closed(_, value) = @events[closed_at] else panic("the table names only boxes that closed")
   pass_back(edit @open, value, @events.size)
+  proof history.stays_sound(@definition, @events, :reused(call, value, closed_at))
+  proof history.stays_nested(@definition, @events, :reused(call, value, closed_at))
   @events.push(:reused(call, value, closed_at))
   @calls += 1
 }

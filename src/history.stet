@@ -25,7 +25,8 @@ pub spec fn answer_of(event: Event) -> Integer? {
   }
 }
 
-// The proofs need only that the same call and answers always lead to the same step.
+// The proofs here need only that the same call and answers always lead to the same step.
+// exactness.stet goes on to use what that step is.
 pub spec fn step_of(definition: Definition, call: Call, answers: [Integer]) -> Step? {
   opaque
   if answers.size <= Size.max_items() and definition.next_step(call, answers) returns step {

@@ -1,8 +1,10 @@
 // Runs a formula, with or without a table of earlier answers, and records all that happens.
 import big { Integer }
 import ./evaluate { Definition, Obstacle }
+import ./exactness { settles }
 import ./formula { Call }
 import ./history { Box, Event, answer_of, call_of, is_circle, is_sound, is_waiting_for }
+import ./meaning
 
 pub type Mode = from_scratch | remembering
 pub type CallLimit = Int where it >= 1
@@ -22,6 +24,15 @@ pub fn run_both(definition: Definition, question: Call, max_calls: CallLimit) ->
   // When both runs finish, they give the same whole number.
   claim if result.first.ending is :answered(a) and result.second.ending is :answered(b) { a == b }
 
+  // Each run's answer, or its reason for having none, is what the formula says.
+  claim every depth: Size {
+    follows_formula(definition, question, result.first, depth)
+      and follows_formula(definition, question, result.second, depth)
+  } by {
+    ending_is_right(definition, question, result.first, depth)
+    ending_is_right(definition, question, result.second, depth)
+  }
+
   // It's the second run that remembers, and only the second.
   claim history.reuses_nothing(result.first.events)
   claim history.opens_no_call_twice(result.second.events)
@@ -39,6 +50,32 @@ pub fn run_both(definition: Definition, question: Call, max_calls: CallLimit) ->
   }
 
   BothRuns { first, second }
+}
+
+// Plain recursion never needs to go more than twice as deep as the run had events.
+pub spec fn follows_formula(definition: Definition, question: Call, run: Run, depth: Size) -> Bool {
+  enough = 2 * run.events.size
+  match run.ending {
+    :answered(value) => settles(definition, question, depth, :value(value.value()), enough)
+    :stuck(_, obstacle) => settles(definition, question, depth, :stuck(obstacle), enough)
+    :circular(_) => meaning.of(definition, question, depth) is :too_deep
+    :out_of_calls => true
+  }
+}
+
+proof fn ending_is_right(definition: Definition, question: Call, run: Run, depth: Size) {
+  require is_sound(definition, run.events),
+    is_true_ending(definition, question, run.events, run.ending)
+  claim follows_formula(definition, question, run, depth)
+
+  open = history.open_boxes(run.events)
+  if run.ending is :answered(value) {
+    exactness.answer_is_right(definition, run.events, run.events.size - 1, value, depth)
+  } else if run.ending is :stuck(_, obstacle) {
+    exactness.obstacle_is_real(definition, run.events, open, obstacle, 0, depth)
+  } else if run.ending is :circular(circle) {
+    exactness.circle_never_ends(definition, run.events, open, open.size - circle.size, 0, depth)
+  }
 }
 
 pub fn run(definition: Definition, question: Call, mode: Mode, max_calls: CallLimit) -> Run {

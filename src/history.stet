@@ -153,19 +153,87 @@ pub proof fn circles_have_no_answer(
   if other[j] is :reused(_, _, at) {
     circles_have_no_answer(definition, boxes, events, k, other, at)
   } else if other[j] is :closed(closed, _) {
-    waiting = boxes[k]
     next = if k + 1 < boxes.size { k + 1 } else { 0 }
-    shared = min(waiting.answers.size, closed.answers.size)
-    boxes_agree(definition, events, events.size, waiting, other, j, closed, shared)
-    prove if shared < waiting.answers.size {
-      waiting.answered_at[shared] < events.size
-        and step_of(definition, waiting.call, waiting.answers[..shared]) is some(:needs(_))
-    }
-
-    // So the closed box had an answer for the circle's next call, from a still earlier event.
-    prove shared < closed.answers.size
-    circles_have_no_answer(definition, boxes, events, next, other, closed.answered_at[shared])
+    closed_box_went_on(definition, events, boxes[k], other, j, closed)
+    circles_have_no_answer(
+      definition,
+      boxes,
+      events,
+      next,
+      other,
+      closed.answered_at[boxes[k].answers.size],
+    )
   }
+}
+
+// Nor could it answer any call that's still open when a run is stuck, or comes back to `start`.
+pub proof fn stopped_boxes_have_no_answer(
+  definition: Definition,
+  open: [Box],
+  events: [Event],
+  start: Int,
+  k: Int,
+  other: [Event],
+  j: Int,
+) {
+  require is_sound(definition, events), is_chain(definition, open, events)
+  require 0 <= start < open.size, 0 <= k < open.size
+
+  spec innermost = open[open.size - 1]
+
+  require step_of(definition, innermost.call, innermost.answers) is some(:stuck(_))
+    or is_waiting_for(definition, innermost, open[start].call)
+  require is_sound(definition, other), 0 <= j < other.size, call_of(other[j]) == open[k].call
+  decreases j
+
+  claim answer_of(other[j]) is none
+
+  if other[j] is :reused(_, _, at) {
+    stopped_boxes_have_no_answer(definition, open, events, start, k, other, at)
+  } else if other[j] is :closed(closed, _) {
+    next = if k + 1 < open.size { k + 1 } else { start }
+    closed_box_went_on(definition, events, open[k], other, j, closed)
+    stopped_boxes_have_no_answer(
+      definition,
+      open,
+      events,
+      start,
+      next,
+      other,
+      closed.answered_at[open[k].answers.size],
+    )
+  }
+}
+
+// If one box has no value yet, and another for the same call has closed, then the closed one had an
+// answer for the call that the first needs next.
+proof fn closed_box_went_on(
+  definition: Definition,
+  events: [Event],
+  waiting: Box,
+  other: [Event],
+  j: Int,
+  closed: Box,
+) {
+  require is_sound(definition, events), is_supported(definition, waiting, events, events.size)
+  require step_of(definition, waiting.call, waiting.answers) is not some(:gives(_))
+  require is_sound(definition, other), 0 <= j < other.size
+  require other[j] is :closed(box, _) and box == closed and closed.call == waiting.call
+
+  spec next = waiting.answers.size
+  claim next < closed.answered_at.size
+    and closed.answered_at[next] < j
+    and answer_of(other[closed.answered_at[next]]) is not none
+    and is_waiting_for(definition, waiting, call_of(other[closed.answered_at[next]]))
+
+  shared = min(waiting.answers.size, closed.answers.size)
+  boxes_agree(definition, events, events.size, waiting, other, j, closed, shared)
+  prove if shared < waiting.answers.size {
+    waiting.answered_at[shared] < events.size
+      and step_of(definition, waiting.call, waiting.answers[..shared]) is some(:needs(_))
+  }
+
+  prove shared < closed.answers.size
 }
 
 // The boxes that are still open after these events, from the outermost.

@@ -5,6 +5,7 @@ import ./exactness { settles }
 import ./formula { Call }
 import ./history { Box, Event, answer_of, call_of, is_circle, is_sound, is_waiting_for }
 import ./meaning
+import ./pace { Race }
 
 pub type Mode = from_scratch | remembering
 pub type CallLimit = Int where it >= 1
@@ -21,6 +22,9 @@ pub data Run { mode: Mode, events: List<Event>, calls: Int, ending: Ending }
 pub data BothRuns { first: Run, second: Run }
 
 pub fn run_both(definition: Definition, question: Call, max_calls: CallLimit) -> BothRuns {
+  claim is_run_of(definition, question, max_calls, result.first)
+  claim is_run_of(definition, question, max_calls, result.second)
+
   // When both runs finish, they give the same whole number.
   claim if result.first.ending is :answered(a) and result.second.ending is :answered(b) { a == b }
 
@@ -33,23 +37,33 @@ pub fn run_both(definition: Definition, question: Call, max_calls: CallLimit) ->
     ending_is_right(definition, question, result.second, depth)
   }
 
+  // The second run gets at least as far as the first, and in no more calls.
+  claim result.first.ending is :out_of_calls or end_alike(result.first.ending, result.second.ending)
+  claim result.second.calls <= result.first.calls
+
   // It's the second run that remembers, and only the second.
   claim history.reuses_nothing(result.first.events)
   claim history.opens_no_call_twice(result.second.events)
 
   first = run(definition, question, :from_scratch, max_calls)
   second = run(definition, question, :remembering, max_calls)
-  proof if first.ending is :answered(_) and second.ending is :answered(_) {
-    history.answers_agree(
-      definition,
-      first.events,
-      first.events.size - 1,
-      second.events,
-      second.events.size - 1,
-    )
+  proof if first.ending is not :out_of_calls {
+    pace.second_keeps_up(Race { definition, question, max_calls, first, second })
   }
 
   BothRuns { first, second }
+}
+
+// Both have the same answer, the same chain, or the same call stuck for the same reason.
+pub spec fn end_alike(a: Ending, b: Ending) -> Bool {
+  match a {
+    :answered(_) | :out_of_calls => a == b
+    :circular(left) => b is :circular(right)
+      and left.size == right.size
+      and every k in 0..left.size { left[k].call == right[k].call }
+    :stuck(left, obstacle) =>
+      b is :stuck(right, other) and left.call == right.call and obstacle == other
+  }
 }
 
 // Plain recursion never needs to go more than twice as deep as the run had events.
@@ -79,18 +93,12 @@ proof fn ending_is_right(definition: Definition, question: Call, run: Run, depth
 }
 
 pub fn run(definition: Definition, question: Call, mode: Mode, max_calls: CallLimit) -> Run {
-  // A box closes only after its calls have answered, and only a computed answer is reused.
-  claim is_sound(definition, result.events) and history.is_nested(definition, result.events)
-  claim result.mode == mode
+  claim is_run_of(definition, question, max_calls, result) and result.mode == mode
   claim if mode is :remembering {
     history.opens_no_call_twice(result.events)
   } else {
     history.reuses_nothing(result.events)
   }
-
-  claim is_true_ending(definition, question, result.events, result.ending)
-  claim result.calls == history.calls_made(result.events)
-  claim if result.ending is :out_of_calls { result.calls == max_calls }
 
   var machine = Machine { definition, mode }
   machine.open_box(question)
@@ -104,7 +112,17 @@ pub fn run(definition: Definition, question: Call, mode: Mode, max_calls: CallLi
   }
 }
 
-spec fn is_true_ending(
+pub spec fn is_run_of(definition: Definition, question: Call, max_calls: Int, run: Run) -> Bool {
+  // A box closes only after its calls have answered, and only a computed answer is reused.
+  is_sound(definition, run.events)
+    and history.is_nested(definition, run.events)
+    and is_true_ending(definition, question, run.events, run.ending)
+    and run.calls == history.calls_made(run.events)
+    and run.calls <= max_calls
+    and (run.ending is not :out_of_calls or run.calls == max_calls)
+}
+
+pub spec fn is_true_ending(
   definition: Definition,
   question: Call,
   events: [Event],
@@ -114,6 +132,9 @@ spec fn is_true_ending(
   events.first() == :opened(question)
     and history.is_chain(definition, open, events)
     and (open.size == 0 or open[0].call == question)
+    and every k in 0..open.size {
+      every outer in 0..k { open[outer].call != open[k].call }
+    }
     and match ending {
       :answered(value) => open.size == 0
         and events.last() is some(last)

@@ -19,14 +19,21 @@ pub type Ending =
 // `calls` counts the calls that opened a box, and those that reused an answer.
 pub data Run { mode: Mode, events: List<Event>, calls: Int, ending: Ending }
 
-pub data BothRuns { first: Run, second: Run }
+pub type BothRuns { pub readonly first: Run, pub readonly second: Run }
+  // When both runs finish, they give the same whole number.
+  claim if @first.ending is :answered(a) and @second.ending is :answered(b) { a == b }
+
+  // The second run gets at least as far as the first, and in no more calls.
+  claim @first.ending is :out_of_calls or end_alike(@first.ending, @second.ending)
+  claim @second.calls <= @first.calls
+
+  // It's the second run that remembers, and only the second.
+  claim @first.mode is :from_scratch and history.reuses_nothing(@first.events)
+  claim @second.mode is :remembering and history.opens_no_call_twice(@second.events)
 
 pub fn run_both(definition: Definition, question: Call, max_calls: CallLimit) -> BothRuns {
   claim is_run_of(definition, question, max_calls, result.first)
   claim is_run_of(definition, question, max_calls, result.second)
-
-  // When both runs finish, they give the same whole number.
-  claim if result.first.ending is :answered(a) and result.second.ending is :answered(b) { a == b }
 
   // Each run's answer, or its reason for having none, is what the formula says.
   claim every depth: Size {
@@ -36,14 +43,6 @@ pub fn run_both(definition: Definition, question: Call, max_calls: CallLimit) ->
     ending_is_right(definition, question, result.first, depth)
     ending_is_right(definition, question, result.second, depth)
   }
-
-  // The second run gets at least as far as the first, and in no more calls.
-  claim result.first.ending is :out_of_calls or end_alike(result.first.ending, result.second.ending)
-  claim result.second.calls <= result.first.calls
-
-  // It's the second run that remembers, and only the second.
-  claim history.reuses_nothing(result.first.events)
-  claim history.opens_no_call_twice(result.second.events)
 
   first = run(definition, question, :from_scratch, max_calls)
   second = run(definition, question, :remembering, max_calls)

@@ -3,13 +3,19 @@ import big { Integer }
 import ./arithmetic { Operator }
 import ./formula { Call }
 import ./labels
-import ./runs { BothRuns, Run }
+import ./runs { BothRuns, Ending, Run }
 
 // `chain` is the calls of a circular definition, and is otherwise empty.
 pub data Verdict { has_answer: Bool = false, headline: Text, detail: Text, chain: List<Call> = [] }
 
 // The second run gets at least as far as the first, so its ending is the one to report.
 pub fn of(question: Call, both: BothRuns) -> Verdict {
+  // An answer or a circle that either run found is never lost, and none is made up.
+  claim result.has_answer
+    == (both.first.ending is :answered(_) or both.second.ending is :answered(_))
+  claim has_chain_of(result, both.first.ending) and has_chain_of(result, both.second.ending)
+  claim result.chain.is_empty() or both.second.ending is :circular(_)
+
   no_answer = "{labels.of_call(question)} has no answer"
   match both.second.ending {
     :answered(value) => Verdict {
@@ -40,6 +46,14 @@ pub fn of(question: Call, both: BothRuns) -> Verdict {
         + "Is a stopping case missing? If not, raise --max-calls.",
     }
   }
+}
+
+// The chain goes round the whole circle, and back to its first call.
+spec fn has_chain_of(outcome: Verdict, ending: Ending) -> Bool {
+  :circular(circle) = ending else return true
+  outcome.chain.size == circle.size + 1
+    and outcome.chain.last() == outcome.chain.first()
+    and every k in 0..circle.size { outcome.chain[k] == circle[k].call }
 }
 
 pub fn Verdict.lines(self) -> List<Text> {

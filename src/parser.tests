@@ -16,6 +16,11 @@ test "the left side takes numbers, letters and repeated letters" {
   expect patterns == [:exactly(Integer.from_int(-3)), :anything, :anything, :same_as(1)]
 }
 
+test "a rule may end with otherwise" {
+  rule = parse("f(n) = n{each(" otherwise", ", otherwise")}; f(1)").rules[0]
+  expect rule.condition is none and rule.body == :argument(0)
+}
+
 test "--ask replaces the question" {
   expect parse(each("f(n) = n; f(1)", "f(n) = n"), "f(-9)").question.text() == "f(-9)"
   expect mistake_in("f(n) = n", "g(1)") == "--ask: there's no rule for g\n  g(1)\n  ^"
@@ -37,6 +42,7 @@ test "each kind of mistake is explained" {
     ("f(n + 1) = 1", "just numbers and letters"),
     ("f(n) = 1.5", "expected an operator"),
     ("f(n) = 1, n > 2", "expected if"),
+    ("f(n) = 1 if (n > 2)", "expected `)`"),
     ("f(n) = 1; g(k) = n", "n isn't on the left side"),
     ("max(n) = 1", "max is built in"),
   )

@@ -47,6 +47,40 @@ test "and binds more tightly than or" {
   expect read_condition("0 < k ≤ n and n != 3 or k = 0") == [[:less, :at_most, :unequal], [:equal]]
 }
 
+test "each spelling means what it does on paper" {
+  spellings = ["<", "<=", "≤", "=", "==", "!=", "≠", ">=", "≥", ">"]
+  expect spellings.map(spelling => read_condition("n {spelling} 1")[0][0]) == [
+    :less,
+    :at_most,
+    :at_most,
+    :equal,
+    :equal,
+    :unequal,
+    :unequal,
+    :at_least,
+    :at_least,
+    :greater,
+  ]
+  expect read_term("n * 1 × 2 · 3 / 4 ÷ 5 % 6 mod 7") == "[#0 × 1 × 2 × 3 / 4 / 5 mod 6 mod 7]"
+}
+
+test "each comparison in a row starts from the side before it" {
+  var reader = reader_of("0 < k ≤ n < 9")
+  sides =
+    reader.condition().alternatives[0].map(pair => "{grouping(pair.left)} {grouping(pair.right)}")
+  expect sides == ["0 #1", "#1 #0", "#0 9"]
+}
+
+test "a call is found wherever it hides in a condition" {
+  side = each("-f(n)", "(f(n))", "1 + f(n)", "f(n) * 2", "min(f(n), 1)", "max(1, 2, f(n))")
+  expect read_condition(each("{side} > 1", "n = 0 or 0 < n < {side}")) fails scan.ParseError {
+    message: "a condition can't make a call",
+    ..,
+  }
+
+  expect read_condition("min(n) < max(1, -(k), 2 * n)") == [[:less]]
+}
+
 test "mistakes are named" {
   expect read_term("m + 1") fails scan.ParseError { message: "m isn't on the left side", .. }
   expect read_term("n(n + 1)") fails scan.ParseError { message: "to multiply, write n * (…)", .. }

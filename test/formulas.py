@@ -3,6 +3,7 @@
 import math
 import os
 import random
+import re
 import subprocess
 import sys
 import xml.etree.ElementTree as ElementTree
@@ -73,9 +74,108 @@ def check_random_formula(rng):
     assert f"{calls:,} call{'s' * (calls > 1)}" in ending, text
 
 
+# Each is Python's spelling, and then the others that a tutor may use.
+SPELLINGS = [
+    ["<"], [">"], ["<=", "≤"], [">=", "≥"], ["==", "="], ["!=", "≠"],
+    ["-", "−"], ["*", "×", "·"], ["%", "mod"],
+]
+
+
+def respelled(rng, python):
+    choices = {spellings[0]: spellings for spellings in SPELLINGS} | {"//": ["/", "÷"]}
+    return " ".join(rng.choice(choices.get(word, [word])) for word in python.split(" "))
+
+
+def random_rule(rng):
+    """Returns a name, what's on the left, a condition or None, and a right side, in Python."""
+    left = rng.choice(["n, k"] * 4 + ["k, n", "n, n", "0, k", "n, -1", "1, 2", "-1, 0"]).split(", ")
+    letters = [word for word in left if word.isalpha()]
+
+    def side():
+        a, b = rng.choices(letters * 2 + ["0", "1", "2"], k=2)
+        return rng.choice([a, a, f"{a} - {b}", f"{a} * {b} % 3", f"4 // ({a} + 2)", f"max({a}, - {b})"])
+
+    def comparison():
+        relations = rng.choices(["<", "<=", "==", "!=", ">=", ">"], k=rng.choice([1, 1, 2]))
+        return side() + "".join(f" {relation} {side()}" for relation in relations)
+
+    def call():
+        return f"{rng.choice('fg')}(({side()}) % 3 - 1, ({side()}) % 4 - 1)"
+
+    joins = rng.choices(["and", "or"], k=rng.randrange(3))
+    condition = comparison() + "".join(f" {join} {comparison()}" for join in joins)
+    body = rng.choice([side(), f"{side()} + 10", f"{call()} + 1", f"{call()} * 2 - {call()}"])
+    return rng.choice("fg"), left, rng.choice([condition, condition, None]), body
+
+
+class Stopped(Exception):
+    """Holds the last line of the summary."""
+
+
+def answer_by_the_readme(rules, name, arguments, callers=()):
+    call = f"{name}({arguments[0]}, {arguments[1]})"
+    if call in callers:
+        raise Stopped(" → ".join(callers[callers.index(call):] + (call,)))
+
+    def turn(rule):
+        letters = {word for word in rule[1] if word.isalpha()}
+        return 0 if not letters else 2 if len(letters) == 2 and not rule[2] else 1
+
+    functions = {
+        each: lambda *inner, each=each: answer_by_the_readme(rules, each, inner, callers + (call,))
+        for each in "fg"
+    }
+    label = call.replace("-", "−")
+    for rule_name, left, condition, body in sorted(rules, key=turn):
+        letters = {word: value for word, value in zip(left, arguments) if word.isalpha()}
+        try:
+            fits = rule_name == name and eval(", ".join(left), dict(letters)) == arguments
+            if fits and eval(condition or "True", dict(letters)):
+                return eval(body, functions | letters)
+        except ZeroDivisionError:
+            raise Stopped(f"{label} divides by zero.")
+    raise Stopped(f"No rule covers {label}. Is a stopping case missing?")
+
+
+def check_random_rules(rng):
+    """Returns how the formula fared."""
+    rules = [random_rule(rng) for _ in range(6)]
+    rules += [(name, ["n", "k"], "n != k", "n - k") for name in "fg"]
+    lines = [
+        f"{name}({', '.join(left)}) = {respelled(rng, body)}"
+        + (rng.choice([" if ", ", if "]) + respelled(rng, condition) if condition else "")
+        for name, left, condition, body in rules
+    ]
+    arguments = rng.randint(-2, 2), rng.randint(-1, 2)
+    text = "\n".join(lines + [f"f{arguments}"])
+
+    # Letters count by their place, so f(k, n) if k < 1 is the same case as f(n, k) if n < 1.
+    def case(name, left, condition, _):
+        def placed(match):
+            return f"#{left.index(match[0])}"
+        return re.sub(r"\b[nk]\b", placed, f"{name} {left} {condition}")
+
+    if len({case(*rule) for rule in rules}) < len(rules):
+        done = subprocess.run([os.environ["PROGRAM"]], input=text.encode(), capture_output=True)
+        assert done.returncode == 2 and b"already covers this case" in done.stderr, text
+        return "refused"
+
+    status, summary, _ = run(text, "--max-shown", str(rng.choice([1, 4, 200])))
+    try:
+        answer = answer_by_the_readme(rules, "f", arguments)
+    except Stopped as stopped:
+        assert status == 1 and summary[-1] == str(stopped), text
+        return "circular" if "→" in str(stopped) else "no rule" if "No rule" in str(stopped) else "zero"
+    assert status == 0 and summary[0] == f"f{arguments} = {answer}", text
+    return "answered"
+
+
 rng = random.Random(1)
 for _ in range(200):
     check_random_formula(rng)
+
+endings = {check_random_rules(rng) for _ in range(600)}
+assert endings == {"answered", "circular", "no rule", "zero", "refused"}, endings
 
 # The largest runs that the default limits allow.
 answer = f"f(1700) = {math.factorial(1700)}"

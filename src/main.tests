@@ -62,3 +62,11 @@ test "--speed and --loop change the timing" with scenarios {
     expect run_command("stairs --speed 0").exit_code == 2
   })
 }
+
+test "--max-shown changes what's drawn, and not what's counted" with scenarios {
+  with_tool(() => {
+    (whole, short) = (run_command("stairs"), run_command("stairs --max-shown 2"))
+    expect short.stdout.contains("Skipping ahead") and not whole.stdout.contains("Skipping ahead")
+    expect short.stderr == whole.stderr
+  })
+}

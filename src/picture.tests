@@ -218,3 +218,26 @@ test "a loop plays all of the animation, rests on the ending, and then plays it 
     expect looped.shapes_at(period + time) == once.shapes_at(time)
   }
 }
+
+test "there are maps of a run that goes 32 calls deep, and of none that's deeper" {
+  (question, has_maps) = each((31, true), (32, false))
+  seen = ending_of("f(0) = 1; f(n) = f(n - 1); f({question})")
+  for side in seen.sides() { expect seen.map(side).is_empty() != has_maps }
+}
+
+test "a call has the same color in both maps" {
+  seen = ending_of("{samples.stairs}; ways(4)")
+  colors = seen.sides().map(side => {
+    map = seen.map(side)
+    tiles = screen.readable(map).map(label => (label.text, screen.card_at(map, label)?.fill))
+    Set.of(tiles.filter(tile => tile.1 != palette.remembered.fill))
+  })
+
+  expect colors[0] == colors[1] and colors[0].size == 5
+}
+
+test "the title is the first line's comment, or else the question" {
+  (text, title) = each(("# Stairs\n", "Stairs"), ("", "What is f(−2)?"))
+  shapes = ending_of("{text}f(n) = n; f(-2)").shapes
+  expect screen.texts(shapes.filter(shape => shape.class == "title")) == [title]
+}

@@ -1,3 +1,4 @@
+import big
 import ./parser
 import ./samples { ackermann, stairs }
 
@@ -31,4 +32,40 @@ test "a call around other calls is numbered after them" {
 test "what can't be worked out is still shown" {
   expect row_of("f(n) = f(1 / n); f(0)") == "[f(1 / 0)]#0"
   expect row_of(each("f(1) = 1; f(0)", "f(n) = 1 if 1 / n = 1; f(0)")) == "?"
+}
+
+type Side =
+  | n
+  | number(i8)
+  | minus(Side)
+  | quotient(Side, Side)
+  | least(Side, Side)
+  | call(Side, Side)
+
+fn Side.text(self) -> Text {
+  match self {
+    :n => "n"
+    :number(number) => "{number}"
+    :minus(inner) => "-({inner.text()})"
+    :quotient(left, right) => "{left.text()} / ({right.text()})"
+    :least(left, right) => "min({left.text()}, {right.text()})"
+    :call(left, right) => "f({left.text()}, {right.text()})"
+  }
+}
+
+// The row and the evaluator each walk the rule, and a box takes its title from the row's chip.
+test "the chips name the calls that are made, in their order" (left: Side, right: Side, n: i8) {
+  parsed = parser.parse("f(n, k) = {Side.least(left, :call(right, left)).text()}; f({n}, 0)")
+  definition = Definition { rules: parsed.rules, max_digits: 100 }
+  row = of(definition, parsed.question)
+  var answers = List<big.Integer>()
+  while definition.next_step(parsed.question, answers) is :needs(call) {
+    piece = row.pieces.first_where(each_one => each_one.call == answers.size) else panic("no chip")
+    if piece.is_chip { expect piece.text == call.text().replace("-", "−") }
+    answers.push(big.Integer.from_int(answers.size + 1))
+  }
+
+  if definition.next_step(parsed.question, answers) is :gives(_) {
+    expect row.calls == answers.size
+  }
 }

@@ -46,3 +46,10 @@ test "a rule with many calls opens few boxes" {
   text = "f(n) = 1 if n < 1; f(n) = {calls}; f(5)"
   expect beats_of(definition_of(text), run_text(text, :remembering), 200, 0).size == 302
 }
+
+test "a run starts slowly and speeds up" {
+  text = "{stairs}; ways(9)"
+  beats = beats_of(definition_of(text), run_text(text, :from_scratch), 200, 0)
+  lengths = beats.map(beat => beat.span.end - beat.span.start)
+  expect lengths.reversed().is_sorted() and (lengths.first(), lengths.last()) == (1100, 200)
+}

@@ -27,3 +27,11 @@ expect_text err 'no such file or folder'
 
 expect_exit 0 "$PROGRAM" --help
 expect_text out usage
+
+# The formula's own file is never overwritten, even under another name.
+ln -s stairs soft
+ln stairs hard
+for name in soft hard; do
+  expect_exit 2 "$PROGRAM" stairs -o "$name"
+  expect_text stairs 'w(0) = 1'
+done

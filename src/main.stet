@@ -32,25 +32,37 @@ Options is cli.Cli {
   file as "FILE", out as "-o --out", ask as "--ask CALL", is_looping as "--loop"
 }
 
-fn read_formula(file: cli.File?) -> Text {
-  if file is some(named) { return io.read_text(named.path()) }
-  io.read_stdin().into_text() else fail io.error("standard input", :not_utf8)
+// `redirected` is the file that standard input comes from, as in `boxes < stairs.txt`.
+data Source { named: cli.File?, redirected: io.File? }
+
+fn Source.new(named: cli.File?) -> Source {
+  Source { named, redirected: if named is none { io.open_stdin() } else { none } }
 }
 
-fn overwrites_formula(options: Options) -> Bool {
-  options.file is some(file)
-    and options.out is some(out)
-    and io.is_same_file(file.path(), out.path())
+fn Source.read(self) -> Text {
+  if @named is some(file) { return io.read_text(file.path()) }
+  bytes = if @redirected is some(file) { file.read_all() } else { io.read_stdin() }
+  bytes.into_text() else fail io.error("standard input", :not_utf8)
+}
+
+fn Source.is_same_file(self, out: cli.File?) -> Bool {
+  path = out?.path() else return false
+  if @named is some(file) { return io.is_same_file(file.path(), path) }
+  @redirected is some(file) and io.stat(path) is some(target) and target.is_same_file(file.stat())
 }
 
 fn main() -> u8 {
   options = cli.read<Options>("boxes") catch e { return cli.report(e) }
-  is_same = overwrites_formula(options) catch e { return io.report(exit_bad_input, "boxes: {e}") }
+  source = Source(options.file) catch e { return io.report(exit_bad_input, "boxes: {e}") }
+  text = source.read() catch e { return io.report(exit_bad_input, "boxes: {e}") }
+  is_same = source.is_same_file(options.out) catch e {
+    return io.report(exit_not_written, "boxes: {e}")
+  }
+
   if is_same {
     return cli.report(cli.invalid("boxes", "--out is the formula's own file"))
   }
 
-  text = read_formula(options.file) catch e { return io.report(exit_bad_input, "boxes: {e}") }
   typed = parser.parse(text, options.ask) catch mistake {
     io.print_error("boxes: {mistake.explanation()}")
     return exit_bad_input

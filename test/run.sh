@@ -31,7 +31,19 @@ expect_text out usage
 # The formula's own file is never overwritten, even under another name.
 ln -s stairs soft
 ln stairs hard
-for name in soft hard; do
+for name in stairs soft hard; do
   expect_exit 2 "$PROGRAM" stairs -o "$name"
+  expect_exit 2 "$PROGRAM" -o "$name" < stairs
+  expect_text err "the formula's own file"
   expect_text stairs 'w(0) = 1'
 done
+
+# Any other file is written, whether or not it's there already.
+for _ in new again; do
+  expect_exit 0 "$PROGRAM" -o other.svg < stairs
+  expect_text other.svg 'w(6) = 13'
+done
+expect_exit 3 "$PROGRAM" -o missing/other.svg < stairs
+ln -s loop loop
+expect_exit 3 "$PROGRAM" -o loop < stairs
+expect_exit 3 "$PROGRAM" stairs -o loop

@@ -86,9 +86,8 @@ fn raise(base: Integer, exponent: Integer, max_digits: DigitLimit) -> Integer {
     exact(:power, base.value(), exponent.value(), max_digits) fails error
   }
 
+  // This shows that a negative number isn't 0.
   proof exponent.equals_by_value(Integer.from_int(0))
-  proof exponent.magnitude.equals_by_value(big.Nat.from_u64(0))
-  prove exponent.negative == (exponent.value() < 0)
   if exponent.negative { fail ArithmeticError.negative_power }
   if exponent.is_zero() { return Integer.from_int(1) }
 
@@ -114,6 +113,7 @@ proof fn small_powers(base: Int, exponent: Int) {
   if exponent > 1 { small_powers(base, exponent - 1) }
 }
 
+// A power whose base has more than `bits` bits has more than `bits * exponent` of them.
 proof fn powers_grow(base: Int, exponent: Int, bits: Int, digits: Int) {
   require bits >= 0, base.abs() >= big.power(2, bits), exponent >= 0, digits >= 0
   claim if bits * exponent >= 4 * digits { is_too_long(big.power(base, exponent), digits) }
@@ -139,16 +139,7 @@ proof fn digits_hold_3_to_4_bits(digits: Int) {
   decreases digits
   claim big.power(2, 3 * digits) <= big.power(10, digits) <= big.power(2, 4 * digits)
 
-  if digits > 0 {
-    digits_hold_3_to_4_bits(digits - 1)
-    prove big.power(2, 3 * digits) == 8 * big.power(2, 3 * digits - 3) by {
-      unfold big.power(2, 3 * digits) 3
-    }
-
-    prove big.power(2, 4 * digits) == 16 * big.power(2, 4 * digits - 4) by {
-      unfold big.power(2, 4 * digits) 4
-    }
-  }
+  if digits > 0 { digits_hold_3_to_4_bits(digits - 1) }
 }
 
 fn has_more_digits(number: Integer, digits: Size) -> Bool {

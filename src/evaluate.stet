@@ -49,8 +49,6 @@ pub fn Definition.find_rule(self, call: Call) -> Size? {
   claim if fails error { choice == :undecided(:stuck(:arithmetic(error))) }
 
   for round, rank in Rank.all {
-    invariant choice == meaning.rule_from(self, call.name, arguments, round, 0)
-
     for position, rule in @rules {
       invariant choice == meaning.rule_from(self, call.name, arguments, round, position)
 
@@ -101,9 +99,7 @@ fn Definition.holds(self, condition: Condition, call: Call) -> Bool {
 
   claim if fails error { truth == :undecided(:stuck(:arithmetic(error))) }
 
-  for next, comparisons in condition.alternatives {
-    invariant truth == meaning.any_holds(@place(call), condition.alternatives, next)
-
+  for comparisons in condition.alternatives {
     if @are_true(comparisons, call) { return true }
   }
 
@@ -118,9 +114,7 @@ fn Definition.are_true(self, comparisons: [Comparison], call: Call) -> Bool {
 
   claim if fails error { truth == :undecided(:stuck(:arithmetic(error))) }
 
-  for next, comparison in comparisons {
-    invariant truth == meaning.all_hold(@place(call), comparisons, next)
-
+  for comparison in comparisons {
     if not @is_true(comparison, call) { return false }
   }
 

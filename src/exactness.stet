@@ -25,8 +25,6 @@ proof fn step_is_right(definition: Definition, call: Call, answers: [Integer], d
   claim if step_of(definition, call, answers) is some(step) {
     lockstep.is_right(definition, call, answers, step, depth)
   }
-
-  unfold step_of(definition, call, answers)
 }
 
 // Every answer in a record is the formula's, and not just the last.
@@ -45,6 +43,8 @@ pub proof fn answer_is_right(
     answer_is_right(definition, events, closed_at, value, depth)
   } else if events[at] is :closed(box, _) and depth > 0 {
     answers_are_right(definition, events, box, at, box.answers.size, depth - 1)
+
+    // Given the right answers, the step that closed the box gives the right value.
     step_is_right(definition, box.call, box.answers, depth - 1)
   }
 }
@@ -68,6 +68,8 @@ proof fn answers_are_right(
 
   if count > 0 {
     answers_are_right(definition, events, box, now, count - 1, depth)
+
+    // So the box asked for the right call next, and that call was answered by an earlier event.
     step_is_right(definition, box.call, box.answers[..count - 1], depth)
     answer_is_right(definition, events, box.answered_at[count - 1], box.answers[count - 1], depth)
   }

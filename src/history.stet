@@ -232,8 +232,6 @@ proof fn closed_box_went_on(
     waiting.answered_at[shared] < events.size
       and step_of(definition, waiting.call, waiting.answers[..shared]) is some(:needs(_))
   }
-
-  prove shared < closed.answers.size
 }
 
 // The boxes that are still open after these events, from the outermost.

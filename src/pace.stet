@@ -29,8 +29,6 @@ pub proof fn second_keeps_up(race: Race) {
   require race.is_fair()
   claim race.second_keeps_up()
 
-  takes_a_step(race.definition, race.first.events, 0)
-  takes_a_step(race.definition, race.second.events, 0)
   from_level(race, 1, 1)
 }
 
@@ -62,6 +60,7 @@ spec fn Race.is_ahead(self, i: Int, j: Int) -> Bool {
     and calls_made(b[..j]) < calls_made(a[..i])
 }
 
+// These two take turns, an event of the first run at a time, until it ends.
 proof fn from_level(race: Race, i: Int, j: Int) {
   require race.is_fair(), race.are_level(i, j)
   decreases race.first.events.size - i
@@ -113,15 +112,14 @@ proof fn second_goes_on(race: Race, i: Int, j: Int) {
   claim j < race.second.events.size
 
   takes_a_step(race.definition, race.first.events, i)
-  prove if j == race.second.events.size { race.second.events[..j] == race.second.events }
 }
 
+// When the first run ends, the second has the same step to take, and so ends too.
 proof fn end_together(race: Race, j: Int) {
   require race.is_fair(), race.are_level(race.first.events.size, j)
   claim race.second_keeps_up()
 
   (a, b) = (race.first.events, race.second.events)
-  prove a[..a.size] == a
   if j < b.size { takes_a_step(race.definition, b, j) }
   prove j == b.size
   prove b[..j] == b
@@ -131,25 +129,18 @@ proof fn end_together(race: Race, j: Int) {
     (left, right) = (open_boxes(a), open_boxes(b))
     last = left.size - 1
     prove left[last].call == right[last].call and left[last].answers == right[last].answers
+
+    // Both circles start at the one open box for the call that's needed next.
     if race.first.ending is :circular(circle) {
       start = left.size - circle.size
       prove history.is_waiting_for(race.definition, left[last], left[start].call)
-      prove right[start].call == left[start].call
-      prove race.second.ending is :circular(_)
       if race.second.ending is :circular(other) {
         prove history.is_waiting_for(
           race.definition,
           right[last],
           right[right.size - other.size].call,
         )
-        prove other.size == circle.size
       }
-    } else if race.second.ending is :circular(other) {
-      prove history.is_waiting_for(
-        race.definition,
-        right[last],
-        right[right.size - other.size].call,
-      )
     }
   }
 }
@@ -173,6 +164,4 @@ proof fn takes_a_step(definition: Definition, events: [Event], now: Int) {
   claim calls_made(events[..now + 1])
     == calls_made(events[..now]) + if events[now] is :closed(_, _) { 0 } else { 1 }
   claim calls_made(events[..now + 1]) <= calls_made(events)
-
-  prove events[..now + 1][..now] == events[..now]
 }

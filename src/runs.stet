@@ -40,6 +40,7 @@ pub fn run_both(definition: Definition, question: Call, max_calls: CallLimit) ->
     follows_formula(definition, question, result.first, depth)
       and follows_formula(definition, question, result.second, depth)
   } by {
+    // The same argument serves for both.
     ending_is_right(definition, question, result.first, depth)
     ending_is_right(definition, question, result.second, depth)
   }

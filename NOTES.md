@@ -15,6 +15,7 @@
 4. An answer is reused only after it has been worked out, and the second run works nothing out twice.
 5. A call that depends on itself is stopped, and its chain is shown. No other call is called circular.
 6. The call counts that are shown are the calls that were really made.
+7. The first run reuses nothing. The second gets at least as far, in no more calls.
 
 ## Other rules that a user would notice
 - A reused answer counts as a call. The call that would close a circle is never made, so it doesn't.
@@ -32,4 +33,5 @@
   appeared on the stage.
 - The closing maps are drawn only if the first run finished, and went no more than 32 calls deep.
 - A viewer that can't animate SVG shows the ending.
-- `-o` never overwrites the formula's own file.
+- `-o` never overwrites the formula's own file, whether that's named or redirected with `<`. It can't
+  tell where a pipe's text came from.

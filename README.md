@@ -54,25 +54,46 @@ The exit code is 0 if there's an answer, and 1 if there isn't, though the pictur
 
 ## What's proved, and what's tested
 
-These are proved of the two runs, for every formula (src/runs.stet and src/history.stet):
+These are proved for every formula, once it has been read. src/meaning.stet defines what a formula
+says, as plain recursion on numbers of any size.
 
+- An answer is exactly what the formula says, with its rules tried in the order given above. So is the
+  answer of every call on the way (src/runs.stet and src/exactness.stet).
+- A run stops for a missing rule, a division by zero, a negative power or too many digits only if plain
+  recursion stops for the same reason. It gives up for too many calls only at `--max-calls`.
 - When both runs finish, they give the same whole number.
-- A box closes only when it's the innermost one, and every call that its rule makes has answered.
-- An answer is reused only after a box for the same call has closed with it. The second run never
-  opens a box for the same call twice.
-- No call is opened inside itself. In a chain that's reported as circular, each call really needs
-  the next, and no run could answer any of them.
-- A run's total of calls is the boxes that it opened and the answers that it reused. It gives up for
-  too many calls only at `--max-calls`.
-- Each operator between two numbers, and `min` and `max`, gives the exact result if it gives one
-  (src/arithmetic.stet).
+- The second run gets at least as far as the first, in no more calls. Unless the first gives up at
+  `--max-calls`, they have the same answer, the same chain, or the same call stuck for the same reason
+  (src/pace.stet).
+- A box closes only when it's the innermost one, and every call that its rule makes has answered
+  (src/history.stet).
+- An answer is reused only after a box for the same call has closed with it. The first run reuses
+  nothing, and the second never opens a box for the same call twice.
+- No call is made inside itself. In a chain that's reported as circular, each call really needs the
+  next, no run could answer any of them, and plain recursion on the question would never end.
+- A run's total of calls is the boxes that it opened and the answers that it reused. After the
+  question, each of those is the call that the innermost box needed next.
+- The verdict counts as an answer just when one of the runs has one. If either found a circle, the
+  verdict holds its whole chain, and otherwise none (src/verdict.stet).
+
+The proofs start at the rules as they were read, and stop at the record of the runs and the verdict,
+before any words or pictures are made. They rely on the claims of Stet's library for large numbers.
+They're about runs that end, and don't rule out a panic or running out of memory.
 
 These are only tested:
 
-- Reading a formula, choosing its rule, and applying the operators in the right order. Random formulas
-  are compared with Python, and random runs with plain recursion.
-- All of the drawing: that the boxes, flights, tables, counters and chains on the screen follow the
-  runs, and that the SVG is well formed. It has been watched only in Chromium.
-- The words of the summary, and the count of calls that a run from scratch would have made.
+- Reading a formula, including how its operators are grouped. Random formulas, with conditions and
+  several rules, are compared with Python (test/formulas.py).
+- All of the drawing. The tests play the finished SVG, and compare the screen with plain recursion
+  after every step and at the end: the boxes and their numbers, the captions, flights, tables,
+  counters, rules, maps and chain (src/picture.tests). Those formulas have one function of one number,
+  and others get fewer checks.
+- That the SVG is well formed, and that each shape and camera in it moves as planned, at several speeds
+  and in a loop (src/smil.tests).
+- The words and numbers of the summary, and the count of calls that a run from scratch would have made.
+- The options, the exit codes, and that `-o` spares the formula's own file.
+
+The tests' player isn't a browser. It knows nothing of fonts, the style sheet or the easing of a move,
+and the animation has been watched only in Chromium.
 
 Indexes, and the sums that lay out the picture, are checked at run time where they aren't proved.

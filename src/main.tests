@@ -70,3 +70,11 @@ test "--max-shown changes what's drawn, and not what's counted" with scenarios {
     expect short.stderr == whole.stderr
   })
 }
+
+test "a title about 6 stairs doesn't head the answer for 10" with scenarios {
+  with_tool(() => {
+    text = "# How many ways are there to climb 6 stairs?\n{stairs}\nways(6)"
+    svg = run_command("--ask ways(10)", input: text).stdout
+    expect svg.contains("<title>What is ways(10)?</title>") and not svg.contains("6 stairs")
+  })
+}

@@ -57,3 +57,23 @@ test "damaged input is read or refused" (position: u16, replacement: Char?) {
   if replacement is some(char) { chars[index] = char } else { chars.truncate(index) }
   _ = mistake_in(chars.map(char => "{char}").join(""))
 }
+
+type Small = Int where -1 <= it <= 1
+
+fn question(is_f: Bool, n: Small) -> Text { "{if is_f { "f" } else { "g" }}({n})" }
+
+test "a title stays with the question that it was written for" (
+  own: (Bool, Small)?,
+  asked: (Bool, Small),
+) {
+  written = own.map(((is_f, n)) => question(is_f, n))
+  text = "# {written else "Anything"}\nf(n) = n; g(n) = n\n{written else ""}"
+  if written is not none { expect parse(text).title == written }
+
+  parsed = parse(text, " {question(asked.0, asked.1)} = ?")
+  if parsed.title is some(title) {
+    expect title == "Anything" or title == parsed.question.text()
+  }
+
+  if own is none or own == asked { expect parsed.title is not none }
+}

@@ -35,7 +35,8 @@ Some more to try:
 - Numbers are whole, and of any size. There are `+ - * / ^`, `mod` or `%`, `min(…)` and `max(…)`.
   `/` rounds down, and `3n` means `3 * n`.
 - A condition compares with `< <= = != >= >`, and joins comparisons with `and` and `or`.
-- `#` starts a comment. One on the first line is the picture's title.
+- `#` starts a comment. A first line that's just a comment is the picture's title, unless `--ask`
+  replaces the formula's own question with a different one.
 
 ## Options
 

@@ -31,6 +31,7 @@ pub fn parse(text: Str, ask: Str? = none) -> Formula {
   var draft = Draft {}
   lines = text.trim_prefix("\u{FEFF}").lines()
   for index, line in lines { draft.add_line(:line(index + 1), line) }
+  own_question = draft.question
   if ask is some(line) {
     draft.question = none
     draft.add_line(:ask_option, line)
@@ -47,7 +48,9 @@ pub fn parse(text: Str, ask: Str? = none) -> Formula {
     message: "there's no question. Add a line with just a call, such as f(5), or use --ask",
   }
 
-  Formula { title: title_of(lines), rules: draft.rules, question }
+  // A title often puts the formula's own question in words, and would be wrong above another.
+  is_replaced = own_question is some(own) and own != question
+  Formula { title: if is_replaced { none } else { title_of(lines) }, rules: draft.rules, question }
 }
 
 fn title_of(lines: [Str]) -> Text? {

@@ -208,6 +208,17 @@ test "a circle that's too long for an arrow still has its chain shown" {
   for side in seen.sides() { expect seen.row(side) == "f(0)" }
 }
 
+test "in a deep circle, each box that can be seen is red, and is inside its caller's" {
+  seen = Screen(show_of("f(n) = f((n + 1) mod 30); f(0)", 200).movie, long_after)
+  for side in seen.sides() {
+    all = seen.boxes(side)
+    backdrop = all.find_last_where(box => screen.encloses(box.area, box.window.view)) else 0
+    boxes = all[backdrop..]
+    expect boxes.count(box => box.fill != palette.stopped.fill) == 0
+    for at in 1..boxes.size { expect screen.encloses(boxes[at - 1].area, boxes[at].area) }
+  }
+}
+
 test "a loop plays all of the animation, rests on the ending, and then plays it again" {
   text = "{samples.stairs}; ways(3)"
   (once, looped) =

@@ -3,6 +3,7 @@ import ./camera
 import ./parser
 import ./runs { Mode }
 import ./samples { Spot, Tangle, ackermann, stairs }
+import ./screen { encloses }
 
 // Plays a formula on a panel, and hands it over.
 fn watch(text: Str, mode: Mode, max_shown: Int, check: fn(Panel, Run)) {
@@ -75,8 +76,27 @@ fn check_flights_start_at_answers(panel: Panel) {
   }
 }
 
+// Lists the open boxes from the outermost, but for those that are behind one that fills the view.
+fn boxes_in_view(panel: Panel, time: Int) -> List<Pose> {
+  boxes = panel.stage.actors.actors
+    .filter(actor => actor.figure is :card and is_present(actor, time))
+    .map(actor => pose_at(actor, time))
+    .filter(pose => pose.area.height > stage.chip_height)
+  view = pose_at(panel.stage.camera, time).area
+  backdrop = boxes.find_last_where(box => encloses(box.area, view)) else 0
+  boxes[backdrop..]
+}
+
+fn check_boxes_nest(panel: Panel) {
+  for move in panel.stage.camera.moves {
+    boxes = boxes_in_view(panel, move.span.end)
+    for at in 1..boxes.size { expect encloses(boxes[at - 1].area, boxes[at].area) }
+  }
+}
+
 fn check_rules(panel: Panel, run: Run) {
   check_boxes_wait(panel)
+  check_boxes_nest(panel)
   check_flights_start_at_answers(panel)
   expect last_words(panel.meter.actors)[0].starts_with(run.calls.with_noun("call", "calls"))
   if run.ending is :answered(value) {
@@ -125,6 +145,37 @@ test "just the boxes of a circle turn red, and an arrow in view closes it" {
     arrow =
       panel.stage.actors.actors.first_where(actor => actor.figure is :arrow) else panic("no arrow")
     expect has_center_in(arrow.last_pose().area, panel.stage.camera.last_pose().area)
+  })
+}
+
+type Depth = Int where 1 <= it <= 40
+
+// What's written around a call sets how far apart the boxes are, and so how many can be seen.
+table Surround | before: Str | after: Str {
+  nothing      | ""          | ""
+  prefix       | "n * "      | ""
+  suffix       | ""          | " + n"
+  long         | ""          | " + 1000000 * 1000000 * 1000000 * 1000000 * 1000000 * 1000000"
+}
+
+test "at any depth, the boxes in view nest, and just those of a circle turn red" (
+  lead_in: Depth,
+  circle: Depth?,
+  outer: Surround,
+  inner: Surround,
+) {
+  last_rule = if circle is some(size) {
+    "{inner.before}g((n + 1) mod {size}){inner.after}"
+  } else {
+    "1"
+  }
+
+  text = "f(n) = {outer.before}f(n - 1){outer.after}; f(1) = g(0); g(n) = {last_rule}; f({lead_in})"
+  watch(text, :from_scratch, 200, (panel, _) => {
+    check_boxes_nest(panel)
+    for outward, box in boxes_in_view(panel, Int.max_value()).reversed() {
+      expect (box.paint == palette.stopped) == (outward < (circle else 0))
+    }
   })
 }
 

@@ -7,6 +7,10 @@ pub fn Rect.bottom(self) -> Int { @y + @height }
 pub fn Rect.center_x(self) -> Int { @x + @width / 2 }
 pub fn Rect.center_y(self) -> Int { @y + @height / 2 }
 
+pub fn Rect.contains(self, other: Rect) -> Bool {
+  @x <= other.x and other.right() <= @right() and @y <= other.y and other.bottom() <= @bottom()
+}
+
 // Returns a rectangle of another size with the same center.
 pub fn Rect.resized(self, width: Int, height: Int) -> Rect {
   Rect { x: @center_x() - width / 2, y: @center_y() - height / 2, width, height }

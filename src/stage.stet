@@ -21,9 +21,7 @@ const box_padding = 12
 const title_height = 36
 
 const framed_levels = 4
-
-// Boxes further out are hidden or out of view, and are left until they're near.
-const moving_levels = 14
+const longest_arrow = 13  // boxes
 
 // Something in a row. Plain symbols have no card.
 data Item { text: Text, words: ActorId, card: ActorId?, call: Size?, paint: Paint, ink: Color }
@@ -109,18 +107,20 @@ pub fn Stage.blame(edit self, calls: [Call], span: Span) {
 pub fn Stage.show_circle(edit self, call: Call, span: Span) {
   @ask(call, palette.culprit, span.part(0, 40))
   @active_item().ink = palette.white
-  @arrange(span.part(40, 50))
+  @arrange(span.part(40, 45))
 
   depth =
     @levels.find_where(level => level.owner == call) else panic("a circle starts at an open box")
-  if @levels.size - depth >= moving_levels { return }
-  item = @levels[depth - 1].items[@levels[depth - 1].active]
-  (box, title, chip) = (@area_of(item), @actors.pose(item.words).area, @active_area())
+  circle = @levels.size - depth
+  if circle > longest_arrow { return }
+  (box, chip) = (@inner_boxes(circle)[circle - 1], @active_area())
+  view = camera.around(@window, Rect { ..box, width: max(box.width, chip.right() + 36 - box.x) })
+  @place_rows(view, span.part(45, 50))
+
+  title = @actors.pose(@item_of_box(depth).words).area
   (x, y) = (title.right() + gap, title.center_y())
   area = Rect { x, y, width: chip.right() - chip_padding - x, height: chip.y - y }
   _ = @actors.fade_in(:arrow, Pose { area, paint: palette.culprit }, span.part(50, 100))
-
-  view = camera.around(@window, Rect { ..box, width: max(box.width, chip.right() + 36 - box.x) })
   @camera.move(Pose { area: view, paint: palette.plain }, span.part(50, 100))
 }
 
@@ -134,9 +134,15 @@ fn Stage.active_item(self) -> edit Item {
 }
 
 // Until a row has made a call, its active item is its first.
-fn Stage.active_area(self) -> Rect { @area_of(@active_item()) }
+fn Stage.active_area(self) -> Rect {
+  item = @active_item()
+  @actors.pose(item.card else item.words).area
+}
 
-fn Stage.area_of(self, item: Item) -> Rect { @actors.pose(item.card else item.words).area }
+// Returns the item that has grown into the box around the level at `depth`.
+fn Stage.item_of_box(self, depth: Size) -> read Item {
+  @levels[depth - 1].items[@levels[depth - 1].active]
+}
 
 // Makes the next call the active item. If it's spread over several items, they merge into a chip.
 fn Stage.take_next_call(edit self, call: Call, paint: Paint, span: Span) {
@@ -186,55 +192,80 @@ fn Item.width(self) -> Int {
   if @card is none { text_width(@text, font_size) } else { chip_width(@text) }
 }
 
-// Moves everything to its place, from the innermost row outward, and has the camera follow.
+// Moves everything to its place, and has the camera follow.
 fn Stage.arrange(edit self, span: Span) {
-  var boxes = List<Rect>(), contents: Rect? = none
-  for level in reverse @levels.last_items(moving_levels) {
-    box = contents.map(inside => box_around(inside, level.items[level.active].text))
-    contents = place_row(edit @actors, level, box, span)
-    if box is some(area) { boxes.push(area) }
-  }
-
-  focus = @active_area()
-  view = camera.follow(
-    @window,
-    if boxes.is_empty() { [focus] } else { boxes.first_items(framed_levels) },
-    focus,
-  )
+  innermost = @levels[@levels.size - 1]
+  focus = innermost.areas(none)[innermost.active]
+  boxes = @inner_boxes(framed_levels)
+  view = camera.follow(@window, if boxes.is_empty() { [focus] } else { boxes }, focus)
+  @place_rows(view, span)
   @camera.move(Pose { area: view, paint: palette.plain }, span)
 }
 
-fn box_around(contents: Rect, title: Str) -> Rect {
-  Rect {
-    x: contents.x - box_padding,
-    y: contents.y - title_height,
-    width: max(contents.width, text_width(title, title_size)) + 2 * box_padding,
-    height: contents.height + title_height + box_padding,
+// Places the rows from the innermost outward, until a box fills the `view`. That box hides all
+// those around it, so they're left until they can be seen again.
+fn Stage.place_rows(edit self, view: Rect, span: Span) {
+  // The extra room keeps the box's round corners out of view.
+  to_fill = view.resized(view.width + 2 * box_padding, view.height + 2 * box_padding)
+  var box: Rect? = none
+  for depth in reverse 0..@levels.size {
+    place_row(edit @actors, @levels[depth], box, span)
+    if depth == 0 or (box is some(area) and area.contains(to_fill)) { return }
+    box = @box_around(depth, box)
   }
 }
 
-// Places a row whose active item may be an open `box`, and returns the area that it covers.
-fn place_row(edit actors: Cast, level: Level, box: Rect?, span: Span) -> Rect {
-  var x = level.left
-  for position, item in level.items {
-    var area = Rect { x, y: -chip_height / 2, width: item.width(), height: chip_height }
+// Says where up to `count` of the open boxes belong, from the innermost.
+fn Stage.inner_boxes(self, count: Int) -> List<Rect> {
+  var boxes = List<Rect>()
+  for depth in reverse max(@levels.size - count, 1)..@levels.size {
+    boxes.push(@box_around(depth, boxes.last()))
+  }
+
+  boxes
+}
+
+// Says where the box around the level at `depth` belongs, given any that's open inside it.
+fn Stage.box_around(self, depth: Size, inner: Rect?) -> Rect {
+  areas = @levels[depth].areas(inner)
+  (first, last) = (areas[0], areas[areas.size - 1])
+  tallest = inner else first
+  title_width = text_width(@item_of_box(depth).text, title_size)
+  Rect {
+    x: first.x - box_padding,
+    y: tallest.y - title_height,
+    width: max(last.right() - first.x, title_width) + 2 * box_padding,
+    height: tallest.height + title_height + box_padding,
+  }
+}
+
+// Says where each item belongs. The active one may be an open `box`.
+fn Level.areas(self, box: Rect?) -> List<Rect> {
+  var areas = List<Rect>(), x = @left
+  for position, item in @items {
+    chip = Rect { x, y: -chip_height / 2, width: item.width(), height: chip_height }
+    area = if position == @active and box is some(open) { open } else { chip }
+    areas.push(area)
+    x = area.right() + gap
+  }
+
+  areas
+}
+
+fn place_row(edit actors: Cast, level: Level, box: Rect?, span: Span) {
+  for position, area in level.areas(box) {
+    item = level.items[position]
     var words = area.resized(area.width, font_size)
-    if position == level.active and box is some(open) {
-      area = open
-      width = text_width(item.text, title_size)
+    if position == level.active and box is not none {
       words = Rect {
-        x: x + box_padding,
-        y: open.y + (title_height - title_size) / 2,
-        width,
+        x: area.x + box_padding,
+        y: area.y + (title_height - title_size) / 2,
+        width: text_width(item.text, title_size),
         height: title_size,
       }
     }
 
     if item.card is some(card) { actors.move(card, Pose { area, paint: item.paint }, span) }
     actors.move(item.words, Pose { area: words, paint: palette.pen(item.ink) }, span)
-    x = area.right() + gap
   }
-
-  tallest = box else Rect { x, y: -chip_height / 2, width: 0, height: chip_height }
-  Rect { ..tallest, x: level.left, width: x - gap - level.left }
 }

@@ -27,3 +27,8 @@ test "a chain is shown in order, and a very long one loses its middle" {
   long = chain_words(1000)
   expect (long[0], long[15], long[30]) == ("f(0)", "971 more calls", "f(0)")
 }
+
+test "an answer that's made smaller to fit its line keeps its last digits on that line" {
+  headline = "f(49) = 608281864034267560872252163321295376887552831379210240000000000"
+  expect words_for(Verdict { has_answer: true, headline, detail: "" }) == [headline]
+}

@@ -32,3 +32,19 @@ test "an answer that's made smaller to fit its line keeps its last digits on tha
   headline = "f(49) = 608281864034267560872252163321295376887552831379210240000000000"
   expect words_for(Verdict { has_answer: true, headline, detail: "" }) == [headline]
 }
+
+type Length = Int where 1 <= it <= 300
+type Width = Int where 600 <= it <= 1400
+
+test "an answer is split only where a line is full at the smallest size" (
+  length: Length,
+  width: Width,
+) {
+  outcome = Verdict { has_answer: true, headline: "7".repeat(length), detail: "" }
+  actors = Footer(outcome, 0, 0, width, Span { start: 0, end: 1 }).actors.actors
+  lines = actors.filter(actor => actor.figure is :words(_)).map(actor => actor.last_pose().area)
+  expect lines.all(line => line.right() <= width)
+  for line in lines[..lines.size - 1] {
+    expect line.height == 15 and line.right() + text_width("7", 15) > width
+  }
+}

@@ -34,7 +34,7 @@ fn Footer.add_words(edit self, text: Text, area: Rect, color: Color) {
 // The answer is written in full, so a long one takes several lines.
 fn Footer.add_headline(edit self, headline: Str, color: Color) {
   size = max(geometry.fitting_size(headline, @area.width, 28), 15)
-  for chars in headline.char_list().chunks(@area.width / text_width("0", size)) {
+  for chars in headline.char_list().chunks(geometry.fitting_chars(@area.width, size)) {
     text = chars.map(char => "{char}").join("")
     @add_words(text, Rect { ..@next_line(size), width: text_width(text, size) }, color)
   }

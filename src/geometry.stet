@@ -50,8 +50,12 @@ pub fn fitting_size(text: Str, width: Int, preferred: Int) -> Int {
   (width * 5 / max(text.char_count() * 3, 1)).clamp(1, preferred)
 }
 
+// Returns how many characters fit in `width`.
+pub fn fitting_chars(width: Int, font_size: Int) -> Int { width * 5 / (font_size * 3) }
+
 expect text_width("f(−1)", 20) == 60
 expect fitting_size("f(−1)", 59, 20) == 19
+expect fitting_chars(57, 19) == 5
 
 expect flow([60, 35, 1], Rect { x: 10, y: 0, width: 100, height: 20 }, 5).map(at => (at.x, at.y))
   == [(10, 0), (75, 0), (10, 25)]

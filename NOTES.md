@@ -3,10 +3,20 @@
 ## Open questions about the spec
 - It doesn't say what happens to a formula that never stops and never repeats, such as
   `f(n) = f(n + 1)`, or whose numbers outgrow memory. A run gives up at a number of calls or digits
-  that the tutor can raise.
+  that the tutor can raise. Each call takes up to about 700 bytes, and more if its numbers are long,
+  so a `--max-calls` in the tens of millions can fill the memory. Should there be a ceiling?
 - It says both "then replays it" and "side-by-side". The runs are drawn side by side, and the second
   starts when the first has ended.
-- It doesn't say what `7 / 2` is among whole numbers. It rounds down, as `f(n / 2)` needs.
+- It doesn't say what `7 / 2` is among whole numbers. It rounds down, as `f(n / 2)` needs, and
+  gives no warning. So the Catalan numbers, typed as `C(n) = (4n - 2) / (n + 1) * C(n - 1)`, come to
+  24 for `C(5)` and not 42. The summary could say when a division left a remainder.
+- It doesn't say how `2n` binds. It's just `2 * n`, so `12 / 2n` is `(12 / 2) * n` and `2^2n` is
+  `(2^2) * n`, though on paper they'd be read as `12 / (2n)` and `2^(2n)`. They could be read that
+  way, or refused until they have brackets.
+- It doesn't say which rule wins. `otherwise` changes nothing, so `f(n, 0) = 1 otherwise` hides a
+  later `f(n, 0) = 2 if n > 1` with no warning. It could go last, or the hidden rule could be refused.
+- It doesn't say what `-o` may replace. It replaces any file but the one that the formula was read
+  from, so `cat f | boxes -o f` loses the formula. It could refuse any file that isn't an SVG.
 
 ## Rules that must always hold
 1. When both runs finish, they give the same whole number.
@@ -24,7 +34,7 @@
 - A run also stops at a call that no rule covers, a division by zero or a negative power. 0 ^ 0 is 1,
   and a remainder has the sign of its divisor.
 - Two rules with the same left side and the same condition are refused. So are a call in a condition,
-  brackets around a comparison, and arithmetic that's nested more than 100 deep.
+  brackets around a comparison, and arithmetic that's nested 100 deep or more.
 - Names are ASCII. `− × · ÷ ≤ ≥ ≠ ==`, a comma before `if`, and a closing `otherwise` are accepted.
 - A number that's longer than 15 characters loses its middle in a box, and a chain of more than 60
   calls loses its middle in the picture. The final answer is always written in full, and the terminal
@@ -34,4 +44,4 @@
 - The closing maps are drawn only if the first run finished, and went no more than 32 calls deep.
 - A viewer that can't animate SVG shows the ending.
 - `-o` never overwrites the formula's own file, whether that's named or redirected with `<`. It can't
-  tell where a pipe's text came from.
+  tell where the text came from if that's a pipe, or a file that a script has partly read.

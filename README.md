@@ -56,7 +56,7 @@ The exit code is 0 if there's an answer, and 1 if there isn't, though the pictur
 ## What's proved, and what's tested
 
 These are proved for every formula, once it has been read. src/meaning.stet defines what a formula
-says, as plain recursion on numbers of any size.
+says, as plain recursion on whole numbers that stops at any result longer than `--max-digits`.
 
 - An answer is exactly what the formula says, with its rules tried in the order given above. So is the
   answer of every call on the way (src/runs.stet and src/exactness.stet).
@@ -89,6 +89,8 @@ These are only tested:
   after every step and at the end: the boxes and their numbers, the captions, flights, tables,
   counters, rules, maps and chain (src/picture.tests). Those formulas have one function of one number,
   and others get fewer checks.
+- That the boxes in view are inside each other, and that just those of a circle turn red, up to 80 calls
+  deep (src/panel.tests).
 - That the SVG is well formed, and that each shape and camera in it moves as planned, at several speeds
   and in a loop (src/smil.tests).
 - The words and numbers of the summary, and the count of calls that a run from scratch would have made.

@@ -78,3 +78,14 @@ test "a title about 6 stairs doesn't head the answer for 10" with scenarios {
     expect svg.contains("<title>What is ways(10)?</title>") and not svg.contains("6 stairs")
   })
 }
+
+test "the Catalan numbers stop at a remainder, and don't come to 24" with scenarios {
+  with_tool(() => {
+    ran = run_command("-o out.svg", input: "C(0) = 1; C(n) = (4n - 2) / (n + 1) * C(n - 1); C(5)\n")
+    reason = "C(4) divides with a remainder. Multiply first, or write // to round down."
+    expect ran == CommandResult { exit_code: 1, stderr: "C(5) has no answer\n{reason}\n" }
+
+    svg = read_file("out.svg") else panic("no picture was saved")
+    expect svg.contains(">C(5) has no answer</text>") and svg.contains(">{reason}</text>")
+  })
+}

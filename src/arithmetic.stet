@@ -31,6 +31,9 @@ pub fn Operator.apply(self, left: Integer, right: Integer, max_digits: DigitLimi
     exact(self, left.value(), right.value(), max_digits) fails error
   }
 
+  // Whatever `exact` says, nothing is lost in a `/`: multiplying back gives the first number.
+  claim if succeeds and self is :divide { result.value() * right.value() == left.value() }
+
   value = match self {
     :add => left.add(right)
     :subtract => left.sub(right)

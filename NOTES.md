@@ -7,9 +7,6 @@
   so a `--max-calls` in the tens of millions can fill the memory. Should there be a ceiling?
 - It says both "then replays it" and "side-by-side". The runs are drawn side by side, and the second
   starts when the first has ended.
-- It doesn't say what `7 / 2` is among whole numbers. It rounds down, as `f(n / 2)` needs, and
-  gives no warning. So the Catalan numbers, typed as `C(n) = (4n - 2) / (n + 1) * C(n - 1)`, come to
-  24 for `C(5)` and not 42. The summary could say when a division left a remainder.
 - It doesn't say how `2n` binds. It's just `2 * n`, so `12 / 2n` is `(12 / 2) * n` and `2^2n` is
   `(2^2) * n`, though on paper they'd be read as `12 / (2n)` and `2^(2n)`. They could be read that
   way, or refused until they have brackets.
@@ -26,6 +23,7 @@
 5. A call that depends on itself is stopped, and its chain is shown. No other call is called circular.
 6. The call counts that are shown are the calls that were really made.
 7. The first run reuses nothing. The second gets at least as far, in no more calls.
+8. No answer rests on a division that was rounded, unless the tutor wrote `//`.
 
 ## Other rules that a user would notice
 - A reused answer counts as a call. The call that would close a circle is never made, so it doesn't.

@@ -32,8 +32,11 @@ Some more to try:
   each other, and a call may be an argument.
 - Rules with only numbers on the left are tried first. The general rule, which has only different
   letters and no `if`, is tried last. The others are tried from top to bottom.
-- Numbers are whole, and of any size. There are `+ - * / ^`, `mod` or `%`, `min(…)` and `max(…)`.
-  `/` rounds down, and `3n` means `3 * n`.
+- Numbers are whole, and of any size. There are `+ - * / // ^`, `mod` or `%`, `min(…)` and `max(…)`.
+- `/` and `÷` are exact. If one leaves a remainder, even in a condition, the run stops at that call and
+  there's no answer. Multiply first, as in `n * (n + 1) / 2`, or write `//`, which binds as `/` does
+  and rounds down: `-7 // 2` is -4.
+- `3n` means `3 * n`.
 - A condition compares with `< <= = != >= >`, and joins comparisons with `and` and `or`.
 - `#` starts a comment. A first line that's just a comment is the picture's title, unless `--ask`
   replaces the formula's own question with a different one.
@@ -60,8 +63,11 @@ says, as plain recursion on whole numbers that stops at any result longer than `
 
 - An answer is exactly what the formula says, with its rules tried in the order given above. So is the
   answer of every call on the way (src/runs.stet and src/exactness.stet).
-- A run stops for a missing rule, a division by zero, a negative power or too many digits only if plain
-  recursion stops for the same reason. It gives up for too many calls only at `--max-calls`.
+- `/` never rounds: its result times the divisor is the number that was divided. `//` rounds down
+  (src/arithmetic.stet).
+- A run stops for a missing rule, a division by zero, a remainder after `/`, a negative power or too
+  many digits only if plain recursion stops for the same reason. It gives up for too many calls only at
+  `--max-calls`.
 - When both runs finish, they give the same whole number.
 - The second run gets at least as far as the first, in no more calls. Unless the first gives up at
   `--max-calls`, they have the same answer, the same chain, or the same call stuck for the same reason

@@ -6,6 +6,7 @@ pub table Operator | symbol: Str {
   subtract         | "−"
   multiply         | "×"
   divide           | "/"
+  floor_divide     | "//"
   remainder        | "mod"
   power            | "^"
   min              | "min"
@@ -14,6 +15,7 @@ pub table Operator | symbol: Str {
 
 pub table ArithmeticError | message: Str {
   division_by_zero        | "divides by zero"
+  inexact_division        | "divides with a remainder. Multiply first, or write // to round down"
   negative_power          | "takes a negative power, which isn't a whole number"
   too_many_digits         | "makes a number with more digits than --max-digits allows"
 }
@@ -38,7 +40,8 @@ pub fn Operator.apply(self, left: Integer, right: Integer, max_digits: DigitLimi
     :add => left.add(right)
     :subtract => left.sub(right)
     :multiply => left.mul(right)
-    :divide => divide(left, right).quotient
+    :divide => divide_exactly(left, right)
+    :floor_divide => divide(left, right).quotient
     :remainder => divide(left, right).remainder
     :power => raise(left, right, max_digits)
     :min => if left.compare(right) <= 0 { left } else { right }
@@ -52,13 +55,14 @@ pub fn Operator.apply(self, left: Integer, right: Integer, max_digits: DigitLimi
 // What an operator gives on paper, or why it gives nothing.
 pub spec fn exact(operator: Operator, left: Int, right: Int, max_digits: Int) -> Int
     fails ArithmeticError {
-  if operator is :divide | :remainder and right == 0 { fail :division_by_zero }
+  if operator is :divide | :floor_divide | :remainder and right == 0 { fail :division_by_zero }
+  if operator is :divide and left.floor_mod(right) != 0 { fail :inexact_division }
   if operator is :power and right < 0 { fail :negative_power }
   value = match operator {
     :add => left + right
     :subtract => left - right
     :multiply => left * right
-    :divide => left.floor_div(right)
+    :divide | :floor_divide => left.floor_div(right)
     :remainder => left.floor_mod(right)
     :power => big.power(left, right)
     :min => min(left, right)
@@ -80,6 +84,12 @@ fn divide(left: Integer, right: Integer) -> big.Division {
   }
 
   left.div_rem_floor(right) else fail ArithmeticError.division_by_zero
+}
+
+fn divide_exactly(left: Integer, right: Integer) -> Integer {
+  division = divide(left, right)
+  if not division.remainder.is_zero() { fail ArithmeticError.inexact_division }
+  division.quotient
 }
 
 fn raise(base: Integer, exponent: Integer, max_digits: DigitLimit) -> Integer {

@@ -9,11 +9,23 @@ test "numbers outgrow 64 bits and stay exact" {
   expect calculate("2", :power, "100") == "1267650600228229401496703205376"
 }
 
-test "division rounds down" {
-  expect calculate("7", :divide, "2") == "3"
-  expect calculate("-7", :divide, "2") == "-4"
+test "// rounds down" {
+  expect calculate("7", :floor_divide, "2") == "3"
+  expect calculate("-7", :floor_divide, "2") == "-4"
   expect calculate("-7", :remainder, "2") == "1"
-  expect calculate("7", each(:divide, :remainder), "0") fails :division_by_zero
+  expect calculate("7", each(:divide, :floor_divide, :remainder), "0") fails :division_by_zero
+}
+
+test "/ undoes a multiplication, and has no answer if there's none to undo" {
+  (left, right) = (each(-6..=6), each(-3, -2, -1, 1, 2, 3, 7))
+  for quotient in -6..=6 {
+    if quotient * right == left {
+      expect calculate("{left}", :divide, "{right}") == "{quotient}"
+      return
+    }
+  }
+
+  expect calculate("{left}", :divide, "{right}") fails :inexact_division
 }
 
 test "a power is repeated multiplication" {

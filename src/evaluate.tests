@@ -54,3 +54,9 @@ test "a call can be stuck" {
   expect step_of(each("f(n) = 1 / n; f(0)", "f(n) = 1 if 1 / n > 0; f(0)"))
     .contains("division_by_zero")
 }
+
+test "a remainder stops a call, wherever the division is" {
+  half = each("n / 2", "n ÷ 2")
+  rule = each("{half} * 2", "0 * ({half})", "f({half})", "min(0, {half})", "1 if {half} > 0")
+  expect step_of("f(n) = {rule}; f(5)").contains("inexact_division")
+}

@@ -1,6 +1,8 @@
 // These tests run the real main on a simulated machine.
 import server/scenarios { CommandResult, read_file, run_command }
 import ./samples { stairs }
+import ./screen { Screen }
+import ./viewer { Movie }
 
 fn with_tool(scene: fn()) {
   scenarios.run(main, autostart: false, files: [("stairs", "{stairs}\nways(6)\n")], scene)
@@ -86,6 +88,18 @@ test "the Catalan numbers stop at a remainder, and don't come to 24" with scenar
     expect ran == CommandResult { exit_code: 1, stderr: "C(5) has no answer\n{reason}\n" }
 
     svg = read_file("out.svg") else panic("no picture was saved")
-    expect svg.contains(">C(5) has no answer</text>") and svg.contains(">{reason}</text>")
+    expect Screen(Movie(svg), 1_000_000).footer() == ["C(5) has no answer", reason]
+  })
+}
+
+test "// rounds down, and / answers where it's exact" with scenarios {
+  (text, answer) = each(
+    ("f(1) = -7 // 2; f(n) = 10 + f(n // 2); f(100)", "f(100) = 56"),
+    ("C(0) = 1; C(n) = (4n - 2) * C(n - 1) / (n + 1); C(5)", "C(5) = 42"),
+  )
+
+  with_tool(() => {
+    ran = run_command("-o out.svg", input: text)
+    expect ran.exit_code == 0 and ran.stdout == "" and ran.stderr.starts_with("{answer}\n")
   })
 }

@@ -16,12 +16,16 @@ fn row_of(text: Str) -> Text {
 test "each call is a chip, with its arguments worked out" {
   expect row_of("{stairs}; ways(5)") == "[ways(4)]#0 | + | [ways(3)]#1"
   expect row_of("f(n) = n * (f(n - 9) + 1); f(5)") == "5 × ( | [f(−4)]#0 | + 1)"
-  expect row_of("f(n) = min(n + 1, f(n / 2)); f(5)") == "min(6, | [f(2)]#0 | )"
+  expect row_of("f(n) = min(n + 1, f(n // 2)); f(5)") == "min(6, | [f(2)]#0 | )"
 }
 
 test "a stopping case has no chips" {
   expect row_of("{stairs}; ways(1)") == "1"
   expect row_of("f(n) = n ^ 2; f(-3)") == "(−3) ^ 2"
+}
+
+test "each kind of division is shown as it's written" {
+  expect row_of("f(n) = n // 2 + n / 7; f(-7)") == "(−7) // 2 + (−7) / 7"
 }
 
 test "a call around other calls is numbered after them" {
@@ -31,6 +35,7 @@ test "a call around other calls is numbered after them" {
 
 test "what can't be worked out is still shown" {
   expect row_of("f(n) = f(1 / n); f(0)") == "[f(1 / 0)]#0"
+  expect row_of("f(n) = f(n / 2); f(5)") == "[f(5 / 2)]#0"
   expect row_of(each("f(1) = 1; f(0)", "f(n) = 1 if 1 / n = 1; f(0)")) == "?"
 }
 
@@ -39,6 +44,7 @@ type Side =
   | number(i8)
   | minus(Side)
   | quotient(Side, Side)
+  | rounded(Side, Side)
   | least(Side, Side)
   | call(Side, Side)
 
@@ -48,6 +54,7 @@ fn Side.text(self) -> Text {
     :number(number) => "{number}"
     :minus(inner) => "-({inner.text()})"
     :quotient(left, right) => "{left.text()} / ({right.text()})"
+    :rounded(left, right) => "{left.text()} // ({right.text()})"
     :least(left, right) => "min({left.text()}, {right.text()})"
     :call(left, right) => "f({left.text()}, {right.text()})"
   }

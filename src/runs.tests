@@ -34,7 +34,7 @@ test "well-known answers" {
 test "a chain starts at the call that repeats" {
   mode = each(Mode.all)
   expect outcome(run_text("f(n) = f(n); f(1)", mode)) == "f(1) f(1)"
-  expect outcome(run_text("f(n) = g(n / 2); g(n) = f(n); f(4)", mode)) == "g(0) f(0) g(0)"
+  expect outcome(run_text("f(n) = g(n // 2); g(n) = f(n); f(4)", mode)) == "g(0) f(0) g(0)"
 }
 
 test "a run makes exactly as many calls as it's allowed" {

@@ -91,6 +91,7 @@ fn LineReader.product(edit self) -> Term {
 
 fn LineReader.eat_product_operator(edit self) -> Operator? {
   if @input.eat_token("*") or @input.eat_token("×") or @input.eat_token("·") { return :multiply }
+  if @input.eat_token("//") { return :floor_divide }
   if @input.eat_token("/") or @input.eat_token("÷") { return :divide }
   if @input.eat_token("%") or @eat_keyword("mod") { return :remainder }
 

@@ -35,6 +35,7 @@ test "operators bind as they do on paper" {
   expect read_term("(1 + n) mod 3") == "[[1 + #0] mod 3]"
   expect read_term("-2 ^ n ^ 2") == "-[2 ^ [#0 ^ 2]]"
   expect read_term("n × 2 − 1 ÷ k") == "[[#0 × 2] − [1 / #1]]"
+  expect read_term("1 + n * 2 // -k ^ 2 / 3 * 4") == "[1 + [#0 × 2 // -[#1 ^ 2] / 3 × 4]]"
   expect read_term("f(n - 1, g(k)) + max(1, 2, 3)") == "[f<[#0 − 1], g<#1>> + max<1 and 2>]"
 }
 

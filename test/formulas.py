@@ -1,5 +1,7 @@
 #!/usr/bin/env python3
 """Compares the built program with Python's own arithmetic and recursion, and checks each SVG."""
+import ast
+import functools
 import math
 import os
 import random
@@ -7,6 +9,7 @@ import re
 import subprocess
 import sys
 import xml.etree.ElementTree as ElementTree
+from fractions import Fraction
 
 sys.set_int_max_str_digits(0)
 SVG = "{http://www.w3.org/2000/svg}"
@@ -41,27 +44,57 @@ def run(text, *options):
     return done.returncode, done.stderr.decode().splitlines(), ending
 
 
+class Remainder(Exception):
+    message = "divides with a remainder. Multiply first, or write // to round down."
+
+
+def divide_exactly(left, right):
+    quotient = Fraction(left, right)
+    if quotient.denominator != 1:
+        raise Remainder
+    return quotient.numerator
+
+
+class ExactDivision(ast.NodeTransformer):
+    def visit_BinOp(self, node):
+        self.generic_visit(node)
+        if not isinstance(node.op, ast.Div):
+            return node
+        return ast.Call(ast.Name("divide_exactly", ast.Load()), [node.left, node.right], [])
+
+
+@functools.cache
+def compiled(python):
+    tree = ExactDivision().visit(ast.parse(python, mode="eval"))
+    return compile(ast.fix_missing_locations(tree), "formula", "eval")
+
+
+def evaluate(python, names):
+    """Is like eval, but its / is exact."""
+    return eval(compiled(python), names | {"divide_exactly": divide_exactly})
+
+
 def random_body(rng, depth):
-    """Returns a right side that means the same to the program and, but for / and ^, to Python."""
+    """Returns a right side that means the same to the program and, but for ^, to `evaluate`."""
     if depth == 0:
         return rng.choice(["n", "k", "3", "98765432109876543210", "f(n - 1, k)", "f(n - 2, k + 1)"])
     left, right = random_body(rng, depth - 1), random_body(rng, rng.randrange(depth))
     return rng.choice([
-        f"{left} + {right}", f"{left} - {right}", f"{left} * {right}", f"{left} / ({right})",
+        f"{left} + {right}", f"{left} - {right}", f"{left} * {right}", f"{left} // ({right})",
         f"{left} % ({right})", f"-({left}) ^ 2", f"min({left}, {right})", f"max({left}, {right})",
-        f"f(n - 1, ({left}) % 3)",
+        f"f(n - 1, ({left}) % 3)", f"{left} / ({right})",
     ])
 
 
 def check_random_formula(rng):
     body, start = random_body(rng, 3), rng.randrange(4)
-    code = compile(body.replace("/", "//").replace("^", "**"), "formula", "eval")
+    python = body.replace("^", "**")
     calls = 0
 
     def f(n, k):
         nonlocal calls
         calls += 1
-        return k - n if n <= 0 else eval(code, {"f": f, "n": n, "k": k})
+        return k - n if n <= 0 else evaluate(python, {"f": f, "n": n, "k": k})
 
     text = f"f(n, k) = {body}\nf(n, k) = k - n if n <= 0\nf({start}, 2)"
     status, summary, ending = run(text, "--max-shown", str(rng.choice([1, 8, 40])), "--max-digits", "99999")
@@ -69,6 +102,8 @@ def check_random_formula(rng):
         answer = f"f({start}, 2) = {f(start, 2)}"
     except ZeroDivisionError:
         assert status == 1 and summary[1].endswith("divides by zero."), text
+    except Remainder:
+        assert status == 1 and summary[1].endswith(Remainder.message), text
     else:
         assert status == 0 and summary[0] == answer and answer in "".join(ending), text
     assert f"{calls:,} call{'s' * (calls > 1)}" in ending, text
@@ -77,12 +112,12 @@ def check_random_formula(rng):
 # Each is Python's spelling, and then the others that a tutor may use.
 SPELLINGS = [
     ["<"], [">"], ["<=", "≤"], [">=", "≥"], ["==", "="], ["!=", "≠"],
-    ["-", "−"], ["*", "×", "·"], ["%", "mod"],
+    ["-", "−"], ["*", "×", "·"], ["/", "÷"], ["%", "mod"],
 ]
 
 
 def respelled(rng, python):
-    choices = {spellings[0]: spellings for spellings in SPELLINGS} | {"//": ["/", "÷"]}
+    choices = {spellings[0]: spellings for spellings in SPELLINGS}
     return " ".join(rng.choice(choices.get(word, [word])) for word in python.split(" "))
 
 
@@ -93,7 +128,8 @@ def random_rule(rng):
 
     def side():
         a, b = rng.choices(letters * 2 + ["0", "1", "2"], k=2)
-        return rng.choice([a, a, f"{a} - {b}", f"{a} * {b} % 3", f"4 // ({a} + 2)", f"max({a}, - {b})"])
+        quotient = f"4 {rng.choice(['/', '//'])} ({a} + 2)"
+        return rng.choice([a, a, f"{a} - {b}", f"{a} * {b} % 3", quotient, f"max({a}, - {b})"])
 
     def comparison():
         relations = rng.choices(["<", "<=", "==", "!=", ">=", ">"], k=rng.choice([1, 1, 2]))
@@ -130,11 +166,16 @@ def answer_by_the_readme(rules, name, arguments, callers=()):
         letters = {word: value for word, value in zip(left, arguments) if word.isalpha()}
         try:
             fits = rule_name == name and eval(", ".join(left), dict(letters)) == arguments
-            if fits and eval(condition or "True", dict(letters)):
-                return eval(body, functions | letters)
+            if fits and evaluate(condition or "True", letters):
+                return evaluate(body, functions | letters)
         except ZeroDivisionError:
             raise Stopped(f"{label} divides by zero.")
+        except Remainder:
+            raise Stopped(f"{label} {Remainder.message}")
     raise Stopped(f"No rule covers {label}. Is a stopping case missing?")
+
+
+REASONS = ["→", "No rule", "by zero", "remainder"]
 
 
 def check_random_rules(rng):
@@ -165,17 +206,17 @@ def check_random_rules(rng):
         answer = answer_by_the_readme(rules, "f", arguments)
     except Stopped as stopped:
         assert status == 1 and summary[-1] == str(stopped), text
-        return "circular" if "→" in str(stopped) else "no rule" if "No rule" in str(stopped) else "zero"
+        return next(reason for reason in REASONS if reason in str(stopped))
     assert status == 0 and summary[0] == f"f{arguments} = {answer}", text
     return "answered"
 
 
 rng = random.Random(1)
-for _ in range(200):
+for _ in range(300):
     check_random_formula(rng)
 
 endings = {check_random_rules(rng) for _ in range(600)}
-assert endings == {"answered", "circular", "no rule", "zero", "refused"}, endings
+assert endings == {"answered", "refused", *REASONS}, endings
 
 # The largest runs that the default limits allow.
 answer = f"f(1700) = {math.factorial(1700)}"

@@ -103,3 +103,19 @@ test "// rounds down, and / answers where it's exact" with scenarios {
     expect ran.exit_code == 0 and ran.stdout == "" and ran.stderr.starts_with("{answer}\n")
   })
 }
+
+test "2^2n and 12 / 2n are refused, and not guessed at" with scenarios {
+  with_tool(() => {
+    expect run_command("-o out.svg", input: "f(n) = 2^2n; f(3)\n") == CommandResult {
+      exit_code: 2,
+      stderr: "boxes: line 1: add brackets to show what's meant\n  f(n) = 2^2n; f(3)\n           ^\n",
+    }
+
+    for text in ["f(n) = 12 / 2n; f(3)\n", "f(n) = 12 / -2(n + 1); f(2)\n"] {
+      ran = run_command("-o out.svg", input: text)
+      expect ran.exit_code == 2 and ran.stdout == "" and ran.stderr.contains("add brackets")
+    }
+
+    expect read_file("out.svg") is none
+  })
+}

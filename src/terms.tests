@@ -92,3 +92,58 @@ test "mistakes are named" {
 
   expect read_term(each("(", "-", "2^", "f(").repeat(200)) fails TooDeep {}
 }
+
+// On paper, 2n may be one thing or two. That makes no difference after an operator that's harmless.
+table Joint | text: Str | is_harmless: Bool {
+  plus      | "+"       | true
+  hyphen    | "-"       | true
+  minus     | "−"       | true
+  star      | "*"       | true
+  cross     | "×"       | true
+  dot       | "·"       | true
+  slash     | "/"       | false
+  obelus    | "÷"       | false
+  slashes   | "//"      | false
+  percent   | "%"       | false
+  word      | "mod "    | false
+  caret     | "^"       | false
+}
+
+table Signs | text: Str {
+  no        | ""
+  one       | "-"
+  spaced    | " − "
+  three     | "-−-"
+}
+
+// `in_full` has a * for each one that's left out.
+table Operand  | text: Str   | in_full: Str   | is_bare_product: Bool {
+  letter       | "n "        | "n "           | false
+  number       | "12"        | "12"           | false
+  call         | "f2(3k)"    | "f2(3 * k)"    | false
+  bracketed    | "(2n)"      | "(2 * n)"      | false
+  times_letter | "2n "       | "2 * n "       | true
+  times_sum    | "10(k + 1)" | "10 * (k + 1)" | true
+  times_call   | "3model(n)" | "3 * model(n)" | true
+}
+
+test "a product with no * is refused just where it could be read in two ways" (
+  first: Operand,
+  rest: [(Joint, Signs, Operand); 4],
+) {
+  var text: Text = first.text, in_full: Text = first.in_full, doubt: Size? = none
+  for (joint, signs, operand) in rest {
+    text.add("{joint.text}{signs.text}")
+    if doubt is none and operand.is_bare_product and not joint.is_harmless { doubt = text.size }
+    text.add(operand.text)
+    in_full.add("{joint.text}{signs.text}{operand.in_full}")
+
+    outcome = read_term(text) catch scan.ParseError(error) { "{error.offset}: {error.message}" }
+    expect outcome
+      == if doubt is some(at) {
+        "{at}: add brackets to show what's meant"
+      } else {
+        read_term(in_full)
+      }
+  }
+}

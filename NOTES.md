@@ -7,9 +7,6 @@
   so a `--max-calls` in the tens of millions can fill the memory. Should there be a ceiling?
 - It says both "then replays it" and "side-by-side". The runs are drawn side by side, and the second
   starts when the first has ended.
-- It doesn't say how `2n` binds. It's just `2 * n`, so `12 / 2n` is `(12 / 2) * n` and `2^2n` is
-  `(2^2) * n`, though on paper they'd be read as `12 / (2n)` and `2^(2n)`. They could be read that
-  way, or refused until they have brackets.
 - It doesn't say which rule wins. `otherwise` changes nothing, so `f(n, 0) = 1 otherwise` hides a
   later `f(n, 0) = 2 if n > 1` with no warning. It could go last, or the hidden rule could be refused.
 - It doesn't say what `-o` may replace. It replaces any file but the one that the formula was read

@@ -36,7 +36,9 @@ Some more to try:
 - `/` and `÷` are exact. If one leaves a remainder, even in a condition, the run stops at that call and
   there's no answer. Multiply first, as in `n * (n + 1) / 2`, or write `//`, which binds as `/` does
   and rounds down: `-7 // 2` is -4.
-- `3n` means `3 * n`.
+- `3n` means `3 * n`. Straight after `^`, a division or a remainder, even with minus signs between, it
+  could be read in two ways, and is refused. So write `2^(2n)` for `2^2n`, and `12 / (2n)` or
+  `12 / 2 * n` for `12 / 2n`.
 - A condition compares with `< <= = != >= >`, and joins comparisons with `and` and `or`.
 - `#` starts a comment. A first line that's just a comment is the picture's title, unless `--ask`
   replaces the formula's own question with a different one.

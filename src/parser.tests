@@ -44,6 +44,8 @@ test "each kind of mistake is explained" {
     ("f(n) = 1, n > 2", "expected if"),
     ("f(n) = 1 if (n > 2)", "expected `)`"),
     ("f(n) = 1; g(k) = n", "n isn't on the left side"),
+    ("f(n) = 1 if 12 mod 2n = 0", "add brackets"),
+    ("f(n) = f(n^2n)", "add brackets"),
     ("max(n) = 1", "max is built in"),
   )
 

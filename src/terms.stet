@@ -83,7 +83,7 @@ fn LineReader.product(edit self) -> Term {
   first = @factor()
   var links = List<Link>()
   while @eat_product_operator() is some(operator) {
-    links.push(Link { operator, operand: @factor() })
+    links.push(Link { operator, operand: @factor(is_divisor_or_exponent: operator != :multiply) })
   }
 
   if links.is_empty() { first } else { :chain(first, links) }
@@ -94,23 +94,33 @@ fn LineReader.eat_product_operator(edit self) -> Operator? {
   if @input.eat_token("//") { return :floor_divide }
   if @input.eat_token("/") or @input.eat_token("÷") { return :divide }
   if @input.eat_token("%") or @eat_keyword("mod") { return :remainder }
-
-  // A number multiplies what touches it, as in 2n or 3(n + 1).
-  follows_digit = @input.text.bytes.get(@input.offset() - 1) is some(last) and digits.has(last)
-  if follows_digit and @input.peek_byte() is some(next) and (next == '(' or name_starts.has(next)) {
-    return :multiply
-  }
-
-  none
+  if @is_touching_number() { :multiply } else { none }
 }
 
-fn LineReader.factor(edit self) -> Term {
+// A number multiplies what touches it, as in 2n or 3(n + 1).
+fn LineReader.is_touching_number(self) -> Bool {
+  follows_digit = @input.text.bytes.get(@input.offset() - 1) is some(last) and digits.has(last)
+  follows_digit and @input.peek_byte() is some(next) and (next == '(' or name_starts.has(next))
+}
+
+fn LineReader.is_at_keyword(self) -> Bool {
+  keywords.has(@input.rest[..@input.rest.skip(0, name_parts)])
+}
+
+fn LineReader.factor(edit self, is_divisor_or_exponent: Bool = false) -> Term {
   max_depth 100  // This keeps every walk over a Term well within the stack.
 
-  if @eat_minus() { return :negated(@factor()) }
+  if @eat_minus() { return :negated(@factor(is_divisor_or_exponent)) }
+  start = @next_offset()
   base = @atom()
+
+  // 12 / 2n could be 12 / (2n) or (12 / 2) * n, and likewise 2^2n. 12 / 2mod 5 is no such product.
+  if is_divisor_or_exponent and @is_touching_number() and not @is_at_keyword() {
+    fail @input.error_at(start, "add brackets to show what's meant")
+  }
+
   if @input.eat_token("^") {
-    :chain(base, [Link { operator: :power, operand: @factor() }])
+    :chain(base, [Link { operator: :power, operand: @factor(is_divisor_or_exponent: true) }])
   } else {
     base
   }

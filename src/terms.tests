@@ -42,6 +42,8 @@ test "operators bind as they do on paper" {
 test "a number multiplies only what touches it" {
   expect read_term("3n + 2f(n) + 4(k + 1)") == "[[3 × #0] + [2 × f<#0>] + [4 × [#1 + 1]]]"
   expect read_term("3 n") fails scan.ParseError { .. }
+  expect read_term("2^(2n) + 12 / 2 * n + 2n^2")
+    == "[[2 ^ [2 × #0]] + [12 / 2 × #0] + [2 × [#0 ^ 2]]]"
 }
 
 test "and binds more tightly than or" {

@@ -119,3 +119,13 @@ test "2^2n and 12 / 2n are refused, and not guessed at" with scenarios {
     expect read_file("out.svg") is none
   })
 }
+
+test "a rule that an otherwise would hide is refused" with scenarios {
+  letter = each("n", "m")
+  with_tool(() => {
+    text = "f(n, 0) = 1 otherwise; f({letter}, 0) = 2 if {letter} > 1; f(3, 0)"
+    message = "boxes: line 1: an earlier rule already covers this case"
+    expect run_command("-o out.svg", input: "{text}\n")
+      == CommandResult { exit_code: 2, stderr: "{message}\n  {text}\n  {" ".repeat(23)}^\n" }
+  })
+}

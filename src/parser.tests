@@ -1,3 +1,5 @@
+import ./evaluate { Definition }
+
 fn mistake_in(text: Str, ask: Str? = none) -> Text {
   _ = parse(text, ask) catch mistake { return mistake.explanation() }
   "no mistake"
@@ -78,4 +80,43 @@ test "a title stays with the question that it was written for" (
   }
 
   if own is none or own == asked { expect parsed.title is not none }
+}
+
+// Each left side is spelled in two ways, and has a call that it fits.
+table LeftSide | first: Str | second: Str | call: Str {
+  general      | "f(n, k)"  | "f(k, n)"   | "f(1, 2)"
+  lone         | "f(n)"     | "f(m)"      | "f(1)"
+  edge         | "f(n, 0)"  | "f(m, -0)"  | "f(1, 0)"
+  mirrored     | "f(0, n)"  | "f(00, k)"  | "f(0, 1)"
+  repeated     | "f(n, n)"  | "f(k, k)"   | "f(1, 1)"
+  numbers      | "f(1, -2)" | "f( 1,−2 )" | "f(1, -2)"
+  other        | "g(n, 0)"  | "g(k, 0)"   | "g(1, 0)"
+}
+
+table Ending  | text: Str {
+  bare        | ""
+  otherwise   | " otherwise"
+  holds       | ", if 1 < 2"
+  never_holds | " if 1 > 2"
+}
+
+// This asks the evaluator which rule it uses, and knows nothing of the order that it tries them in.
+test "a second rule for the same left side is refused unless it can be used" {
+  (left, first_ending) = (each(LeftSide.all), each(Ending.all))
+  (first, second) = ("{left.first} = 1{first_ending.text}", "{left.second} = 2 if 3 < 4")
+  alone = [first, second].map(rule => parse(rule, left.call))
+  definition = Definition { rules: alone[0].rules + alone[1].rules, max_digits: 9 }
+
+  // Another condition may overlap with this one, and that's the tutor's own choice.
+  is_fine = first_ending is :holds or definition.find_rule(alone[0].question) == 1
+  mistake = mistake_in("{first}\nh(n) = 0\n{second}", left.call)
+  expect mistake.cut('\n').0
+    == if is_fine { "no mistake" } else { "line 3: an earlier rule already covers this case" }
+}
+
+test "a rule is never refused for one that has another left side" {
+  (earlier, later) = (each(LeftSide.all), each(LeftSide.all))
+  ending = each(Ending.all).text
+  text = "{earlier.first} = 1{ending}; {later.second} = 2{ending}"
+  expect (mistake_in(text, later.call) == "no mistake") == (earlier != later)
 }

@@ -7,8 +7,8 @@
   so a `--max-calls` in the tens of millions can fill the memory. Should there be a ceiling?
 - It says both "then replays it" and "side-by-side". The runs are drawn side by side, and the second
   starts when the first has ended.
-- It doesn't say which rule wins. `otherwise` changes nothing, so `f(n, 0) = 1 otherwise` hides a
-  later `f(n, 0) = 2 if n > 1` with no warning. It could go last, or the hidden rule could be refused.
+- A rule can still be hidden, with no warning, by one that has a wider left side or condition. In
+  `f(n, 0) = 1; f(n, k) = 2 if k = 0 and n > 1`, the second is never used. Should it be refused too?
 - It doesn't say what `-o` may replace. It replaces any file but the one that the formula was read
   from, so `cat f | boxes -o f` loses the formula. It could refuse any file that isn't an SVG.
 

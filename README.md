@@ -32,6 +32,9 @@ Some more to try:
   each other, and a call may be an argument.
 - Rules with only numbers on the left are tried first. The general rule, which has only different
   letters and no `if`, is tried last. The others are tried from top to bottom.
+- A rule is refused if an earlier one has the same left side, whatever its letters, and no `if`. So put
+  `f(n, 0) = 1 otherwise` after `f(n, 0) = 2 if n > 1`. Only the general rule may be followed by rules
+  with its left side and an `if`.
 - Numbers are whole, and of any size. There are `+ - * / // ^`, `mod` or `%`, `min(…)` and `max(…)`.
 - `/` and `÷` are exact. If one leaves a remainder, even in a condition, the run stops at that call and
   there's no answer. Multiply first, as in `n * (n + 1) / 2`, or write `//`, which binds as `/` does

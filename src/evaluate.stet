@@ -65,8 +65,7 @@ fn rank_of(rule: Rule) -> Rank {
   claim Int(result) == meaning.round_of(rule)
 
   if rule.patterns.all(pattern => pattern is :exactly(_)) { return :only_numbers }
-  is_general = rule.condition is none and rule.patterns.all(pattern => pattern is :anything)
-  if is_general { :general } else { :special }
+  if rule.is_general() { :general } else { :special }
 }
 
 fn matches(rule: Rule, call: Call) -> Bool {

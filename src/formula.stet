@@ -29,6 +29,11 @@ pub type Term =
 
 pub data Link { operator: Operator, operand: Term }
 
+// The general rule has only different letters and no condition, and is tried last.
+pub fn Rule.is_general(self) -> Bool {
+  @condition is none and @patterns.all(pattern => pattern is :anything)
+}
+
 pub fn Term.has_calls(self) -> Bool {
   match self {
     :number(_) | :argument(_) => false

@@ -105,14 +105,19 @@ fn Draft.add_statement(edit self, edit reader: LineReader) {
 
   body = reader.sum()
   condition = read_condition(edit reader)
-  if @rules.any(
-    rule => rule.name == name and rule.patterns == patterns and rule.condition == condition
-  ) {
+  text = reader.input.text_since(start).cut('#').0.trim()
+  rule = Rule { text, name, patterns, condition, body }
+  if @rules.any(earlier => hides(earlier, rule)) {
     fail reader.input.error_at(start, "an earlier rule already covers this case")
   }
 
-  text = reader.input.text_since(start).cut('#').0.trim()
-  @rules.push(Rule { text, name, patterns, condition, body })
+  @rules.push(rule)
+}
+
+// Patterns don't keep their letters, so f(n, 0) and f(m, 0) are the same left side.
+fn hides(earlier: Rule, later: Rule) -> Bool {
+  if earlier.name != later.name or earlier.patterns != later.patterns { return false }
+  earlier.condition == later.condition or (earlier.condition is none and not earlier.is_general())
 }
 
 fn number_in(pattern: Pattern) -> Integer? {

@@ -191,12 +191,18 @@ def check_random_rules(rng):
     text = "\n".join(lines + [f"f{arguments}"])
 
     # Letters count by their place, so f(k, n) if k < 1 is the same case as f(n, k) if n < 1.
-    def case(name, left, condition, _):
+    def case(name, left, condition):
         def placed(match):
             return f"#{left.index(match[0])}"
         return re.sub(r"\b[nk]\b", placed, f"{name} {left} {condition}")
 
-    if len({case(*rule) for rule in rules}) < len(rules):
+    cases, is_refused = set(), False
+    for name, left, condition, _ in rules:
+        follows_one_with_no_if = case(name, left, None) in cases and sorted(left) != ["k", "n"]
+        is_refused |= follows_one_with_no_if or case(name, left, condition) in cases
+        cases.add(case(name, left, condition))
+
+    if is_refused:
         done = subprocess.run([os.environ["PROGRAM"]], input=text.encode(), capture_output=True)
         assert done.returncode == 2 and b"already covers this case" in done.stderr, text
         return "refused"

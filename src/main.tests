@@ -1,5 +1,5 @@
 // These tests run the real main on a simulated machine.
-import server/scenarios { CommandResult, read_file, run_command }
+import server/scenarios { CommandResult, read_file, run_command, write_file }
 import ./samples { stairs }
 import ./screen { Screen }
 import ./viewer { Movie }
@@ -127,5 +127,15 @@ test "a rule that an otherwise would hide is refused" with scenarios {
     message = "boxes: line 1: an earlier rule already covers this case"
     expect run_command("-o out.svg", input: "{text}\n")
       == CommandResult { exit_code: 2, stderr: "{message}\n  {text}\n  {" ".repeat(23)}^\n" }
+  })
+}
+
+test "a formula that's piped in isn't replaced by its picture" with scenarios {
+  with_tool(() => {
+    text = "f(0) = 1; f(n) = n * f(n - 1); f(5)\n"
+    write_file("formula.txt", text)
+    ran = run_command("-o formula.txt", input: text)
+    expect ran.exit_code == 2 and ran.stdout == "" and ran.stderr.contains("isn't a picture")
+    expect read_file("formula.txt") == text
   })
 }

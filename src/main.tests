@@ -1,11 +1,18 @@
 // These tests run the real main on a simulated machine.
-import server/scenarios { CommandResult, read_file, run_command, write_file }
+import server/scenarios { CommandResult, read_file, read_file_bytes, run_command, write_file }
 import ./samples { stairs }
 import ./screen { Screen }
 import ./viewer { Movie }
 
+const one = "f(n) = n; f(1)"
+
 fn with_tool(scene: fn()) {
-  scenarios.run(main, autostart: false, files: [("stairs", "{stairs}\nways(6)\n")], scene)
+  scenarios.run(
+    main,
+    autostart: false,
+    files: [("stairs", "{stairs}\nways(6)\n"), ("one", one)],
+    scene,
+  )
 }
 
 test "a formula comes from a file or from standard input" with scenarios {
@@ -137,5 +144,44 @@ test "a formula that's piped in isn't replaced by its picture" with scenarios {
     ran = run_command("-o formula.txt", input: text)
     expect ran.exit_code == 2 and ran.stdout == "" and ran.stderr.contains("isn't a picture")
     expect read_file("formula.txt") == text
+  })
+}
+
+// Only the last of these is the start of a picture.
+const openings: List<Text> = [
+  "",
+  "<",
+  "<sv",
+  "<SVG",
+  " <svg",
+  "\u{FEFF}<svg",
+  "# <svg\nf(n) = n",
+  "<?xml ",
+  "<svg",
+]
+
+test "--out replaces a file just if it's empty or begins as a picture does" (
+  rest: List<u8>,
+  is_piped: Bool,
+) with scenarios {
+  with_tool(() => {
+    for before in openings.flat_map(opening => [concat([opening]), concat([opening, rest])]) {
+      write_file("out.svg", before)
+      ran = run_command(if is_piped { "-o out.svg" } else { "one -o out.svg" }, input: one)
+      if before.is_empty() or before.starts_with("<svg") {
+        expect ran.exit_code == 0 and read_file("out.svg") == run_command("one").stdout
+      } else {
+        expect ran.exit_code == 2 and ran.stdout == "" and ran.stderr.contains("isn't a picture")
+        expect read_file_bytes("out.svg") == before
+      }
+    }
+  })
+}
+
+test "what may be replaced is never a formula" with scenarios {
+  with_tool(() => {
+    for text in ["", "<svg", "<svg(n) = n\n{one}", "<svg>\n{one}", run_command("one").stdout] {
+      expect run_command("--ask f(1)", input: text).exit_code == 2
+    }
   })
 }

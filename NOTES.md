@@ -9,8 +9,6 @@
   starts when the first has ended.
 - A rule can still be hidden, with no warning, by one that has a wider left side or condition. In
   `f(n, 0) = 1; f(n, k) = 2 if k = 0 and n > 1`, the second is never used. Should it be refused too?
-- It doesn't say what `-o` may replace. It replaces any file but the one that the formula was read
-  from, so `cat f | boxes -o f` loses the formula. It could refuse any file that isn't an SVG.
 
 ## Rules that must always hold
 1. When both runs finish, they give the same whole number.
@@ -21,6 +19,7 @@
 6. The call counts that are shown are the calls that were really made.
 7. The first run reuses nothing. The second gets at least as far, in no more calls.
 8. No answer rests on a division that was rounded, unless the tutor wrote `//`.
+9. Saving a picture never destroys a formula.
 
 ## Other rules that a user would notice
 - A reused answer counts as a call. The call that would close a circle is never made, so it doesn't.
@@ -38,5 +37,6 @@
   appeared on the stage.
 - The closing maps are drawn only if the first run finished, and went no more than 32 calls deep.
 - A viewer that can't animate SVG shows the ending.
-- `-o` never overwrites the formula's own file, whether that's named or redirected with `<`. It can't
-  tell where the text came from if that's a pipe, or a file that a script has partly read.
+- `-o` says that it's "the formula's own file" if that's named or redirected with `<`. Any other file is
+  checked after the runs, just before the save. One that can't be read is left alone, with exit code 3.
+- `-o /dev/stdout`, `/dev/stderr`, `/dev/fd/1` and `/dev/fd/2` print, even if the stream goes to a file.

@@ -50,7 +50,7 @@ Some more to try:
 
 | Option | What it does |
 |-|-|
-| `-o FILE` | Saves the SVG, which is otherwise printed. |
+| `-o FILE` | Saves the SVG, which is otherwise printed. It replaces a file only if that's empty or begins with `<svg`. Devices such as `/dev/null` work too. |
 | `--ask CALL` | Asks this in place of the formula's own question. |
 | `--speed N` | Plays N times as fast. |
 | `--loop` | Starts again after the ending, where it otherwise stays. |
@@ -59,7 +59,8 @@ Some more to try:
 | `--max-digits N` | Gives up on a result that's longer than N digits (5,000). |
 
 The exit code is 0 if there's an answer, and 1 if there isn't, though the picture is still made. It's
-2 for a mistake in the formula or the options, and 3 if the picture can't be written.
+2 for a mistake in the formula or the options, such as an `-o` that isn't a picture, and 3 if
+the picture can't be written.
 
 ## What's proved, and what's tested
 
@@ -105,7 +106,8 @@ These are only tested:
 - That the SVG is well formed, and that each shape and camera in it moves as planned, at several speeds
   and in a loop (src/smil.tests).
 - The words and numbers of the summary, and the count of calls that a run from scratch would have made.
-- The options, the exit codes, and that `-o` spares the formula's own file.
+- The options, the exit codes, and which files `-o` may replace. It's proved only that nothing is saved
+  unless that check has passed (src/main.stet).
 
 The tests' player isn't a browser. It knows nothing of fonts, the style sheet or the easing of a move,
 and the animation has been watched only in Chromium.

@@ -51,7 +51,24 @@ fn Source.is_same_file(self, out: cli.File?) -> Bool {
   @redirected is some(file) and io.stat(path) is some(target) and target.is_same_file(file.stat())
 }
 
+// These are printed to, and never replaced, even if the shell has sent them to a file.
+const standard_streams: List<Text> = ["/dev/stdout", "/dev/stderr", "/dev/fd/1", "/dev/fd/2"]
+
+const picture_start = "<svg"  // No formula begins with this.
+
+// Says whether saving to `out` would lose nothing but an earlier picture.
+fn may_save_to(out: Path?) -> Bool {
+  path = out else return true
+  if standard_streams.has(path.display()) { return true }
+  target = io.stat(path) else return true
+  if target.kind is not :file or target.size == 0 { return true }
+  io.open(path).read_exact(0, picture_start.size) is some(start) and start == picture_start.bytes
+}
+
 fn main() -> u8 {
+  claim before io.save_or_print(out, _) { last may_save_to(out) returned true }
+  claim never uses files except [files.read, io.save_or_print]
+
   options = cli.read<Options>("boxes") catch e { return cli.report(e) }
   source = Source(options.file) catch e { return io.report(exit_bad_input, "boxes: {e}") }
   text = source.read() catch e { return io.report(exit_bad_input, "boxes: {e}") }
@@ -74,7 +91,15 @@ fn main() -> u8 {
 
   playback = Playback { speed: options.speed, is_looping: options.is_looping }
   svg = picture.draw(typed, definition, both, outcome, options.max_shown, playback)
-  io.save_or_print(options.out?.path(), add => add(svg)) catch e {
+
+  // This is asked last, since a formula could be saved under that name during a long run.
+  out = options.out?.path()
+  may_save = may_save_to(out) catch e { return io.report(exit_not_written, "boxes: {e}") }
+  if not may_save {
+    return cli.report(cli.invalid("boxes", "--out isn't a picture, so it's left as it is"))
+  }
+
+  io.save_or_print(out, add => add(svg)) catch e {
     return io.report(exit_not_written, "boxes: {e}")
   }
 

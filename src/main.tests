@@ -1,4 +1,6 @@
 // These tests run the real main on a simulated machine.
+import file_details
+import system { FakeDisk }
 import server/scenarios { CommandResult, read_file, read_file_bytes, run_command, write_file }
 import ./samples { stairs }
 import ./screen { Screen }
@@ -184,4 +186,11 @@ test "what may be replaced is never a formula" with scenarios {
       expect run_command("--ask f(1)", input: text).exit_code == 2
     }
   })
+}
+
+test "a file that may be written but not read is left as it is"
+    with Fs, Disk, FileInfo, FileControl = FakeDisk.new() {
+  io.save("formula", one)
+  file_details.chmod("formula", 0o200)
+  expect may_save_to("formula") fails io.Error { reason: :denied, .. }
 }

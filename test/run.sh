@@ -38,12 +38,39 @@ for name in stairs soft hard; do
   expect_text stairs 'w(0) = 1'
 done
 
-# Any other file is written, whether or not it's there already.
+# Nor is a formula that the program can't know to be its own.
+for name in stairs soft hard; do
+  cat stairs | expect_exit 2 "$PROGRAM" -o "$name"
+  expect_text err "isn't a picture"
+  expect_text "$name" 'w(0) = 1; w(1) = 1; w(6)'
+  cmp stairs hard
+done
+(echo '# Stairs'; cat stairs) > titled
+{ read -r _; expect_exit 2 "$PROGRAM" -o titled; } < titled
+expect_text err "isn't a picture"
+expect_text titled '# Stairs'
+
+# Devices, pipes and the standard streams are written, and never read.
+expect_exit 0 "$PROGRAM" stairs -o /dev/null
+mkfifo pipe
+timeout 60 cat pipe > piped &
+expect_exit 0 timeout 60 "$PROGRAM" stairs -o pipe
+wait
+expect_text piped '</svg>'
+for stream in /dev/stdout /dev/stderr /dev/fd/1 /dev/fd/2; do
+  echo 'an earlier line' > log
+  "$PROGRAM" stairs -o "$stream" >> log 2>&1
+  expect_text log 'an earlier line'
+  expect_text log '</svg>'
+done
+
+# A picture is written, whether or not one is there already.
 for _ in new again; do
   expect_exit 0 "$PROGRAM" -o other.svg < stairs
   expect_text other.svg 'w(6) = 13'
 done
 expect_exit 3 "$PROGRAM" -o missing/other.svg < stairs
+expect_exit 3 "$PROGRAM" -o . < stairs
 ln -s loop loop
 expect_exit 3 "$PROGRAM" -o loop < stairs
 expect_exit 3 "$PROGRAM" stairs -o loop

@@ -252,3 +252,31 @@ test "the title is the first line's comment, or else the question" {
   shapes = ending_of("{text}f(n) = n; f(-2)").shapes
   expect screen.texts(shapes.filter(shape => shape.class == "title")) == [title]
 }
+
+const choose = "C(n, 0) = 1; C(n, k) = n * C(n - 1, k - 1) / k; C(5, 2)"
+
+test "a box has each of its call's numbers where its letter was" {
+  show = show_of(choose, 200)
+  for position, steps in show.steps {
+    seen = Screen(show.movie, steps[0].end - 1)
+    expect seen.row(seen.sides()[position]) == "5×C(4,1)/2"
+  }
+}
+
+test "the table keeps a call's numbers in their order" {
+  seen = ending_of(choose)
+  expect seen.footer()[0] == "C(5, 2) = 10"
+  expect seen.frame(seen.sides()[1]).table == ["C(3, 0) = 1", "C(4, 1) = 4", "C(5, 2) = 10"]
+}
+
+test "so does a tile that's too narrow for the call's name" {
+  seen = ending_of(
+    "paths(n, 0) = 1; paths(0, k) = 1; paths(n, k) = paths(n - 1, k) + paths(n, k - 1); paths(3, 2)"
+  )
+
+  expect seen.footer()[0] == "paths(3, 2) = 10"
+  for side in seen.sides() {
+    narrow = screen.readable(seen.map(side)).filter(label => label.text.starts_with("("))
+    expect narrow.max_by(label => label.area.x)?.text == "(3, 0)"
+  }
+}

@@ -1,9 +1,10 @@
 // These play the finished SVG, and compare what's on the screen with plain recursion.
 import ./parser
 import ./runs { Mode }
-import ./samples { Knot, Tangle }
+import ./samples { Knot, Tangle, sketch_of }
 import ./screen { Screen, Side }
-import ./storyboard { Flight, Shot, Storyboard }
+import ./sketch { Sketch }
+import ./storyboard { Flight, Shot, Storyboard, label }
 import ./viewer { Movie, Shape, Trip }
 
 // `steps` says when each run takes each of its steps.
@@ -56,20 +57,21 @@ fn check_map(seen: Screen, side: Side, board: Storyboard, has_every_call: Bool) 
   cards = map.filter(shape => shape.tag == "rect")
   (cover, tiles) = (cards[0], cards[1..])
   expect tiles.all(tile => screen.encloses(cover.area, tile.area))
-  expect screen.texts(screen.readable(map)).first() == "f(0)"
+  expect screen.texts(screen.readable(map)).first() == label(board.branches[0].call)
   if not has_every_call { return }
 
   rows = Set.of(tiles.map(tile => tile.area.y)).keys().sorted()
   expect tiles.map(tile => (rows.find(tile.area.y) else -1, tile.fill == palette.remembered.fill))
     == board.branches.map(branch => (branch.depth, branch.is_reused))
-  for label in screen.readable(map) {
-    at = tiles.find_where(tile => screen.has_point(tile.area, label.area)) else panic("no tile")
-    expect label.text.trim_prefix("f") == "({board.branches[at].n})"
+  for words in screen.readable(map) {
+    at = tiles.find_where(tile => screen.has_point(tile.area, words.area)) else panic("no tile")
+    call = board.branches[at].call
+    expect words.text.trim_prefix(call.name) == label(call).trim_prefix(call.name)
   }
 }
 
 fn check_circle(seen: Screen, side: Side, board: Storyboard) {
-  chain = board.chain.map(n => "f({n})")
+  chain = board.chain.map(call => label(call))
   expect seen.caption(side) == "Stopped: {chain[0]} depends on itself"
   expect seen.map(side).is_empty()
   titles = seen.titles(side)
@@ -93,7 +95,7 @@ fn check_circle(seen: Screen, side: Side, board: Storyboard) {
   }
 }
 
-fn check_ending(seen: Screen, knots: [Knot], boards: [Storyboard]) {
+fn check_ending(seen: Screen, sketch: Sketch, boards: [Storyboard]) {
   for position, side in seen.sides() {
     board = boards[position]
     (last, frame) = (board.shots[board.shots.size - 1].frame, seen.frame(side))
@@ -108,31 +110,37 @@ fn check_ending(seen: Screen, knots: [Knot], boards: [Storyboard]) {
   }
 
   (chain, footer) = (boards[0].chain, seen.footer().filter(text => text != "→"))
-  headline = if boards[0].answer is some(answer) { "f(0) = {answer}" } else { "f(0) has no answer" }
-  expect footer[0] == headline and footer[2..] == chain.map(n => "f({n})")
+  headline = if boards[0].answer is some(answer) {
+    "{sketch.question.text()} = {answer}"
+  } else {
+    "{label(sketch.question)} has no answer"
+  }
+
+  expect footer[0] == headline and footer[2..] == chain.map(call => label(call))
   expect footer[1].starts_with(
     if chain.is_empty() { "Both runs agree" } else { "The definition is circular" }
   )
   expect seen.footer().count(text => text == "→") == max(chain.size - 1, 0)
   expect Set.of(seen.rules_in(palette.stopped.fill))
-    == Set.of(chain.map(n => samples.rule_for(knots, n)))
+    == Set.of(chain.map(call => sketch.line_for(call).text()))
   expect seen.band(0, Int.max_value()).all(shape => screen.encloses(shape.window.view, shape.area))
 }
 
-fn check_show(knots: [Knot], max_shown: Int) {
-  show = show_of(samples.text_of(knots), max_shown)
-  boards = Mode.all.map(mode => Storyboard(knots, mode, max_shown))
+fn check_show(sketch: Sketch, max_shown: Int) {
+  show = show_of(sketch.text(), max_shown)
+  boards = Mode.all.map(mode => Storyboard(sketch, mode, max_shown))
   sides = Screen(show.movie, 0).sides()
   expect sides.map(side => side.heading.text) == ["1. From scratch", "2. Remembering answers"]
   expect sides[0].stage.right() < sides[1].stage.x and sides[0].stage.y == sides[1].stage.y
 
-  check_ending(Screen(show.movie, long_after), knots, boards)
+  check_ending(Screen(show.movie, long_after), sketch, boards)
 
   trips = show.movie.trips()
   for position, side in sides {
     (steps, shots) = (show.steps[position], boards[position].shots)
     waiting = Screen(show.movie, steps[0].start - 1).frame(side)
-    expect (waiting.row, waiting.counter) == ("f(0)", "0 calls") and waiting.table.is_empty()
+    expect waiting.row == label(sketch.question).replace(" ", "")
+    expect waiting.counter == "0 calls" and waiting.table.is_empty()
 
     expect steps.size == shots.size
     for at, shot in shots {
@@ -155,7 +163,7 @@ test "after every step, and at the end, each side shows what plain recursion has
   tangle: Tangle,
   max_shown: ShownLimit,
 ) {
-  check_show(tangle.knots, max_shown)
+  check_show(sketch_of(tangle.knots), max_shown)
 }
 
 test "so it does with negative answers, reused ones and skipped calls" {
@@ -167,19 +175,22 @@ test "so it does with negative answers, reused ones and skipped calls" {
     :constant(-7),
     :constant(2),
   ]
-  check_show(knots, each(1, 4, 200))
+  check_show(sketch_of(knots), each(1, 4, 200))
 }
 
 test "so it does with a circle that's inside other boxes" {
   knots: List<Knot> = [:later(0, 1), :difference(4, 2), :nested(4), :nested(1), :constant(3)]
-  check_show(knots, each(1, 5, 200))
+  check_show(sketch_of(knots), each(1, 5, 200))
 }
 
 test "so it does when boxes nest deeply" {
-  check_show(List.filled_by(36, n => if n % 2 == 0 { Knot.later(1, 0) } else { :constant(3) }), 200)
+  knots = List.filled_by(36, n => if n % 2 == 0 { Knot.later(1, 0) } else { :constant(3) })
+  check_show(sketch_of(knots), 200)
 }
 
-test "so it does when the tables scroll" { check_show(List.filled(14, Knot.later(0, 1)), 30) }
+test "so it does when the tables scroll" {
+  check_show(sketch_of(List.filled(14, Knot.later(0, 1))), 30)
+}
 
 fn ending_of(text: Str) -> Screen { Screen(show_of(text, 6).movie, long_after) }
 fn captions(seen: Screen) -> List<Text> { seen.sides().map(side => seen.caption(side)) }
@@ -240,7 +251,7 @@ test "a call has the same color in both maps" {
   seen = ending_of("{samples.stairs}; ways(4)")
   colors = seen.sides().map(side => {
     map = seen.map(side)
-    tiles = screen.readable(map).map(label => (label.text, screen.card_at(map, label)?.fill))
+    tiles = screen.readable(map).map(words => (words.text, screen.card_at(map, words)?.fill))
     Set.of(tiles.filter(tile => tile.1 != palette.remembered.fill))
   })
 
@@ -276,7 +287,7 @@ test "so does a tile that's too narrow for the call's name" {
 
   expect seen.footer()[0] == "paths(3, 2) = 10"
   for side in seen.sides() {
-    narrow = screen.readable(seen.map(side)).filter(label => label.text.starts_with("("))
-    expect narrow.max_by(label => label.area.x)?.text == "(3, 0)"
+    narrow = screen.readable(seen.map(side)).filter(words => words.text.starts_with("("))
+    expect narrow.max_by(words => words.area.x)?.text == "(3, 0)"
   }
 }

@@ -2,6 +2,7 @@
 import ./evaluate { Definition }
 import ./parser
 import ./runs { Mode, Run }
+import ./sketch { Ask, Line, Part, Sketch }
 
 pub const stairs = "ways(n) = ways(n - 1) + ways(n - 2); ways(0) = 1; ways(1) = 1"
 pub const ackermann = "a(0, n) = n + 1; a(m, 0) = a(m - 1, 1); a(m, n) = a(m - 1, a(m, n - 1))"
@@ -28,22 +29,27 @@ pub type Knot =
 
 pub fn later_than(n: Int, spot: Spot) -> Int { n + 1 + spot % 2 }
 
-pub fn Tangle.text(self) -> Text { text_of(@knots) }
+pub fn Tangle.text(self) -> Text { sketch_of(@knots).text() }
 
-pub fn text_of(knots: [Knot]) -> Text {
-  var text = "f(0)\nf(n) = n\n"
-  for n in 0..knots.size { text.add("{rule_for(knots, n)}\n") }
-  text
-}
+pub fn sketch_of(knots: [Knot]) -> Sketch {
+  var lines: List<Line> = [Line { name: "f", argument_count: 1, case: :general, body: :letter(0) }]
+  for n, knot in knots {
+    body: Part = match knot {
+      :constant(value) => :number(value)
+      :difference(left, right) => :operation(f(left), :minus, f(right))
+      :later(left, right) => :operation(
+        f(later_than(n, left)),
+        :plus,
+        :operation(:number(2), :touching, f(later_than(n, right))),
+      )
+      :nested(inner) =>
+        :operation(:number(1), :plus, :call("f", [:operation(f(inner), :remainder, :number(6))]))
+    }
 
-pub fn rule_for(knots: [Knot], n: Int) -> Text {
-  body = match knots.get(n) {
-    none => return "f(n) = n"
-    some(:constant(value)) => "{value}"
-    some(:difference(left, right)) => "f({left}) - f({right})"
-    some(:later(left, right)) => "f({later_than(n, left)}) + 2f({later_than(n, right)})"
-    some(:nested(inner)) => "1 + f(f({inner}) mod 6)"
+    lines.push(Line { name: "f", argument_count: 1, case: :first_is(n), body })
   }
 
-  "f({n}) = {body}"
+  Sketch { question: Ask { name: "f", arguments: [0] }, lines }
 }
+
+fn f(n: Int) -> Part { :call("f", [:number(n)]) }

@@ -3,7 +3,7 @@ import ./parser
 import ./runs { Mode }
 import ./samples { Knot, Tangle, sketch_of }
 import ./screen { Screen, Side }
-import ./sketch { Sketch }
+import ./sketch { Ask, Limits, Line, Part, Sign, Sketch }
 import ./storyboard { Flight, Shot, Storyboard, label }
 import ./viewer { Movie, Shape, Trip }
 
@@ -12,10 +12,15 @@ data Show { movie: Movie, steps: List<List<Span>> }
 
 const long_after = 10_000_000
 
-fn show_of(text: Str, max_shown: Int, playback: Playback = Playback {}) -> Show {
+fn show_of(
+  text: Str,
+  max_shown: Int,
+  playback: Playback = Playback {},
+  limits: Limits = Limits {},
+) -> Show {
   typed = parser.parse(text)
-  definition = Definition { rules: typed.rules, max_digits: 100 }
-  both = runs.run_both(definition, typed.question, 2000)
+  definition = Definition { rules: typed.rules, max_digits: limits.digits }
+  both = runs.run_both(definition, typed.question, limits.calls)
   svg = draw(typed, definition, both, verdict.of(typed.question, both), max_shown, playback)
   first = story.beats_of(definition, both.first, max_shown, opening_pause)
   second = story.beats_of(definition, both.second, max_shown, ending_after(first).end)
@@ -70,19 +75,18 @@ fn check_map(seen: Screen, side: Side, board: Storyboard, has_every_call: Bool) 
   }
 }
 
-fn check_circle(seen: Screen, side: Side, board: Storyboard) {
-  chain = board.chain.map(call => label(call))
-  expect seen.caption(side) == "Stopped: {chain[0]} depends on itself"
-  expect seen.map(side).is_empty()
+fn check_stop(seen: Screen, side: Side, board: Storyboard) {
+  (chain, culprits) =
+    (board.chain().map(call => label(call)), board.culprits().map(call => label(call)))
   titles = seen.titles(side)
   expect screen.texts(titles) == board.shots[board.shots.size - 1].frame.boxes
   expect seen.boxes(side).map(box => box.fill == palette.stopped.fill)
-    == titles.map(title => chain.has(title.text))
+    == titles.map(title => culprits.has(title.text))
 
   // An arrow leads from the call that repeats to the title of its box.
   scene = seen.scene(side.stage)
   arrows = scene.filter(shape => shape.class == "arrow").map(shape => shape.area)
-  expect arrows.size == if board.ends_in_a_skip { 0 } else { 1 }
+  expect arrows.size == if chain.is_empty() or board.ends_in_a_skip { 0 } else { 1 }
   for arrow in arrows {
     start = Rect { ..arrow, x: arrow.right(), y: arrow.bottom() }
     chip = scene.last_where(card => card.tag == "rect" and screen.has_point(card.area, start))
@@ -95,45 +99,42 @@ fn check_circle(seen: Screen, side: Side, board: Storyboard) {
   }
 }
 
-fn check_ending(seen: Screen, sketch: Sketch, boards: [Storyboard]) {
+fn check_ending(movie: Movie, sketch: Sketch, boards: [Storyboard]) {
+  seen = Screen(movie, long_after)
   for position, side in seen.sides() {
     board = boards[position]
     (last, frame) = (board.shots[board.shots.size - 1].frame, seen.frame(side))
     expect (frame.counter, frame.table) == (last.counter, last.table)
-    if board.answer is some(answer) {
-      calls = board.calls.with_noun("call", "calls")
-      expect frame.caption == "Finished with {storyboard.signed(answer)}, after {calls}"
-      check_map(seen, side, board, has_every_call: boards[0].calls <= most_in_a_tangle)
+    expect frame.caption == board.last_caption()
+    if board.answer is none { check_stop(seen, side, board) }
+    if boards[0].answer is none {
+      expect seen.map(side).is_empty()
     } else {
-      check_circle(seen, side, board)
+      check_map(seen, side, board, has_every_call: boards[0].calls <= most_in_a_tangle)
     }
   }
 
-  (chain, footer) = (boards[0].chain, seen.footer().filter(text => text != "→"))
-  headline = if boards[0].answer is some(answer) {
-    "{sketch.question.text()} = {answer}"
-  } else {
-    "{label(sketch.question)} has no answer"
-  }
-
-  expect footer[0] == headline and footer[2..] == chain.map(call => label(call))
-  expect footer[1].starts_with(
-    if chain.is_empty() { "Both runs agree" } else { "The definition is circular" }
-  )
+  (headline, detail) = storyboard.summary(boards[0], boards[1])
+  chain = boards[1].chain().map(call => label(call))
+  expect seen.footer().filter(text => text != "→") == [headline, detail] + chain
   expect seen.footer().count(text => text == "→") == max(chain.size - 1, 0)
   expect Set.of(seen.rules_in(palette.stopped.fill))
-    == Set.of(chain.map(call => sketch.line_for(call).text()))
+    == Set.of(sketch.rules_for(boards[1].culprits()))
   expect seen.band(0, Int.max_value()).all(shape => screen.encloses(shape.window.view, shape.area))
+
+  title = "What is {label(sketch.question)}?"
+  expect screen.texts(seen.shapes.filter(shape => shape.class == "title")) == [title]
+  expect movie.text_of("title") == title and movie.text_of("desc") == "{headline}. {detail}"
 }
 
 fn check_show(sketch: Sketch, max_shown: Int) {
-  show = show_of(sketch.text(), max_shown)
+  show = show_of(sketch.text(), max_shown, limits: sketch.limits)
   boards = Mode.all.map(mode => Storyboard(sketch, mode, max_shown))
   sides = Screen(show.movie, 0).sides()
   expect sides.map(side => side.heading.text) == ["1. From scratch", "2. Remembering answers"]
   expect sides[0].stage.right() < sides[1].stage.x and sides[0].stage.y == sides[1].stage.y
 
-  check_ending(Screen(show.movie, long_after), sketch, boards)
+  check_ending(show.movie, sketch, boards)
 
   trips = show.movie.trips()
   for position, side in sides {
@@ -190,6 +191,34 @@ test "so it does when boxes nest deeply" {
 
 test "so it does when the tables scroll" {
   check_show(sketch_of(List.filled(14, Knot.later(0, 1))), 30)
+}
+
+test "so it does when one run or both give up" {
+  limits = Limits { calls: each(3, 13, 24) }
+  check_show(Sketch { ..sketch_of(List.filled(5, Knot.later(0, 1))), limits }, each(2, 200))
+}
+
+// This is f(n, k, m) = g(m, n) + 1, where g(n, k) is n and k with the sign between them.
+fn relay(sign: Sign, take arguments: List<Int>) -> Sketch {
+  outer: Part = :operation(:call("g", [:letter(2), :letter(0)]), :plus, :number(1))
+  inner: Part = :operation(:letter(0), sign, :letter(1))
+  Sketch {
+    question: Ask { name: "f", arguments },
+    lines: [
+      Line { name: "f", argument_count: 3, case: :general, body: outer },
+      Line { name: "g", argument_count: 2, case: :general, body: inner },
+    ],
+    limits: Limits { digits: 18 },
+  }
+}
+
+test "so it does when a call can't be worked out" {
+  (sign, n) = each((Sign.over, 0), (:over, 2), (:power, -1), (:power, 99))
+  check_show(relay(sign, [n, 5, 7]), each(1, 200))
+}
+
+test "so it does with numbers that lose their middles" {
+  check_show(relay(:minus, [-123_456_789_012_345, 5, 9_876_543_210_987_654]), each(1, 200))
 }
 
 fn ending_of(text: Str) -> Screen { Screen(show_of(text, 6).movie, long_after) }

@@ -1,7 +1,9 @@
 // A formula as the storyboard knows it, with any number of functions and arguments. It uses nothing
 // from the program, which gets only its text.
 
-pub data Sketch { question: Ask, lines: List<Line> }
+pub data Sketch { question: Ask, lines: List<Line>, limits: Limits = Limits {} }
+
+pub data Limits { calls: Int = 2000, digits: Int = 100 }
 
 // A call, with its numbers.
 pub data Ask { name: Text, arguments: List<Int> }
@@ -16,6 +18,10 @@ pub table Sign | typed: Str | shown: Str {
   plus         | " + "      | "+"
   minus        | " - "      | "−"
   touching     | ""         | "×"
+  times        | " * "      | "×"
+  over         | " / "      | "/"
+  rounded      | " // "     | "//"
+  power        | " ^ "      | "^"
   remainder    | " mod "    | "mod"
 }
 
@@ -42,30 +48,56 @@ fn Part.text(self) -> Text {
   }
 }
 
-pub fn Sketch.line_for(self, call: Ask) -> Line {
+pub fn Sketch.line_for(self, call: Ask) -> Line? {
   named =
     @lines.filter(line => line.name == call.name and line.argument_count == call.arguments.size)
   named.first_where(line => line.case == :first_is(call.arguments[0]))
     else named.first_where(line => line.case is :general)
-    else panic("no rule")
 }
 
-pub fn Sign.apply(self, left: Int, right: Int) -> Int {
-  match self {
+pub table Flaw   | words: Str {
+  by_zero        | "divides by zero."
+  has_remainder  | "divides with a remainder. Multiply first, or write // to round down."
+  negative_power | "takes a negative power, which isn't a whole number."
+  too_long       | "makes a number with more digits than --max-digits allows."
+}
+
+// A sketch whose numbers may outgrow an Int has to allow no more than 18 digits.
+pub fn Sketch.apply(self, left: Int, sign: Sign, right: Int) -> Int {
+  if sign is :over | :rounded | :remainder and right == 0 { fail Flaw.by_zero }
+  if sign is :over and left % right != 0 { fail Flaw.has_remainder }
+  if sign is :power and right < 0 { fail Flaw.negative_power }
+  exact: Int? = match sign {
     :plus => left + right
     :minus => left - right
-    :touching => left * right
+    :times | :touching => left.checked_mul(right)
+    :over | :rounded => left.floor_div(right)
     :remainder => left.floor_mod(right)
+    :power => left.checked_pow(right)
+  }
+
+  number = exact else fail Flaw.too_long
+  if "{number.abs()}".size > @limits.digits { fail Flaw.too_long }
+  number
+}
+
+// Returns none for a part that makes a call, or has a flaw.
+pub fn Sketch.plain_value(self, part: Part, call: Ask) -> Int? {
+  match part {
+    :number(number) => number
+    :letter(position) => call.arguments[position]
+    :operation(left, sign, right) => @apply(
+      try @plain_value(left, call),
+      sign,
+      try @plain_value(right, call),
+    ) catch _ {
+      none
+    }
+    :call(_, _) => none
   }
 }
 
-// Returns none for a part that makes a call.
-pub fn Part.plain_value(self, call: Ask) -> Int? {
-  match self {
-    :number(number) => number
-    :letter(position) => call.arguments[position]
-    :operation(left, sign, right) =>
-      sign.apply(try left.plain_value(call), try right.plain_value(call))
-    :call(_, _) => none
-  }
+// Lists the rules that apply to these calls, as they're written.
+pub fn Sketch.rules_for(self, calls: [Ask]) -> List<Text> {
+  calls.filter_map(call => @line_for(call)?.text())
 }

@@ -1,7 +1,7 @@
 // What a pupil should see after each step of a run, worked out by plain recursion on a Sketch. It
 // uses nothing from the program.
 import ./runs { Mode }
-import ./sketch { Ask, Part, Sketch }
+import ./sketch { Ask, Flaw, Part, Sketch }
 
 // `boxes` has the titles of the open boxes, and `row` is what's in the innermost, without spaces.
 pub data Frame {
@@ -21,9 +21,12 @@ pub data Shot { frame: Frame, calls: Int, reused: Int, flight: Flight? = none }
 // A call that was made, and how many calls it's inside.
 pub data Branch { call: Ask, depth: Int, is_reused: Bool }
 
-data Cell { times: Int, answer: Int }
+// Why a run has no answer. A circle ends with its first call again.
+pub type Stop = circle(List<Ask>) | no_rule(Ask) | flawed(Ask, Flaw) | gave_up
+
+// `cost` is the calls that the answer takes from scratch.
+data Cell { times: Int, answer: Int, cost: Int }
 data OpenBox { call: Ask, answers: List<Int> = [] }
-type Circle { chain: List<Ask> }
 
 pub type Storyboard {
   sketch: Sketch,
@@ -33,12 +36,13 @@ pub type Storyboard {
   open: List<OpenBox> = [],
   cells: Map<Ask, Cell> = Map(),
   seen: Set<Text> = Set(),
-  reused: Int = 0,
+  pub readonly reused: Int = 0,
   pub readonly calls: Int = 0,
+  pub readonly cost: Int = 0,  // the calls so far, if none had been reused
   pub readonly shots: List<Shot> = [],
   pub readonly branches: List<Branch> = [],
   pub readonly answer: Int? = none,
-  pub readonly chain: List<Ask> = [],  // If there's no answer, this is the circle.
+  pub readonly stop: Stop? = none,
   pub readonly ends_in_a_skip: Bool = false,
 }
 
@@ -46,8 +50,8 @@ pub fn Storyboard.new(sketch: Sketch, mode: Mode, max_shown: Int) -> Storyboard 
   var board = Storyboard { sketch, mode, max_shown }
   _ = {
     board.answer = board.ask(sketch.question, [], is_shown: true)
-  } catch circle {
-    board.chain = circle.chain
+  } catch stop {
+    board.stop = stop
   }
 
   // The table lists only the calls that appear on the stage.
@@ -59,14 +63,70 @@ pub fn Storyboard.new(sketch: Sketch, mode: Mode, max_shown: Int) -> Storyboard 
   board
 }
 
-pub fn signed(number: Int) -> Text { "{number}".replace("-", "−") }
+pub fn Storyboard.chain(self) -> List<Ask> {
+  if @stop is some(:circle(chain)) { chain } else { [] }
+}
+
+// Lists the calls that should turn red.
+pub fn Storyboard.culprits(self) -> List<Ask> {
+  if @stop is some(:no_rule(call)) | some(:flawed(call, _)) { [call] } else { @chain() }
+}
+
+pub fn Storyboard.last_caption(self) -> Text {
+  calls = @calls.with_noun("call", "calls")
+  if @answer is some(answer) { return "Finished with {signed(answer)}, after {calls}" }
+  culprit = label(@culprits().first() else return "Gave up after {calls}")
+  "Stopped: {culprit} {if @chain().is_empty() { "can't be worked out" } else { "depends on itself" }}"
+}
+
+// Returns the headline and the sentence at the foot of the picture.
+pub fn summary(first: Storyboard, second: Storyboard) -> (Text, Text) {
+  (question, calls) = (second.sketch.question, second.calls.with_noun("call", "calls"))
+  if second.answer is some(answer) {
+    return ("{question.text()} = {answer}", savings(first, second))
+  }
+
+  stop = second.stop else panic("a run answers or stops")
+  outcome = if stop is :gave_up | :flawed(_, :too_long) { "didn't finish" } else { "has no answer" }
+  reason = match stop {
+    :circle(chain) => "The definition is circular: {label(chain[0])} depends on itself."
+    :no_rule(call) => "No rule covers {label(call)}. Is a stopping case missing?"
+    :flawed(call, flaw) => "{label(call)} {flaw.words}"
+    :gave_up =>
+      "Both runs gave up after {calls}. Is a stopping case missing? If not, raise --max-calls."
+  }
+
+  ("{label(question)} {outcome}", reason)
+}
+
+fn savings(first: Storyboard, second: Storyboard) -> Text {
+  (calls, cost) = (second.calls.with_noun("call", "calls"), second.cost.with_commas())
+  if first.answer is none {
+    return "Remembering took {calls}. From scratch it would take {cost}."
+  }
+
+  if second.reused == 0 {
+    return "Both runs agree, after {calls}. No call was repeated, so there was nothing to save."
+  }
+
+  "Both runs agree. Remembering made {calls} against {cost}, "
+    + "and opened {second.calls - second.reused} boxes against {cost}."
+}
+
+// A long number loses its middle.
+fn signed(number: Int) -> Text {
+  digits = "{number}"
+  short = if digits.size > 15 { "{digits[..5]}…{digits[digits.size - 5..]}" } else { digits }
+  short.replace("-", "−")
+}
 
 pub fn label(call: Ask) -> Text {
   "{call.name}({call.arguments.map(number => signed(number)).join(", ")})"
 }
 
 fn Storyboard.ask(edit self, call: Ask, callers: [Ask], is_shown: Bool) -> Int {
-  if callers.find(call) is some(first) { fail Circle { chain: callers[first..] + [call] } }
+  if callers.find(call) is some(first) { fail Stop.circle(callers[first..] + [call]) }
+  if @calls == @sketch.limits.calls { fail Stop.gave_up }
   @calls += 1
   @branches.push(Branch {
     call,
@@ -77,6 +137,7 @@ fn Storyboard.ask(edit self, call: Ask, callers: [Ask], is_shown: Bool) -> Int {
   if is_shown { @seen.add(label(call)) }
   if @mode is :remembering and @cells.get(call)?.answer is some(known) {
     @reused += 1
+    @cost += @cells[call].cost
     if is_shown {
       @land(known, "{label(call)} is already in the table, so no box opens", none)
       @fly(Flight {
@@ -94,9 +155,9 @@ fn Storyboard.ask(edit self, call: Ask, callers: [Ask], is_shown: Bool) -> Int {
   if @written >= @max_shown { return @skip(call, callers) }
 
   @open.push(OpenBox { call })
-  row = @row(none)
-  @written += row.calls
-  @shoot("{label(call)} opens a box", row.text, call)
+  Row { calls, text, .. } = @row(none)
+  @written += calls
+  @shoot("{label(call)} opens a box", text, call)
   value = @work_out(call, callers, is_shown)
   _ = @open.pop()
   @land(value, "{label(call)} answers {signed(value)}", call)
@@ -113,10 +174,10 @@ fn entry(call: Ask, answer: Int) -> Text { "{label(call)} = {signed(answer)}" }
 
 fn Storyboard.skip(edit self, call: Ask, callers: [Ask]) -> Int {
   earlier = @calls - 1
-  value = @work_out(call, callers, is_shown: false) catch circle {
+  value = @work_out(call, callers, is_shown: false) catch stop {
     @shoot(skipping(@calls - earlier, call), @row(call).text, none)
     @ends_in_a_skip = true
-    fail circle
+    fail stop
   }
 
   @land(value, skipping(@calls - earlier, call), none)
@@ -128,18 +189,24 @@ fn skipping(calls: Int, call: Ask) -> Text {
 }
 
 fn Storyboard.work_out(edit self, call: Ask, callers: [Ask], is_shown: Bool) -> Int {
-  answer = @value(@sketch.line_for(call).body, callers + [call], is_shown)
-  @cells.get_or_insert(call, Cell { times: 0, answer }).times += 1
+  earlier = @cost
+  @cost += 1
+  body = @sketch.line_for(call)?.body else fail Stop.no_rule(call)
+  answer = @value(body, callers + [call], is_shown)
+  @cells.get_or_insert(call, Cell { times: 0, answer, cost: @cost - earlier }).times += 1
   answer
 }
 
 // Works out a part of the rule for the last call in `path`.
 fn Storyboard.value(edit self, part: Part, path: [Ask], is_shown: Bool) -> Int {
+  call = path[path.size - 1]
   match part {
     :number(number) => number
-    :letter(position) => path[path.size - 1].arguments[position]
-    :operation(left, sign, right) =>
-      sign.apply(@value(left, path, is_shown), @value(right, path, is_shown))
+    :letter(position) => call.arguments[position]
+    :operation(left, sign, right) => {
+      (a, b) = (@value(left, path, is_shown), @value(right, path, is_shown))
+      @sketch.apply(a, sign, b) catch flaw { fail Stop.flawed(call, flaw) }
+    }
     :call(name, parts) => {
       arguments = parts.map(argument => @value(argument, path, is_shown))
       @ask(Ask { name, arguments }, path, is_shown)
@@ -156,11 +223,12 @@ fn Storyboard.land(edit self, answer: Int, caption: Text, lit: Ask?) {
 
 // `asking` is a call that has been made, and has neither a box nor an answer. `calls` counts those
 // that have been written so far.
-data Row { box: OpenBox, asking: Ask?, calls: Size = 0, text: Text = "" }
+data Row { sketch: read Sketch, box: OpenBox, asking: Ask?, calls: Size = 0, text: Text = "" }
 
 fn Storyboard.row(self, asking: Ask?) -> Row {
-  var row = Row { box: @open[@open.size - 1], asking }
-  row.text = row.write(@sketch.line_for(row.box.call).body).replace(" ", "")
+  var row = Row { sketch: @sketch, box: @open[@open.size - 1], asking }
+  line = @sketch.line_for(row.box.call)
+  row.text = if line is some(rule) { row.write(rule.body).replace(" ", "") } else { "?" }
   row
 }
 
@@ -184,7 +252,7 @@ fn Row.write(edit self, part: Part) -> Text {
 
 fn Row.write_arguments(edit self, parts: [Part]) -> Text {
   parts
-    .map(part => if part.plain_value(@box.call) is some(value) {
+    .map(part => if @sketch.plain_value(part, @box.call) is some(value) {
       signed(value)
     } else {
       @write(part)
@@ -205,7 +273,7 @@ fn Storyboard.shoot(edit self, caption: Text, row: Text, lit: Ask?) {
     counter: @calls.with_noun("call", "calls")
       + if @reused > 0 { ", {@reused} reused" } else { "" },
     table,
-    lit_rules: if lit is some(call) { [@sketch.line_for(call).text()] } else { [] },
+    lit_rules: if lit is some(call) { @sketch.rules_for([call]) } else { [] },
   }
 
   @shots.push(Shot { frame, calls: @calls, reused: @reused })

@@ -43,6 +43,11 @@ pub fn Movie.new(svg: Str) -> Movie {
   Movie { elements, period }
 }
 
+// Reads an element that isn't drawn, such as the title.
+pub fn Movie.text_of(self, name: Str) -> Text? {
+  @elements.first_where(element => element.tag.name == name)?.text
+}
+
 fn attribute(tag: Tag, name: Str) -> Str { tag.get(name) else panic("{tag.name} has no {name}") }
 fn number(text: Str) -> F64 { text.to_float() else panic("{text} isn't a number") }
 fn whole(value: F64) -> Int { value.round().to_int() else panic("not a number") }

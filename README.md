@@ -99,8 +99,8 @@ These are only tested:
   several rules, are compared with Python (test/formulas.py).
 - All of the drawing. The tests play the finished SVG, and compare the screen with plain recursion
   after every step and at the end: the boxes and their numbers, the captions, flights, tables,
-  counters, rules, maps and chain (src/picture.tests). Those formulas have one function of one number,
-  and others get fewer checks.
+  counters, rules, maps and chain (src/picture.tests). The random formulas have one or two
+  functions of up to three numbers, and end in every way that a run can.
 - That the boxes in view are inside each other, and that just those of a circle turn red, up to 80 calls
   deep (src/panel.tests).
 - That the SVG is well formed, and that each shape and camera in it moves as planned, at several speeds

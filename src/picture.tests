@@ -3,9 +3,10 @@ import ./parser
 import ./runs { Mode }
 import ./samples { Knot, Tangle, sketch_of }
 import ./screen { Screen, Side }
-import ./sketch { Ask, Limits, Line, Part, Sign, Sketch }
+import ./sketch { Ask, Flaw, Limits, Line, Part, Sign, Sketch }
 import ./storyboard { Flight, Shot, Storyboard, label }
 import ./viewer { Movie, Shape, Trip }
+import ./weaver { weave }
 
 // `steps` says when each run takes each of its steps.
 data Show { movie: Movie, steps: List<List<Span>> }
@@ -57,13 +58,20 @@ fn check_flight(movie: Movie, side: Side, trip: Trip, flight: Flight, step: Span
 // The most calls that a Tangle can make. A map of many more leaves out those that are too narrow.
 const most_in_a_tangle = 127
 
-fn check_map(seen: Screen, side: Side, board: Storyboard, has_every_call: Bool) {
+const most_labeled_rows = 19
+const longest_chain_with_arrow = 14
+
+// Both maps have the shape of the `first` run.
+fn check_map(seen: Screen, side: Side, board: Storyboard, first: Storyboard) {
   map = seen.map(side)
   cards = map.filter(shape => shape.tag == "rect")
   (cover, tiles) = (cards[0], cards[1..])
   expect tiles.all(tile => screen.encloses(cover.area, tile.area))
-  expect screen.texts(screen.readable(map)).first() == label(board.branches[0].call)
-  if not has_every_call { return }
+  if first.branches.all(branch => branch.depth < most_labeled_rows) {
+    expect screen.texts(screen.readable(map)).first() == label(board.branches[0].call)
+  }
+
+  if first.calls > most_in_a_tangle { return }
 
   rows = Set.of(tiles.map(tile => tile.area.y)).keys().sorted()
   expect tiles.map(tile => (rows.find(tile.area.y) else -1, tile.fill == palette.remembered.fill))
@@ -80,13 +88,19 @@ fn check_stop(seen: Screen, side: Side, board: Storyboard) {
     (board.chain().map(call => label(call)), board.culprits().map(call => label(call)))
   titles = seen.titles(side)
   expect screen.texts(titles) == board.shots[board.shots.size - 1].frame.boxes
-  expect seen.boxes(side).map(box => box.fill == palette.stopped.fill)
-    == titles.map(title => culprits.has(title.text))
+
+  // The camera doesn't pull back for a long circle, so a box that fills the view hides the rest.
+  boxes = seen.boxes(side)
+  backdrop = boxes.find_last_where(box => screen.encloses(box.area, box.window.view)) else 0
+  hidden = if chain.size > longest_chain_with_arrow { backdrop } else { 0 }
+  expect boxes[hidden..].map(box => box.fill == palette.stopped.fill)
+    == titles[hidden..].map(title => culprits.has(title.text))
 
   // An arrow leads from the call that repeats to the title of its box.
   scene = seen.scene(side.stage)
   arrows = scene.filter(shape => shape.class == "arrow").map(shape => shape.area)
-  expect arrows.size == if chain.is_empty() or board.ends_in_a_skip { 0 } else { 1 }
+  has_arrow = 0 < chain.size <= longest_chain_with_arrow and not board.ends_in_a_skip
+  expect arrows.size == if has_arrow { 1 } else { 0 }
   for arrow in arrows {
     start = Rect { ..arrow, x: arrow.right(), y: arrow.bottom() }
     chip = scene.last_where(card => card.tag == "rect" and screen.has_point(card.area, start))
@@ -110,7 +124,7 @@ fn check_ending(movie: Movie, sketch: Sketch, boards: [Storyboard]) {
     if boards[0].answer is none {
       expect seen.map(side).is_empty()
     } else {
-      check_map(seen, side, board, has_every_call: boards[0].calls <= most_in_a_tangle)
+      check_map(seen, side, board, boards[0])
     }
   }
 
@@ -167,6 +181,31 @@ test "after every step, and at the end, each side shows what plain recursion has
   check_show(sketch_of(tangle.knots), max_shown)
 }
 
+test "so it does for several functions of several numbers" (seed: u64, max_shown: ShownLimit) {
+  sketch = weave(seed)
+  Log.line("{sketch.text()}")  // A failure shows this.
+  check_show(sketch, max_shown)
+}
+
+// A quick run draws few cases, so these are always tried.
+test "so it does for a set of those that end in every way" {
+  var endings = Set<Text>()
+  for seed in u64(0)..200 {
+    sketch = weave(seed)
+    check_show(sketch, 8)
+    second = Storyboard(sketch, :remembering, 8)
+    endings.add(match second.stop {
+      none => if second.reused > 0 { "reused" } else { "answered" }
+      some(:circle(_)) => "circle"
+      some(:no_rule(_)) => "no rule"
+      some(:flawed(_, flaw)) => flaw.name
+      some(:gave_up) => "gave up"
+    })
+  }
+
+  expect endings.size == 5 + Flaw.all.size
+}
+
 test "so it does with negative answers, reused ones and skipped calls" {
   knots: List<Knot> = [
     :difference(1, 2),
@@ -187,6 +226,14 @@ test "so it does with a circle that's inside other boxes" {
 test "so it does when boxes nest deeply" {
   knots = List.filled_by(36, n => if n % 2 == 0 { Knot.later(1, 0) } else { :constant(3) })
   check_show(sketch_of(knots), 200)
+}
+
+test "so it does where a map loses its labels, and a circle its arrow" {
+  (length, last) =
+    each((18, Knot.constant(1)), (19, :constant(1)), (12, :nested(0)), (13, :nested(0)))
+  var sketch = sketch_of(List.filled(length, Knot.constant(0)) + [last])
+  for n in 0..length { sketch.lines[n + 1].body = :call("f", [:number(n + 1)]) }
+  check_show(sketch, 200)
 }
 
 test "so it does when the tables scroll" {

@@ -91,12 +91,15 @@ pub fn Screen.titles(self, side: Side) -> List<Shape> {
   @scene(side.stage).filter(shape => shape.tag == "text" and shape.area.y < line_top)
 }
 
-// Reads what the camera shows of the innermost box's row.
+const widest_framed_box = 816  // The camera pans along one that's wider.
+
+// Reads what the camera shows of the innermost box's row, or all of a row that it pans along.
 pub fn Screen.row(self, side: Side) -> Text {
   innermost = @boxes(side).last()?.area
+  is_panned = innermost is some(box) and box.width > widest_framed_box
   row = readable(@scene(side.stage)).filter(
     text => text.area.y > line_top
-      and has_point(text.window.view, text.area)
+      and (is_panned or has_point(text.window.view, text.area))
       and has_point(innermost else text.window.view, text.area)
   )
   texts(row.sorted_by(text => text.area.x)).join("").replace(" ", "")

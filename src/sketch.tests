@@ -9,10 +9,17 @@ pub data Limits { calls: Int = 2000, digits: Int = 100 }
 pub data Ask { name: Text, arguments: List<Int> }
 
 pub data Line { name: Text, argument_count: Size, case: Case, body: Part }
-pub type Case = first_is(Int) | general
+pub type Case = first_is(Int) | first_below(Int) | general
 
-// A part is written just as it is built, with no brackets added.
-pub type Part = number(Int) | letter(Size) | operation(Part, Sign, Part) | call(Text, List<Part>)
+// A part is written just as it's built, so one operation inside another may need `bracketed`.
+pub type Part =
+  | number(Int)
+  | letter(Size)
+  | operation(Part, Sign, Part)
+  | negated(Part)
+  | bracketed(Part)
+  | extreme(Text, List<Part>)
+  | call(Text, List<Part>)
 
 pub table Sign | typed: Str | shown: Str {
   plus         | " + "      | "+"
@@ -36,7 +43,8 @@ pub fn Ask.text(self) -> Text { "{@name}({@arguments.map(number => "{number}").j
 pub fn Line.text(self) -> Text {
   var left: List<Text> = copy letters[..@argument_count]
   if @case is :first_is(number) { left[0] = "{number}" }
-  "{@name}({left.join(", ")}) = {@body.text()}"
+  condition = if @case is :first_below(number) { " if n < {number}" } else { "" }
+  "{@name}({left.join(", ")}) = {@body.text()}{condition}"
 }
 
 fn Part.text(self) -> Text {
@@ -44,7 +52,10 @@ fn Part.text(self) -> Text {
     :number(number) => "{number}"
     :letter(position) => letters[position]
     :operation(left, sign, right) => "{left.text()}{sign.typed}{right.text()}"
-    :call(name, parts) => "{name}({parts.map(part => part.text()).join(", ")})"
+    :negated(inner) => "-{inner.text()}"
+    :bracketed(inner) => "({inner.text()})"
+    :extreme(name, parts) | :call(name, parts) =>
+      "{name}({parts.map(part => part.text()).join(", ")})"
   }
 }
 
@@ -52,6 +63,7 @@ pub fn Sketch.line_for(self, call: Ask) -> Line? {
   named =
     @lines.filter(line => line.name == call.name and line.argument_count == call.arguments.size)
   named.first_where(line => line.case == :first_is(call.arguments[0]))
+    else named.first_where(line => line.case is :first_below(bound) and call.arguments[0] < bound)
     else named.first_where(line => line.case is :general)
 }
 
@@ -81,6 +93,10 @@ pub fn Sketch.apply(self, left: Int, sign: Sign, right: Int) -> Int {
   number
 }
 
+pub fn extreme(name: Str, numbers: [Int]) -> Int {
+  (if name == "min" { numbers.min() } else { numbers.max() }) else panic("no numbers")
+}
+
 // Returns none for a part that makes a call, or has a flaw.
 pub fn Sketch.plain_value(self, part: Part, call: Ask) -> Int? {
   match part {
@@ -92,6 +108,12 @@ pub fn Sketch.plain_value(self, part: Part, call: Ask) -> Int? {
       try @plain_value(right, call),
     ) catch _ {
       none
+    }
+    :negated(inner) => -(try @plain_value(inner, call))
+    :bracketed(inner) => @plain_value(inner, call)
+    :extreme(name, parts) => {
+      numbers = parts.filter_map(inner => @plain_value(inner, call))
+      if numbers.size == parts.size { extreme(name, numbers) } else { none }
     }
     :call(_, _) => none
   }

@@ -1,7 +1,7 @@
 // What a pupil should see after each step of a run, worked out by plain recursion on a Sketch. It
 // uses nothing from the program.
 import ./runs { Mode }
-import ./sketch { Ask, Flaw, Part, Sketch }
+import ./sketch { Ask, Flaw, Part, Sketch, extreme }
 
 // `boxes` has the titles of the open boxes, and `row` is what's in the innermost, without spaces.
 pub data Frame {
@@ -207,6 +207,9 @@ fn Storyboard.value(edit self, part: Part, path: [Ask], is_shown: Bool) -> Int {
       (a, b) = (@value(left, path, is_shown), @value(right, path, is_shown))
       @sketch.apply(a, sign, b) catch flaw { fail Stop.flawed(call, flaw) }
     }
+    :negated(inner) => -@value(inner, path, is_shown)
+    :bracketed(inner) => @value(inner, path, is_shown)
+    :extreme(name, parts) => extreme(name, parts.map(inner => @value(inner, path, is_shown)))
     :call(name, parts) => {
       arguments = parts.map(argument => @value(argument, path, is_shown))
       @ask(Ask { name, arguments }, path, is_shown)
@@ -240,6 +243,9 @@ fn Row.write(edit self, part: Part) -> Text {
       if number < 0 { "({signed(number)})" } else { signed(number) }
     }
     :operation(left, sign, right) => "{@write(left)}{sign.shown}{@write(right)}"
+    :negated(inner) => "−{@write(inner)}"
+    :bracketed(inner) => "({@write(inner)})"
+    :extreme(name, parts) => "{name}({@write_arguments(parts)})"
     :call(name, parts) => {
       var text = "{name}({@write_arguments(parts)})"
       if @calls == @box.answers.size and @asking is some(call) { text = label(call) }

@@ -1,12 +1,6 @@
 # Notes
 
 ## Open questions about the spec
-- It doesn't say what happens to a formula that never stops and never repeats, such as
-  `f(n) = f(n + 1)`, or whose numbers outgrow memory. A run gives up at a number of calls or digits
-  that the tutor can raise. Each call takes up to about 700 bytes, and more if its numbers are long,
-  so a `--max-calls` in the tens of millions can fill the memory. Should there be a ceiling?
-- It says both "then replays it" and "side-by-side". The runs are drawn side by side, and the second
-  starts when the first has ended.
 - A rule can still be hidden, with no warning, by one that has a wider left side or condition. In
   `f(n, 0) = 1; f(n, k) = 2 if k = 0 and n > 1`, the second is never used. Should it be refused too?
 
@@ -33,6 +27,7 @@
 - A number that's longer than 15 characters loses its middle in a box, and a chain of more than 60
   calls loses its middle in the picture. The final answer is always written in full, and the terminal
   gets the whole chain.
+- The second run starts when the first has ended.
 - Each run starts slowly and speeds up. After skipping ahead, its table lists only the calls that
   appeared on the stage.
 - The closing maps are drawn only if the first run finished, and went no more than 32 calls deep.

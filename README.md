@@ -58,6 +58,10 @@ Some more to try:
 | `--max-calls N` | Gives up on a run after N calls (100,000). |
 | `--max-digits N` | Gives up on a result that's longer than N digits (5,000). |
 
+`--max-calls` has no ceiling, so mind the memory. Counting both runs, a call takes about 1.4 KB with one
+small argument, and 2 KB with three, so a million calls can take 2 GB. Long numbers add about 2 bytes
+for each digit, which is 10 KB for a call with a 5,000-digit answer.
+
 The exit code is 0 if there's an answer, and 1 if there isn't, though the picture is still made. It's
 2 for a mistake in the formula or the options, such as an `-o` that isn't a picture, and 3 if
 the picture can't be written.
@@ -95,7 +99,8 @@ They're about runs that end, and don't rule out a panic or running out of memory
 
 These are only tested:
 
-- Reading a formula, including how its operators are grouped. Random formulas, with conditions and
+- Reading a formula, including how its operators are grouped, that `/` and `÷` are read as the exact
+  division, and the refusal of `2^2n` and of a hidden rule. Random formulas, with conditions and
   several rules, are compared with Python (test/formulas.py).
 - All of the drawing. The tests play the finished SVG, and compare the screen with plain recursion
   after every step and at the end: the boxes and their numbers, the captions, flights, tables,

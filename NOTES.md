@@ -1,8 +1,7 @@
 # Notes
 
 ## Open questions about the spec
-- A rule can still be hidden, with no warning, by one that has a wider left side or condition. In
-  `f(n, 0) = 1; f(n, k) = 2 if k = 0 and n > 1`, the second is never used. Should it be refused too?
+None.
 
 ## Rules that must always hold
 1. When both runs finish, they give the same whole number.
@@ -14,6 +13,9 @@
 7. The first run reuses nothing. The second gets at least as far, in no more calls.
 8. No answer rests on a division that was rounded, unless the tutor wrote `//`.
 9. Saving a picture never destroys a formula.
+10. A range gives the same answer, and makes the same calls in the same order, as its terms written out
+    by hand.
+11. What a box shows, read as arithmetic, comes to its answer, and every running result is exact.
 
 ## Other rules that a user would notice
 - A reused answer counts as a call. The call that would close a circle is never made, so it doesn't.
@@ -24,9 +26,20 @@
 - Two rules with the same left side and the same condition are refused. So are a call in a condition,
   brackets around a comparison, and arithmetic that's nested 100 deep or more.
 - Names are ASCII. `− × · ÷ ≤ ≥ ≠ ==`, a comma before `if`, and a closing `otherwise` are accepted.
-- A number that's longer than 15 characters loses its middle in a box, and a chain of more than 60
-  calls loses its middle in the picture. The final answer is always written in full, and the terminal
-  gets the whole chain.
+- A number that's longer than 15 characters loses its middle in a box, even if it's a running result,
+  and a chain of more than 60 calls loses its middle in the picture. The final answer is always written
+  in full, and the terminal gets the whole chain.
+- A number on a card is read as one thing, so a card with −3 before `^ 2` comes to 9.
+- A range's ends are worked out once, before its first term. `--max-digits` applies to its terms and its
+  running result as if they were written out, and not to its letter.
+- A running result counts as one of the 8 terms in view. Each fold is a step of its own, and a long range
+  that makes no calls folds all at once.
+- A range that makes no calls is shown as its value where it's an argument of a call, `min` or `max`,
+  like any other arithmetic. So are the terms of a `min` or `max` that make no calls.
+- A `?` stands for the terms of a range that can't be listed, because it's too long, or an end or its
+  `if` can't be worked out.
+- A call in a range uses up `--max-shown` when it's first written in its box. A range of up to 8 terms
+  is skipped in one step too, and stays written out, with its answers filled in.
 - The second run starts when the first has ended.
 - Each run starts slowly and speeds up. After skipping ahead, its table lists only the calls that
   appeared on the stage.

@@ -35,6 +35,8 @@ Some more to try:
 - A rule is refused if an earlier one has the same left side, whatever its letters, and no `if`. So put
   `f(n, 0) = 1 otherwise` after `f(n, 0) = 2 if n > 1`. Only the general rule may be followed by rules
   with its left side and an `if`.
+- Otherwise the order decides, and there's no warning if a wider rule hides a later one. In
+  `f(n, 0) = 1; f(n, k) = 2 if k = 0 and n > 1`, the second is never used, so put the narrower rule first.
 - Numbers are whole, and of any size. There are `+ - * / // ^`, `mod` or `%`, `min(…)` and `max(…)`.
 - `/` and `÷` are exact. If one leaves a remainder, even in a condition, the run stops at that call and
   there's no answer. Multiply first, as in `n * (n + 1) / 2`, or write `//`, which binds as `/` does

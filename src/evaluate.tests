@@ -60,3 +60,9 @@ test "a remainder stops a call, wherever the division is" {
   rule = each("{half} * 2", "0 * ({half})", "f({half})", "min(0, {half})", "1 if {half} > 0")
   expect step_of("f(n) = {rule}; f(5)").contains("inexact_division")
 }
+
+test "a wider rule may hide a later one, so their order decides" {
+  (wider, narrower) = ("f(n, 0) = 1", "f(n, k) = 2 if k = 0 and n > 1")
+  expect step_of("{wider}; {narrower}; f(3, 0)") == "1"
+  expect step_of("{narrower}; {wider}; f(3, 0)") == "2"
+}

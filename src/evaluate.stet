@@ -54,7 +54,7 @@ pub fn Definition.find_rule(self, call: Call) -> Size? {
 
       if rank_of(rule) != rank or not matches(rule, call) { continue }
       condition = rule.condition else return position
-      if @holds(condition, call) { return position }
+      if @holds(condition, call.arguments) { return position }
     }
   }
 
@@ -90,8 +90,8 @@ fn matches(rule: Rule, call: Call) -> Bool {
   true
 }
 
-fn Definition.holds(self, condition: Condition, call: Call) -> Bool {
-  spec truth = meaning.any_holds(@place(call), condition.alternatives, 0)
+fn Definition.holds(self, condition: Condition, arguments: [Integer]) -> Bool {
+  spec truth = meaning.any_holds(@place(arguments), condition.alternatives, 0)
   claim if succeeds {
     truth == if result { :yes } else { :no }
   }
@@ -99,14 +99,14 @@ fn Definition.holds(self, condition: Condition, call: Call) -> Bool {
   claim if fails error { truth == :undecided(:stuck(:arithmetic(error))) }
 
   for comparisons in condition.alternatives {
-    if @are_true(comparisons, call) { return true }
+    if @are_true(comparisons, arguments) { return true }
   }
 
   false
 }
 
-fn Definition.are_true(self, comparisons: [Comparison], call: Call) -> Bool {
-  spec truth = meaning.all_hold(@place(call), comparisons, 0)
+fn Definition.are_true(self, comparisons: [Comparison], arguments: [Integer]) -> Bool {
+  spec truth = meaning.all_hold(@place(arguments), comparisons, 0)
   claim if succeeds {
     truth == if result { :yes } else { :no }
   }
@@ -114,14 +114,15 @@ fn Definition.are_true(self, comparisons: [Comparison], call: Call) -> Bool {
   claim if fails error { truth == :undecided(:stuck(:arithmetic(error))) }
 
   for comparison in comparisons {
-    if not @is_true(comparison, call) { return false }
+    if not @is_true(comparison, arguments) { return false }
   }
 
   true
 }
 
-fn Definition.is_true(self, comparison: Comparison, call: Call) -> Bool {
-  order = @plain_value(comparison.left, call).compare(@plain_value(comparison.right, call))
+fn Definition.is_true(self, comparison: Comparison, arguments: [Integer]) -> Bool {
+  order =
+    @plain_value(comparison.left, arguments).compare(@plain_value(comparison.right, arguments))
   match comparison.relation {
     :less => order < 0
     :at_most => order <= 0
@@ -132,18 +133,18 @@ fn Definition.is_true(self, comparison: Comparison, call: Call) -> Bool {
   }
 }
 
-// Works out a part of `call`'s rule that makes no calls.
-pub fn Definition.plain_value(self, term: Term, call: Call) -> Integer {
-  spec outcome = meaning.of_term(@place(call), term)
+// Works out a part of a rule that makes no calls. Its letters stand for the `arguments`.
+pub fn Definition.plain_value(self, term: Term, arguments: [Integer]) -> Integer {
+  spec outcome = meaning.of_term(@place(arguments), term)
   claim if succeeds { outcome == :value(result.value()) }
   claim if fails error { outcome == :stuck(:arithmetic(error)) }
 
-  var scope = Scope { definition: self, arguments: call.arguments, answers: [] }
+  var scope = Scope { definition: self, arguments, answers: [] }
   scope.value(term) catch Unanswered(_) { panic("the term makes a call") }
 }
 
-spec fn Definition.place(self, call: Call) -> Place {
-  Place { definition: self, arguments: meaning.values_of(call.arguments), depth: 0 }
+spec fn Definition.place(self, arguments: [Integer]) -> Place {
+  Place { definition: self, arguments: meaning.values_of(arguments), depth: 0 }
 }
 
 // `answers` has those that haven't been used yet. Calls use them from left to right, and a call in

@@ -17,7 +17,7 @@ pub fn of(definition: Definition, call: Call) -> Row {
   found = definition.find_rule(call) catch _ { none }
   rule = found else return Row { calls: 0, pieces: [Piece { text: "?" }] }
 
-  var writer = Writer { definition, call }
+  var writer = Writer { definition, arguments: call.arguments }
   writer.add_term(definition.rules[rule].body)
   Row {
     calls: writer.calls,
@@ -27,7 +27,7 @@ pub fn of(definition: Definition, call: Call) -> Row {
 
 type Writer {
   definition: read Definition,
-  call: read Call,
+  arguments: List<Integer>,
   pieces: List<Piece> = [],
   calls: Size = 0,
 }
@@ -44,7 +44,7 @@ fn Writer.add_term(edit self, term: Term) {
   match term {
     :number(number) => @add(labels.of_number(number))
     :argument(position) => {
-      number = @call.arguments[position]
+      number = @arguments[position]
       @add(if number.negative { "({labels.of_number(number)})" } else { labels.of_number(number) })
     }
     :negated(inner) => {
@@ -99,5 +99,5 @@ fn Writer.add_arguments(edit self, arguments: [Term]) {
 // An argument such as 1 / 0 has no value, and is left as it's written.
 fn Writer.value_of(self, term: Term) -> Integer? {
   if term.has_calls() { return none }
-  @definition.plain_value(term, @call) catch _ { none }
+  @definition.plain_value(term, @arguments) catch _ { none }
 }

@@ -14,10 +14,13 @@ pub table Operator | symbol: Str {
 }
 
 pub table ArithmeticError | message: Str {
-  division_by_zero        | "divides by zero"
-  inexact_division        | "divides with a remainder. Multiply first, or write // to round down"
-  negative_power          | "takes a negative power, which isn't a whole number"
-  too_many_digits         | "makes a number with more digits than --max-digits allows"
+  division_by_zero        | "divides by zero."
+  inexact_division        | "divides with a remainder. Multiply first, or write // to round down."
+  negative_power          | "takes a negative power, which isn't a whole number."
+  too_many_digits         | "makes a number with more digits than --max-digits allows."
+  too_many_values         | "has a range of more than 1,000 values."
+  min_of_nothing          | "takes the min of nothing. Is a stopping case missing?"
+  max_of_nothing          | "takes the max of nothing. Is a stopping case missing?"
 }
 
 pub type DigitLimit = Int where 1 <= it <= 1_000_000_000

@@ -1,7 +1,7 @@
 // Works on one call at a time. It never follows a call: it says which one it needs answered next.
 import big { Integer }
 import ./arithmetic { ArithmeticError, DigitLimit }
-import ./formula { Call, Comparison, Condition, Pattern, Rule, Term }
+import ./formula { Call, Comparison, Condition, Pattern, Range, RangeKind, Rule, Term }
 import ./lockstep { work_of }
 import ./meaning { Place }
 
@@ -235,5 +235,59 @@ fn Scope.value(edit self, term: Term) -> Integer {
 
       best
     }
+    :range(range) => @range_value(range)
+  }
+}
+
+fn Scope.range_value(edit self, range: Range) -> Integer {
+  values = @definition.values_in(range, @arguments)
+
+  // The first term isn't added to 0, just as it wouldn't be by hand, so it meets no digit limit.
+  var total: Integer? = none
+  for step in 0..values.count {
+    arguments = values.arguments_at(step, @arguments)
+    if not @definition.passes(range, arguments) { continue }
+    var inner = Scope { definition: @definition, arguments, answers: @answers }
+    total = @definition.combine(total, range.kind, inner.value(range.term))
+    @answers = @answers[@answers.size - inner.answers.size..]
+  }
+
+  total else of_nothing(range.kind)
+}
+
+const most_values = 1000
+
+// What a range's letter goes through, before any `if`.
+pub data Values { first: Integer, count: Size }
+
+pub fn Definition.values_in(self, range: Range, arguments: [Integer]) -> Values {
+  first = @plain_value(range.first, arguments)
+  count = @plain_value(range.last, arguments).sub(first).add_int(1)
+  if count.negative { return Values { first, count: 0 } }
+  small = count.to_int() else fail ArithmeticError.too_many_values
+  if small > most_values { fail ArithmeticError.too_many_values }
+  Values { first, count: small }
+}
+
+// Puts the letter's value after the call's own `arguments`.
+pub fn Values.arguments_at(self, step: Size, arguments: [Integer]) -> List<Integer> {
+  arguments + [@first.add_int(step)]
+}
+
+pub fn Definition.passes(self, range: Range, arguments: [Integer]) -> Bool {
+  @holds(range.condition else return true, arguments)
+}
+
+// Takes one more term into a range's running result.
+pub fn Definition.combine(self, total: Integer?, kind: RangeKind, take term: Integer) -> Integer {
+  kind.operator.apply(total else return term, term, @max_digits)
+}
+
+fn of_nothing(kind: RangeKind) -> Integer {
+  match kind {
+    :sum => Integer.from_int(0)
+    :product => Integer.from_int(1)
+    :min => fail ArithmeticError.min_of_nothing
+    :max => fail ArithmeticError.max_of_nothing
   }
 }

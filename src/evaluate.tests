@@ -3,8 +3,12 @@ import ./parser
 // Describes the next step of the question in `text`.
 fn step_of(text: Str, answers: [Int] = []) -> Text {
   parsed = parser.parse(text)
-  definition = Definition { rules: parsed.rules, max_digits: 100 }
-  match definition.next_step(parsed.question, answers.map(answer => Integer.from_int(answer))) {
+  step_in(parsed.rules, parsed.question, answers)
+}
+
+fn step_in(rules: [Rule], question: Call, answers: [Int]) -> Text {
+  definition = Definition { rules, max_digits: 100 }
+  match definition.next_step(question, answers.map(answer => Integer.from_int(answer))) {
     :needs(call) => call.text()
     :gives(value) => value.decimal()
     :stuck(obstacle) => "{obstacle}"
@@ -65,4 +69,32 @@ test "a wider rule may hide a later one, so their order decides" {
   (wider, narrower) = ("f(n, 0) = 1", "f(n, k) = 2 if k = 0 and n > 1")
   expect step_of("{wider}; {narrower}; f(3, 0)") == "1"
   expect step_of("{narrower}; {wider}; f(3, 0)") == "2"
+}
+
+fn number(value: Int) -> Term { :number(Integer.from_int(value)) }
+
+// Describes the next step of f(7), which is this range of f(k).
+fn step_in_range(kind: RangeKind, first: Int, last: Int, answers: [Int] = []) -> Text {
+  parsed = parser.parse("f(n) = 0; f(7)")
+  term: Term = :call("f", [:argument(1)])
+  range = Range { kind, term, first: number(first), last: number(last), condition: none }
+  step_in([Rule { ..parsed.rules[0], body: :range(range) }], parsed.question, answers)
+}
+
+test "a range asks for its calls from its first end to its last, and then answers" {
+  (kind, answer) = each((RangeKind.sum, "3"), (:product, "-40"), (:min, "-4"), (:max, "5"))
+  steps = [0, 1, 2, 3].map(count => step_in_range(kind, -1, 1, [2, 5, -4][..count]))
+  expect steps == ["f(-1)", "f(0)", "f(1)", answer]
+}
+
+test "an empty sum is 0, an empty product is 1, and an empty min or max is stuck" {
+  last = each(0, -5000)
+  expect step_in_range(:sum, 1, last) == "0" and step_in_range(:product, 1, last) == "1"
+  expect step_in_range(:min, 1, last).contains("min_of_nothing")
+  expect step_in_range(:max, 1, last).contains("max_of_nothing")
+}
+
+test "a range of more than 1,000 values is stuck before its first term" {
+  expect step_in_range(:sum, -499, 500) == "f(-499)"
+  expect step_in_range(:sum, each(-500, Int.min_value()), 500).contains("too_many_values")
 }

@@ -26,8 +26,20 @@ pub type Term =
   | bracketed(Term)
   | chain(Term, List<Link>)              // This is worked out from left to right.
   | extreme(Operator, Term, List<Term>)  // This is min or max.
+  | range(Range)
 
 pub data Link { operator: Operator, operand: Term }
+
+// This is `sum(term for k = first to last if condition)`, or another kind. In its term and its
+// condition, the letter is one more argument, after the call's own.
+pub data Range { kind: RangeKind, term: Term, first: Term, last: Term, condition: Condition? }
+
+pub table RangeKind | operator: Operator {
+  sum               | :add
+  product           | :multiply
+  min               | :min
+  max               | :max
+}
 
 // The general rule has only different letters and no condition, and is tried last.
 pub fn Rule.is_general(self) -> Bool {
@@ -41,6 +53,7 @@ pub fn Term.has_calls(self) -> Bool {
     :negated(inner) | :bracketed(inner) => inner.has_calls()
     :chain(first, links) => first.has_calls() or links.any(link => link.operand.has_calls())
     :extreme(_, first, others) => first.has_calls() or others.any(other => other.has_calls())
+    :range(range) => range.term.has_calls()
   }
 }
 

@@ -3,7 +3,7 @@
 import big { Integer }
 import ./arithmetic { Operator }
 import ./evaluate { Definition, Step }
-import ./formula { Call, Link, Term }
+import ./formula { Call, Link, Range, Term }
 import ./meaning { Outcome, Place }
 
 // Lists how each call in a term turns out, in the order that they're made.
@@ -14,6 +14,7 @@ pub spec fn calls_in(place: Place, term: Term) -> [Outcome] {
     :call(name, terms) => calls_in_arguments(place, name, [], terms, 0)
     :chain(first, links) => calls_in(place, first) + calls_in_links(place, links, 0)
     :extreme(_, first, others) => calls_in(place, first) + calls_in_others(place, others, 0)
+    :range(range) => calls_in_range(place, range)
   }
 }
 
@@ -40,6 +41,19 @@ pub spec fn calls_in_links(place: Place, links: [Link], next: Int) -> [Outcome] 
 pub spec fn calls_in_others(place: Place, others: [Term], next: Int) -> [Outcome] {
   if not (0 <= next < others.size) { return [] }
   calls_in(place, others[next]) + calls_in_others(place, others, next + 1)
+}
+
+pub spec fn calls_in_range(place: Place, range: Range) -> [Outcome] {
+  :value(first) = meaning.of_term(place.without_calls(), range.first) else return []
+  :value(last) = meaning.of_term(place.without_calls(), range.last) else return []
+  calls_in_values(place, range, first, last)
+}
+
+pub spec fn calls_in_values(place: Place, range: Range, letter: Int, last: Int) -> [Outcome] {
+  if letter > last { return [] }
+  rest = calls_in_values(place, range, letter + 1, last)
+  if meaning.truth_at(place, range, letter) is not :yes { return rest }
+  calls_in(place.with_letter(letter), range.term) + rest
 }
 
 // The answers are those that the calls give, for as far as both lists go.

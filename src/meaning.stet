@@ -3,7 +3,7 @@
 import big { Integer }
 import ./arithmetic { Operator }
 import ./evaluate { Definition, Obstacle }
-import ./formula { Call, Comparison, Link, Rule, Term }
+import ./formula { Call, Comparison, Link, Range, Rule, Term }
 
 // `too_deep` is for a call that isn't settled within the depth that was allowed.
 pub spec type Outcome = value(Int) | stuck(Obstacle) | too_deep
@@ -46,6 +46,7 @@ pub spec fn of_term(place: Place, term: Term) -> Outcome {
     :chain(first, links) => of_links(place, of_term(place, first), links, 0)
     :extreme(operator, first, others) =>
       of_others(place, of_term(place, first), operator, others, 0)
+    :range(range) => of_range(place, range)
   }
 }
 
@@ -85,6 +86,72 @@ pub spec fn of_others(
   if not (0 <= next < others.size) or before is not :value(_) { return before }
   best = combined(place, before, operator, of_term(place, others[next]))
   of_others(place, best, operator, others, next + 1)
+}
+
+// A range's ends and its condition make no calls.
+pub spec fn Place.without_calls(self) -> Place { Place { ..self, depth: 0 } }
+
+pub spec fn Place.with_letter(self, letter: Int) -> Place {
+  Place { ..self, arguments: @arguments + [letter] }
+}
+
+pub spec fn of_range(place: Place, range: Range) -> Outcome {
+  decreases (place.depth, 1, size_of_range(range), 1001)
+
+  from = of_term(place.without_calls(), range.first)
+  to = of_term(place.without_calls(), range.last)
+  :value(first) = from else return from
+  :value(last) = to else return to
+  if last - first + 1 > 1000 { return :stuck(:arithmetic(:too_many_values)) }
+  of_values(place, none, range, first, last)
+}
+
+// Goes on from `letter` to `last`, given what the terms before it came to, if there were any.
+pub spec fn of_values(place: Place, before: Int?, range: Range, letter: Int, last: Int) -> Outcome {
+  decreases (place.depth, 1, size_of_range(range), max(last - letter + 1, 0))
+
+  if letter > last {
+    return if before is some(total) { :value(total) } else { of_nothing(range) }
+  }
+
+  match truth_at(place, range, letter) {
+    :undecided(outcome) => outcome
+    :no => of_values(place, before, range, letter + 1, last)
+    :yes => {
+      term = of_term(place.with_letter(letter), range.term)
+      operator: Operator = match range.kind {
+        :sum => :add
+        :product => :multiply
+        :min => :min
+        :max => :max
+      }
+
+      outcome = if before is some(so_far) {
+        combined(place, :value(so_far), operator, term)
+      } else {
+        term
+      }
+
+      :value(total) = outcome else return outcome
+      of_values(place, total, range, letter + 1, last)
+    }
+  }
+}
+
+pub spec fn truth_at(place: Place, range: Range, letter: Int) -> Truth {
+  decreases (place.depth, 1, size_of_range(range) - 1, 0)
+
+  condition = range.condition else return :yes
+  any_holds(place.with_letter(letter).without_calls(), condition.alternatives, 0)
+}
+
+pub spec fn of_nothing(range: Range) -> Outcome {
+  match range.kind {
+    :sum => :value(0)
+    :product => :value(1)
+    :min => :stuck(:arithmetic(:min_of_nothing))
+    :max => :stuck(:arithmetic(:max_of_nothing))
+  }
 }
 
 pub spec fn combined(place: Place, left: Outcome, operator: Operator, right: Outcome) -> Outcome {
@@ -154,7 +221,7 @@ pub spec type Truth = yes | no | undecided(Outcome)
 
 // A condition stops at the first comparison that settles it.
 pub spec fn any_holds(place: Place, alternatives: [List<Comparison>], next: Int) -> Truth {
-  decreases (place.depth, 4, alternatives.size - next, 0)
+  decreases (place.depth, 1, size_of_alternatives(alternatives, next), 0)
 
   if not (0 <= next < alternatives.size) { return :no }
   truth = all_hold(place, alternatives[next], 0)
@@ -162,7 +229,7 @@ pub spec fn any_holds(place: Place, alternatives: [List<Comparison>], next: Int)
 }
 
 pub spec fn all_hold(place: Place, comparisons: [Comparison], next: Int) -> Truth {
-  decreases (place.depth, 3, comparisons.size - next, 0)
+  decreases (place.depth, 1, size_of_comparisons(comparisons, next), 0)
 
   if not (0 <= next < comparisons.size) { return :yes }
   truth = truth_of(place, comparisons[next])
@@ -170,7 +237,7 @@ pub spec fn all_hold(place: Place, comparisons: [Comparison], next: Int) -> Trut
 }
 
 pub spec fn truth_of(place: Place, comparison: Comparison) -> Truth {
-  decreases (place.depth, 2, 0, 0)
+  decreases (place.depth, 1, size_of(comparison.left) + size_of(comparison.right), 0)
 
   (left, right) = (of_term(place, comparison.left), of_term(place, comparison.right))
   :value(a) = left else return :undecided(left)
@@ -197,7 +264,21 @@ pub spec fn size_of(term: Term) -> Int {
     :call(_, terms) => size_of_terms(terms, 0)
     :chain(first, links) => size_of(first) + size_of_links(links, 0)
     :extreme(_, first, others) => size_of(first) + size_of_terms(others, 0)
+    :range(range) => size_of_range(range)
   }
+}
+
+pub spec fn size_of_range(range: Range) -> Int {
+  claim result > 0
+
+  size_of(range.term)
+    + size_of(range.first)
+    + size_of(range.last)
+    + if range.condition is some(condition) {
+      size_of_alternatives(condition.alternatives, 0)
+    } else {
+      0
+    }
 }
 
 pub spec fn size_of_terms(terms: [Term], next: Int) -> Int {
@@ -211,4 +292,19 @@ pub spec fn size_of_links(links: [Link], next: Int) -> Int {
 
   if not (0 <= next < links.size) { return 0 }
   1 + size_of(links[next].operand) + size_of_links(links, next + 1)
+}
+
+pub spec fn size_of_alternatives(alternatives: [List<Comparison>], next: Int) -> Int {
+  claim result >= 0
+
+  if not (0 <= next < alternatives.size) { return 0 }
+  1 + size_of_comparisons(alternatives[next], 0) + size_of_alternatives(alternatives, next + 1)
+}
+
+pub spec fn size_of_comparisons(comparisons: [Comparison], next: Int) -> Int {
+  claim result >= 0
+
+  if not (0 <= next < comparisons.size) { return 0 }
+  sides = size_of(comparisons[next].left) + size_of(comparisons[next].right)
+  1 + sides + size_of_comparisons(comparisons, next + 1)
 }

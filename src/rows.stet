@@ -68,6 +68,7 @@ fn Writer.add_term(edit self, term: Term) {
       @add_arguments([first] + others)
     }
     :call(name, arguments) => @add_call(name, arguments)
+    :range(_) => panic("no formula can be read with a range yet")
   }
 }
 

@@ -11,6 +11,7 @@ fn grouping(term: Term) -> Text {
       "[{grouping(first)}{rest.join("")}]"
     }
     :extreme(operator, first, others) => "{operator.symbol}<{grouping(first)} and {others.size}>"
+    :range(range) => "{range.kind.name}<{grouping(range.term)} from {grouping(range.first)} to {grouping(range.last)}>"
   }
 }
 

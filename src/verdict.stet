@@ -33,12 +33,12 @@ pub fn of(question: Call, both: BothRuns) -> Verdict {
       detail: "No rule covers {labels.of_call(box.call)}. Is a stopping case missing?",
     }
     :stuck(box, :arithmetic(error)) => Verdict {
-      headline: if error is :too_many_digits {
+      headline: if error is :too_many_digits | :too_many_values {
         "{labels.of_call(question)} didn't finish"
       } else {
         no_answer
       },
-      detail: "{labels.of_call(box.call)} {error.message}.",
+      detail: "{labels.of_call(box.call)} {error.message}",
     }
     :out_of_calls => Verdict {
       headline: "{labels.of_call(question)} didn't finish",

@@ -98,3 +98,37 @@ test "a range of more than 1,000 values is stuck before its first term" {
   expect step_in_range(:sum, -499, 500) == "f(-499)"
   expect step_in_range(:sum, each(-500, Int.min_value()), 500).contains("too_many_values")
 }
+
+test "a range may be anywhere in a right side or a condition" {
+  expect step_of("f(n) = 1 + f(-sum(k for k = 1 to n)); f(4)") == "f(-10)"
+  expect step_of("f(2, n, n) = product(k + n for k = 1 to 2); f(2, 3, 3)") == "20"
+  rules = "f(n) = 1 if sum(d for d = 1 to n - 1 if n mod d = 0) = n; f(n) = 0"
+  expect [6, 27, 28].map(n => step_of("{rules}; f({n})")) == ["1", "0", "1"]
+}
+
+test "a range's if is tested just before each term" {
+  text = "f(n) = sum(f(k) for k = -3 to 3 if 6 / k != -3); f(9)"
+  expect step_of(text) == "f(-3)" and step_of(text, [5]) == "f(-1)"
+  expect step_of(text, [5, 5]).contains("division_by_zero")
+}
+
+test "a range's values are counted before its if, however large its ends are" {
+  expect step_of("f(n) = sum(k for k = 0 to n if k < 0); f(1000)").contains("too_many_values")
+  expect step_of("f(n) = sum(k for k = 1 to 10^n); f(50)").contains("too_many_values")
+  expect step_of("f(n) = sum(k for k = 10^n to 1); f(50)") == "0"
+  expect step_of("f(n) = sum(k - 10^n for k = 10^n to 10^n + 3); f(50)") == "6"
+}
+
+test "a range's only term is as long as it may be by hand" {
+  long = "9".repeat(101)
+  expect step_of("f(n) = {each(RangeKind.all).name}(k for k = n to n); f({long})") == long
+}
+
+test "sum, product, for and to still work as names" {
+  name = each("sum", "product", "for", "to")
+  expect step_of("{name}(n) = {name}(n - 1); {name}(3)") == "{name}(2)"
+  expect step_of("f({name}) = min({name} mod 4, 2{name}); f(7)") == "3"
+  expect step_of("f({name}) = sum({name} for k = {name} to {name}); f(7)") == "7"
+  expect step_of("f(n) = product({name} for {name} = 1 to n if {name} > 2); f(4)") == "12"
+  expect step_of("{name}(n) = sum({name}(k) for k = 1 to n); {name}(3)") == "{name}(1)"
+}

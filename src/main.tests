@@ -2,7 +2,7 @@
 import file_details
 import system { FakeDisk }
 import server/scenarios { CommandResult, read_file, read_file_bytes, run_command, write_file }
-import ./samples { stairs }
+import ./samples { catalan, stairs }
 import ./screen { Screen }
 import ./viewer { Movie }
 
@@ -193,4 +193,42 @@ test "a file that may be written but not read is left as it is"
   io.save("formula", one)
   file_details.chmod("formula", 0o200)
   expect may_save_to("formula") fails io.Error { reason: :denied, .. }
+}
+
+test "formulas with ranges are answered, stopped or refused" with scenarios {
+  prices = [1, 5, 8, 9, 10, 17, 17, 20]
+  rods = List.filled_by(8, at => "price({at + 1}) = {prices[at]}; ").join("")
+    + "best(n) = max(price(k) + best(n - k) for k = 1 to n)"
+  fewest = "fewest(0) = 0; fewest(n) = 1 + min(fewest(n - c) for c = 1 to 5 if c > 1 and c <= n)"
+  (text, exit_code, words) = each(
+    (
+      "{catalan}; C(5)",
+      0,
+      "Remembering made 31 calls against 243, and opened 6 boxes against 243.",
+    ),
+    ("best(0) = 0; {rods}; best(8)", 0, "best(8) = 22\n"),
+    ("sum(n) = 1 + product(sum(k) for k = 0 to n - 1); sum(4)", 0, "sum(4) = 1807\n"),
+    (
+      "{rods}; best(8)",
+      1,
+      "best(8) has no answer\nbest(0) takes the max of nothing. Is a stopping case missing?\n",
+    ),
+    (
+      "{fewest}; fewest(7)",
+      1,
+      "fewest(7) has no answer\nfewest(1) takes the min of nothing. Is a stopping case missing?\n",
+    ),
+    ("f(0) = 1; f(n) = sum(f(k) for k = 0 to n); f(3)", 1, "f(1) → f(1)\n"),
+    (
+      "t(n) = sum(k for k = 1 to n); f(n) = t(n) + t(n + 1); f(1000)",
+      1,
+      "f(1000) didn't finish\nt(1001) has a range of more than 1,000 values.\n",
+    ),
+    ("f(n) = sum(n for n = 1 to 3); f(2)", 2, "n is already in use"),
+  )
+
+  with_tool(() => {
+    ran = run_command("-o out.svg", input: text)
+    expect ran.exit_code == exit_code and ran.stdout == "" and ran.stderr.contains(words)
+  })
 }

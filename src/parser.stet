@@ -103,6 +103,7 @@ fn Draft.add_statement(edit self, edit reader: LineReader) {
     return
   }
 
+  reader.argument_count = patterns.size
   body = reader.sum()
   condition = read_condition(edit reader)
   text = reader.input.text_since(start).cut('#').0.trim()

@@ -56,7 +56,10 @@ test "each kind of mistake is explained" {
 }
 
 test "damaged input is read or refused" (position: u16, replacement: Char?) {
-  var chars = "# T\nc(n, n) = 1\nc(n, -2) = 2n^2 × min(c(n − 1, 0), 3), if 0 < n or n ≠ 4; c(4, 2)".char_list()
+  var chars = each(
+    "# T\nc(n, n) = 1\nc(n, -2) = 2n^2 × min(c(n − 1, 0), 3), if 0 < n or n ≠ 4; c(4, 2)",
+    "h(n) = sum(h(d) × 2 for d = 1 to (n − 1) if n mod d = 0)  # d\nh(6)",
+  ).char_list()
   index = Int(position) % chars.size
   if replacement is some(char) { chars[index] = char } else { chars.truncate(index) }
   _ = mistake_in(chars.map(char => "{char}").join(""))

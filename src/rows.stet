@@ -1,7 +1,7 @@
 // What's written inside a box: the right side of its rule, with the call's numbers filled in.
 import big { Integer }
 import ./evaluate { Definition }
-import ./formula { Call, Term }
+import ./formula { Call, Range, Term }
 import ./labels
 
 // `call` counts the rule's calls in the order that they're made. A call is usually one piece, which
@@ -51,11 +51,7 @@ fn Writer.add_term(edit self, term: Term) {
       @add("−")
       @add_term(inner)
     }
-    :bracketed(inner) => {
-      @add("(")
-      @add_term(inner)
-      @add(")")
-    }
+    :bracketed(inner) => @add_bracketed(inner)
     :chain(first, links) => {
       @add_term(first)
       for link in links {
@@ -68,8 +64,14 @@ fn Writer.add_term(edit self, term: Term) {
       @add_arguments([first] + others)
     }
     :call(name, arguments) => @add_call(name, arguments)
-    :range(_) => panic("no formula can be read with a range yet")
+    :range(range) => @add_range(range)
   }
+}
+
+fn Writer.add_bracketed(edit self, term: Term) {
+  @add("(")
+  @add_term(term)
+  @add(")")
 }
 
 fn Writer.add_call(edit self, name: Str, arguments: [Term]) {
@@ -87,18 +89,65 @@ fn Writer.add_call(edit self, name: Str, arguments: [Term]) {
 fn Writer.add_arguments(edit self, arguments: [Term]) {
   for position, argument in arguments {
     if position > 0 { @add(", ") }
-    if @value_of(argument) is some(value) {
-      @add(labels.of_number(value))
-    } else {
-      @add_term(argument)
-    }
+    @add_argument(argument)
   }
 
   @add(")")
+}
+
+fn Writer.add_argument(edit self, argument: Term) {
+  if @value_of(argument) is some(value) {
+    @add(labels.of_number(value))
+  } else {
+    @add_term(argument)
+  }
 }
 
 // An argument such as 1 / 0 has no value, and is left as it's written.
 fn Writer.value_of(self, term: Term) -> Integer? {
   if term.has_calls() { return none }
   @definition.plain_value(term, @arguments) catch _ { none }
+}
+
+// `terms` has what the letters stand for in each term of a range. The list is cut short where the
+// run would stop, at its ends or its `if`.
+data Listing { terms: List<List<Integer>> = [], is_cut_short: Bool = false }
+
+fn Writer.listing(self, range: Range) -> Listing {
+  var listing = Listing {}
+  values = @definition.values_in(range, @arguments) catch _ {
+    return Listing { is_cut_short: true }
+  }
+
+  for step in 0..values.count {
+    arguments = values.arguments_at(step, @arguments)
+    passes = @definition.passes(range, arguments) catch _ {
+      return Listing { ..listing, is_cut_short: true }
+    }
+
+    if passes { listing.terms.push(arguments) }
+  }
+
+  listing
+}
+
+fn Writer.add_range(edit self, range: Range) {
+  listing = @listing(range)
+  is_extreme = range.kind is :min | :max
+  joint: Text = if is_extreme { ", " } else { " {range.kind.operator.symbol} " }
+  @add(if is_extreme { "{range.kind.name}(" } else { "(" })
+  for position, arguments in listing.terms {
+    if position > 0 { @add(joint) }
+    own = replace(edit @arguments, arguments)
+    if is_extreme { @add_argument(range.term) } else { @add_bracketed(range.term) }
+    @arguments = own
+  }
+
+  if listing.is_cut_short {
+    @add(if listing.terms.is_empty() { "?" } else { "{joint}?" })
+  } else if listing.terms.is_empty() and not is_extreme {
+    @add(if range.kind is :sum { "0" } else { "1" })
+  }
+
+  @add(")")
 }

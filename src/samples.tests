@@ -6,6 +6,7 @@ import ./sketch { Ask, Line, Part, Sketch }
 
 pub const stairs = "ways(n) = ways(n - 1) + ways(n - 2); ways(0) = 1; ways(1) = 1"
 pub const ackermann = "a(0, n) = n + 1; a(m, 0) = a(m - 1, 1); a(m, n) = a(m - 1, a(m, n - 1))"
+pub const catalan = "C(0) = 1; C(n) = sum(C(k) * C(n - 1 - k) for k = 0 to n - 1)"
 
 pub fn definition_of(text: Str) -> Definition {
   Definition { rules: parser.parse(text).rules, max_digits: 1000 }

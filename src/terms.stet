@@ -3,7 +3,7 @@ import big { Integer }
 import scan
 import system
 import ./arithmetic { Operator }
-import ./formula { Comparison, Condition, Link, Relation, Term }
+import ./formula { Comparison, Condition, Link, Range, RangeKind, Relation, Term }
 
 const digits = ascii_set("0123456789")
 const name_starts = ascii_set_where(c => c is 'a'..='z' | 'A'..='Z')
@@ -30,6 +30,8 @@ pub data Mention { name: Text, argument_count: Size, offset: Size }
 pub data LineReader {
   input: scan.Scanner,
   letters: Map<Text, Size> = Map(),  // the position of the argument that each letter stands for
+  argument_count: Size = 0,          // on the left side
+  is_in_range: Bool = false,
   mentions: List<Mention> = [],
 }
 
@@ -142,6 +144,14 @@ fn LineReader.atom(edit self) -> Term {
 
 // Reads what follows the opening bracket of a call.
 fn LineReader.call(edit self, name: Str, start: Size) -> Term {
+  if RangeKind.from_name(name) is some(kind) and @range_letter_ahead() is some(letter) {
+    if @is_in_range {
+      fail @input.error_at(start, "put the inner range in a function of its own")
+    }
+
+    return :range(@range(kind, letter))
+  }
+
   if @letters.has(name) {
     fail @input.error_at(start, "to multiply, write {name} * (…)")
   }
@@ -154,6 +164,64 @@ fn LineReader.call(edit self, name: Str, start: Size) -> Term {
   @mentions.push(Mention { name, argument_count: arguments.size, offset: start })
   :call(name, arguments)
 }
+
+data Letter { name: Text, offset: Size }
+
+// A range's term uses its letter before `for` names it. `for` may be a letter too, so it's the last
+// one before the `=` that counts. Returns none if these brackets hold no range.
+fn LineReader.range_letter_ahead(self) -> Letter? {
+  var ahead = @input, depth = 0, follows_for = false, letter: Letter? = none
+  while ahead.skip_to_token() is some(next) {
+    if next == ';' or (depth == 0 and next is ')' | '=') { break }
+    if next == '(' { depth += 1 }
+    if next == ')' { depth -= 1 }
+    offset = ahead.offset()
+    name: Text = ahead.eat_word(name_parts)
+    if name.is_empty() { _ = ahead.next() }
+    if follows_for and name_starts.has(next) and not keywords.has(name) {
+      letter = Letter { name, offset }
+    }
+
+    follows_for = depth == 0 and name == "for"
+  }
+
+  letter
+}
+
+// Reads what follows the opening bracket of a range.
+fn LineReader.range(edit self, kind: RangeKind, letter: Letter) -> Range {
+  if @letters.has(letter.name) {
+    fail @input.error_at(letter.offset, "{letter.name} is already in use")
+  }
+
+  @is_in_range = true
+  @letters[letter.name] = @argument_count
+  term = @sum()
+  @expect_keyword("for")
+  @expect_keyword(letter.name)
+  @input.expect_token("=")
+
+  _ = @letters.swap_remove(letter.name)
+  first = @range_end()
+  @expect_keyword("to")
+  last = @range_end()
+
+  @letters[letter.name] = @argument_count
+  has_comma = @input.eat_token(",")
+  condition: Condition? = if @eat_keyword("if") { @condition() } else { none }
+  if has_comma and condition is none { fail @input.error("expected if") }
+  @input.expect_token(")")
+
+  _ = @letters.swap_remove(letter.name)
+  @is_in_range = false
+  Range { kind, term, first, last, condition }
+}
+
+fn LineReader.expect_keyword(edit self, keyword: Str) {
+  if not @eat_keyword(keyword) { fail @input.error("expected {keyword}") }
+}
+
+fn LineReader.range_end(edit self) -> Term { @plain_sum("a range's ends can't make a call") }
 
 pub table built_in(name: Str) -> Operator? {
   "min" => :min
@@ -184,11 +252,14 @@ fn LineReader.comparisons(edit self) -> List<Comparison> {
   comparisons
 }
 
-fn LineReader.side(edit self) -> Term {
+fn LineReader.side(edit self) -> Term { @plain_sum("a condition can't make a call") }
+
+// Reads arithmetic that may make no call.
+fn LineReader.plain_sum(edit self, refusal: Str) -> Term {
   start = @next_offset()
-  side = @sum()
-  if side.has_calls() { fail @input.error_at(start, "a condition can't make a call") }
-  side
+  term = @sum()
+  if term.has_calls() { fail @input.error_at(start, refusal) }
+  term
 }
 
 fn LineReader.eat_relation(edit self) -> Relation? {

@@ -16,7 +16,8 @@ fn grouping(term: Term) -> Text {
 }
 
 fn reader_of(text: Str) -> LineReader {
-  LineReader { ..LineReader.new(text), letters: Map.of_pairs([("n", 0), ("k", 1)]) }
+  letters: Map<Text, Size> = Map.of_pairs([("n", 0), ("k", 1)])
+  LineReader { ..LineReader.new(text), letters, argument_count: 2 }
 }
 
 fn read_term(text: Str) -> Text {
@@ -76,13 +77,61 @@ test "each comparison in a row starts from the side before it" {
 }
 
 test "a call is found wherever it hides in a condition" {
-  side = each("-f(n)", "(f(n))", "1 + f(n)", "f(n) * 2", "min(f(n), 1)", "max(1, 2, f(n))")
+  side = each(
+    "-f(n)",
+    "(f(n))",
+    "1 + f(n)",
+    "f(n) * 2",
+    "min(f(n), 1)",
+    "max(1, 2, f(n))",
+    "sum(f(j) for j = 1 to 2)",
+  )
   expect read_condition(each("{side} > 1", "n = 0 or 0 < n < {side}")) fails scan.ParseError {
     message: "a condition can't make a call",
     ..,
   }
 
   expect read_condition("min(n) < max(1, -(k), 2 * n)") == [[:less]]
+}
+
+test "a range's letter is one more argument" {
+  kind = each(RangeKind.all).name
+  expect read_term("2{kind}(f(j) * k for j = -1 to n - 1)^2")
+    == "[2 × [{kind}<[f<#2> × #1] from -1 to [#0 − 1]> ^ 2]]"
+  expect read_term(
+    "max(min(i for i = 1 to 2), sum(min(i, 3) for i=n to k{each("", ",")} if i > 1))"
+  ) == "max<min<#2 from 1 to 2> and 1>"
+}
+
+test "a mistake in a range is named, and pointed at" {
+  inner = "put the inner range in a function of its own"
+  (before, after, message) = each(
+    ("sum(j for j = ", "f(n) to 3)", "a range's ends can't make a call"),
+    ("sum(j for j = 1 to ", "-min(1, f(n)))", "a range's ends can't make a call"),
+    ("sum(j for j = 1 to 3 if j < ", "f(j))", "a condition can't make a call"),
+    ("sum(n for ", "n = 1 to 3)", "n is already in use"),
+    ("sum(j for j = ", "j to 3)", "j isn't on the left side"),
+    ("sum(j for j = 1 to ", "j)", "j isn't on the left side"),
+    ("sum(j for j = 1 to 3) + ", "j", "j isn't on the left side"),
+    ("sum(", "i for j = 1 to 3)", "i isn't on the left side"),
+    ("f(", "j for j = 1 to 3)", "j isn't on the left side"),
+    ("sum(f(", "max(i for i = 1 to j)) for j = 1 to 3)", inner),
+    ("sum(", "sum(j for j = 1 to 2) for j = 1 to 3)", inner),
+    ("sum(j for j = ", "min(i for i = 1 to 2) to 3)", inner),
+    ("sum(j for j = 1 to ", "product(i for i = 1 to 2))", inner),
+    ("sum(j for j = 1 to 3 if ", "sum(i for i = 1 to j) > 1)", inner),
+    ("sum(", "j(j + 1) for j = 1 to 3)", "to multiply, write j * (…)"),
+    ("max(0", ", j for j = 1 to 3)", "expected for"),
+    ("sum(j for j ", "in 1 to 3)", "expected `=`"),
+    ("sum(j for j = 1", ", 3)", "expected to"),
+    ("sum(j for j = 1 to 3, ", "j > 1)", "expected if"),
+  )
+
+  outcome = read_term(before + after) catch scan.ParseError(error) {
+    "{error.offset}: {error.message}"
+  }
+
+  expect outcome.starts_with("{before.size}: {message}")
 }
 
 test "mistakes are named" {

@@ -1,4 +1,5 @@
 import ./samples { Tangle, ackermann, run_text, stairs }
+import ./twins { twins }
 
 fn outcome(finished: Run) -> Text {
   match finished.ending {
@@ -89,4 +90,13 @@ test "a run does just what plain recursion does" (tangle: Tangle, mode: Mode) {
   expect outcome(finished) == expected
   expect finished.events.map(event => describe(event)) == model.log
   expect finished.calls == model.calls
+}
+
+test "a range makes the calls, and gives the answer, that its terms do by hand" (seed: u64) {
+  pair = twins(seed)
+  Log.line("{pair.with_ranges}")  // A failure shows this.
+  for mode in Mode.all {
+    (ranged, by_hand) = (run_text(pair.with_ranges, mode), run_text(pair.by_hand, mode))
+    expect ranged == by_hand
+  }
 }

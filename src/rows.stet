@@ -1,5 +1,6 @@
 // What's written inside a box: the right side of its rule, with the call's numbers filled in.
 import big { Integer }
+import ./binding { Binding, grip_of }
 import ./evaluate { Definition }
 import ./formula { Call, Range, Term }
 import ./labels
@@ -40,7 +41,8 @@ fn Writer.add(edit self, text: Str) {
   }
 }
 
-fn Writer.add_term(edit self, term: Term) {
+// A range gets brackets if it would be looser than is `needed` here.
+fn Writer.add_term(edit self, term: Term, needed: Binding = :sum) {
   match term {
     :number(number) => @add(labels.of_number(number))
     :argument(position) => {
@@ -49,14 +51,14 @@ fn Writer.add_term(edit self, term: Term) {
     }
     :negated(inner) => {
       @add("−")
-      @add_term(inner)
+      @add_term(inner, :power)
     }
     :bracketed(inner) => @add_bracketed(inner)
     :chain(first, links) => {
-      @add_term(first)
+      @add_term(first, grip_of(links[0].operator).left)
       for link in links {
         @add(" {link.operator.symbol} ")
-        @add_term(link.operand)
+        @add_term(link.operand, grip_of(link.operator).right)
       }
     }
     :extreme(operator, first, others) => {
@@ -64,7 +66,7 @@ fn Writer.add_term(edit self, term: Term) {
       @add_arguments([first] + others)
     }
     :call(name, arguments) => @add_call(name, arguments)
-    :range(range) => @add_range(range)
+    :range(range) => @add_range(range, needed)
   }
 }
 
@@ -131,23 +133,41 @@ fn Writer.listing(self, range: Range) -> Listing {
   listing
 }
 
-fn Writer.add_range(edit self, range: Range) {
+fn Writer.add_range(edit self, range: Range, needed: Binding) {
   listing = @listing(range)
+  if listing.terms.is_empty() and not listing.is_cut_short and range.kind is :sum | :product {
+    return @add(if range.kind is :sum { "0" } else { "1" })
+  }
+
+  grip = grip_of(range.kind.operator)
   is_extreme = range.kind is :min | :max
+  is_lone = not is_extreme and listing.terms.size + Int(listing.is_cut_short) == 1
+  has_brackets = is_extreme or (not is_lone and grip.whole.is_looser_than(needed))
   joint: Text = if is_extreme { ", " } else { " {range.kind.operator.symbol} " }
-  @add(if is_extreme { "{range.kind.name}(" } else { "(" })
+
+  if is_extreme { @add(range.kind.name) }
+  if has_brackets { @add("(") }
   for position, arguments in listing.terms {
     if position > 0 { @add(joint) }
-    own = replace(edit @arguments, arguments)
-    if is_extreme { @add_argument(range.term) } else { @add_bracketed(range.term) }
-    @arguments = own
+    @add_range_term(range, arguments, if is_lone { needed } else { grip.right })
   }
 
   if listing.is_cut_short {
     @add(if listing.terms.is_empty() { "?" } else { "{joint}?" })
-  } else if listing.terms.is_empty() and not is_extreme {
-    @add(if range.kind is :sum { "0" } else { "1" })
   }
 
-  @add(")")
+  if has_brackets { @add(")") }
+}
+
+fn Writer.add_range_term(edit self, range: Range, arguments: [Integer], needed: Binding) {
+  own = replace(edit @arguments, arguments)
+  if range.kind is :min | :max {
+    @add_argument(range.term)
+  } else if binding.of(range.term).is_looser_than(needed) {
+    @add_bracketed(range.term)
+  } else {
+    @add_term(range.term)
+  }
+
+  @arguments = own
 }

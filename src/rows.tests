@@ -1,6 +1,7 @@
 import big
 import ./parser
-import ./samples { ackermann, stairs }
+import ./samples { ackermann, catalan, definition_of, run_text, stairs }
+import ./twins { twins }
 
 fn row_of(text: Str) -> Text {
   parsed = parser.parse(text)
@@ -74,5 +75,63 @@ test "the chips name the calls that are made, in their order" (left: Side, right
 
   if definition.next_step(parsed.question, answers) is :gives(_) {
     expect row.calls == answers.size
+  }
+}
+
+fn reading(row: Row) -> Text { row.pieces.map(piece => piece.text).join(" ") }
+
+// Reads the box for f(n), whose rule is `body`.
+fn box_for(body: Str, n: Int) -> Text {
+  text = "f(n) = {body}; g(n) = n; f({n})"
+  reading(of(definition_of(text), parser.parse(text).question))
+}
+
+test "a range's terms are written out, with the numbers filled in" {
+  expect row_of("{catalan}; C(3)")
+    == "[C(0)]#0 | × | [C(2)]#1 | + | [C(1)]#2 | × | [C(1)]#3 | + | [C(2)]#4 | × | [C(0)]#5"
+  expect box_for("max(k + g(n - k) for k = 1 to n)", 2) == "max(1 + g(1) , 2 + g(0) )"
+  expect box_for("min(k * k for k = -1 to n)", 2) == "min(1, 0, 1, 4)"
+  expect box_for("sum(d for d = -n to n if d mod 4 = 1)", 6) == "(−3) + 1 + 5"
+  expect box_for("g(sum(k for k = 1 to n))", 100) == "g(5050)"
+}
+
+test "an empty sum or product shows its 0 or 1" {
+  values = each("1 to 0", "1 to 3 if k > 3")
+  expect box_for("sum(g(k) for k = {values}) - product(k for k = {values})", 0) == "0 − 1"
+  expect box_for("max(k for k = {values})", 0) == "max()"
+}
+
+test "a ? stands for terms that can't be listed" {
+  expect box_for("2 * sum(g(k) for k = {each("0 to 1000", "1 / n to 3")})", 0) == "2 × ?"
+  expect box_for("2 * sum(k for k = 1 to 5 if 6 / (3 - k) > 0)", 0) == "2 × (1 + 2 + ?)"
+}
+
+test "a range and its terms have brackets where they're needed" {
+  (body, shown) = each(
+    ("2 * product(k + 1 for k = 1 to n)", "2 × (1 + 1) × (2 + 1)"),
+    ("2 * product(k // 2 for k = 1 to n)", "2 × (1 // 2) × (2 // 2)"),
+    ("2 / product(2k for k = 1 to n)", "2 / (2 × 1 × 2 × 2)"),
+    ("2 + sum(k - 1 for k = 1 to n) - 1", "2 + 1 − 1 + 2 − 1 − 1"),
+    ("2 - sum(k for k = 1 to n)", "2 − (1 + 2)"),
+    ("-sum(k for k = 1 to n)", "−(1 + 2)"),
+    ("(sum(k for k = 1 to n)) * 2", "(1 + 2) × 2"),
+    ("2 * sum(k for k = n to n)", "2 × 2"),
+    ("2 * sum(k + 1 for k = n to n)", "2 × (2 + 1)"),
+    ("sum(-k for k = n to n) ^ 2", "(−2) ^ 2"),
+    ("product(k ^ 3 for k = n to n) ^ 2", "(2 ^ 3) ^ 2"),
+    ("max(k for k = 1 to n) ^ 2", "max(1, 2) ^ 2"),
+  )
+
+  expect box_for(body, 2) == shown
+}
+
+test "what a box shows, read as arithmetic, comes to its answer" {
+  for seed in u64(0)..3000 {
+    text = twins(seed).with_ranges
+    ending = run_text(text, :remembering).ending
+    shown = reading(of(definition_of(text), parser.parse(text).question))
+    if ending is :answered(_) and not shown.contains("…") {
+      expect (text, run_text(twins.formula(shown), :remembering).ending) == (text, ending)
+    }
   }
 }

@@ -143,6 +143,18 @@ pub fn Definition.plain_value(self, term: Term, arguments: [Integer]) -> Integer
   scope.value(term) catch Unanswered(_) { panic("the term makes a call") }
 }
 
+// Works out a part of a rule whose calls have given these `answers`. Returns none if it's stuck, or
+// needs another.
+pub fn Definition.value_given(
+  self,
+  term: Term,
+  arguments: [Integer],
+  answers: [Integer],
+) -> Integer? {
+  var scope = Scope { definition: self, arguments, answers }
+  scope.value(term) catch _ { none }
+}
+
 spec fn Definition.place(self, arguments: [Integer]) -> Place {
   Place { definition: self, arguments: meaning.values_of(arguments), depth: 0 }
 }

@@ -97,18 +97,13 @@ fn Writer.add_arguments(edit self, arguments: [Term]) {
   @add(")")
 }
 
+// An argument that makes a call, or has no value as 1 / 0 hasn't, is left as it's written.
 fn Writer.add_argument(edit self, argument: Term) {
-  if @value_of(argument) is some(value) {
+  if @definition.value_given(argument, @arguments, []) is some(value) {
     @add(labels.of_number(value))
   } else {
     @add_term(argument)
   }
-}
-
-// An argument such as 1 / 0 has no value, and is left as it's written.
-fn Writer.value_of(self, term: Term) -> Integer? {
-  if term.has_calls() { return none }
-  @definition.plain_value(term, @arguments) catch _ { none }
 }
 
 // `terms` has what the letters stand for in each term of a range. The list is cut short where the

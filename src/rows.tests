@@ -101,6 +101,10 @@ test "an empty sum or product shows its 0 or 1" {
   expect box_for("max(k for k = {values})", 0) == "max()"
 }
 
+test "a chip names its call, even if the calls in its argument are in an empty range" {
+  expect row_of("f(n) = f(n + product(f(k) for k = 1 to 0)); f(4)") == "[f(5)]#0"
+}
+
 test "a ? stands for terms that can't be listed" {
   expect box_for("2 * sum(g(k) for k = {each("0 to 1000", "1 / n to 3")})", 0) == "2 × ?"
   expect box_for("2 * sum(k for k = 1 to 5 if 6 / (3 - k) > 0)", 0) == "2 × (1 + 2 + ?)"

@@ -37,7 +37,12 @@ pub fn Legend.new(definition: Definition, x: Int, y: Int, width: Int) -> Legend 
 
 pub fn Legend.follow(edit self, beats: [Beat], ending: Ending, ending_span: Span) {
   for beat in beats {
-    calls: List<Call> = if beat.action is :open(call) | :close(call, _) { [call] } else { [] }
+    calls: List<Call> = if beat.action is :open(call) | :close(call, _) | :fold(call, _) {
+      [call]
+    } else {
+      []
+    }
+
     @light_only(calls, palette.in_use, beat.span.part(0, 30))
   }
 

@@ -12,7 +12,7 @@ import ./labels
 import ./meter { Meter }
 import ./palette
 import ./recap
-import ./rows
+import ./rows { Row }
 import ./runs { Run }
 import ./smil { Playback }
 import ./stage { Stage }
@@ -84,6 +84,7 @@ fn Panel.play(edit self, beat: Beat) {
     :close(call, value) => @close(call, value, events, beat.span)
     :reuse(call, value) => @reuse(call, value, beat.span)
     :skip(call, answer) => @skip(call, answer, events, beat.span)
+    :fold(call, row) => @fold(call, row, beat.span)
   }
 }
 
@@ -139,6 +140,11 @@ fn Panel.skip(edit self, call: Call, answer: Integer?, events: [Event], span: Sp
     @board.scroll_to(call, span.part(0, 25))
     @stage.answer(value, palette.computed, palette.white, span.part(50, 80))
   }
+}
+
+fn Panel.fold(edit self, call: Call, row: Row, span: Span) {
+  @say("{labels.of_call(call)} folds its finished terms into one number", span.start)
+  @stage.rewrite(row, span.part(0, 65))
 }
 
 // Flies a number across the panel. It fades as it lands.

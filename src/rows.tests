@@ -1,5 +1,5 @@
-import big
 import ./parser
+import ./runs
 import ./samples { ackermann, catalan, definition_of, run_text, stairs }
 import ./twins { twins }
 
@@ -66,11 +66,11 @@ test "the chips name the calls that are made, in their order" (left: Side, right
   parsed = parser.parse("f(n, k) = {Side.least(left, :call(right, left)).text()}; f({n}, 0)")
   definition = Definition { rules: parsed.rules, max_digits: 100 }
   row = of(definition, parsed.question)
-  var answers = List<big.Integer>()
+  var answers = List<Integer>()
   while definition.next_step(parsed.question, answers) is :needs(call) {
     piece = row.pieces.first_where(each_one => each_one.call == answers.size) else panic("no chip")
     if piece.is_chip { expect piece.text == call.text().replace("-", "−") }
-    answers.push(big.Integer.from_int(answers.size + 1))
+    answers.push(Integer.from_int(answers.size + 1))
   }
 
   if definition.next_step(parsed.question, answers) is :gives(_) {
@@ -78,12 +78,17 @@ test "the chips name the calls that are made, in their order" (left: Side, right
   }
 }
 
-fn reading(row: Row) -> Text { row.pieces.map(piece => piece.text).join(" ") }
+// A number on a card is read as one thing, so it's put in brackets here.
+fn reading(row: Row) -> Text {
+  row.pieces.map(piece => if piece.is_answer { "({piece.text})" } else { piece.text }).join(" ")
+}
 
 // Reads the box for f(n), whose rule is `body`.
-fn box_for(body: Str, n: Int) -> Text {
+fn box_for(body: Str, n: Int, answers: [Int]? = none) -> Text {
   text = "f(n) = {body}; g(n) = n; f({n})"
-  reading(of(definition_of(text), parser.parse(text).question))
+  (definition, call) = (definition_of(text), parser.parse(text).question)
+  given = answers else return reading(of(definition, call))
+  reading(of(definition, call, given.map(answer => Integer.from_int(answer))))
 }
 
 test "a range's terms are written out, with the numbers filled in" {
@@ -129,13 +134,70 @@ test "a range and its terms have brackets where they're needed" {
   expect box_for(body, 2) == shown
 }
 
-test "what a box shows, read as arithmetic, comes to its answer" {
-  for seed in u64(0)..3000 {
+test "8 terms stay written out, and 9 fold as they finish" {
+  body = "2 * sum(g(k) for k = 1 to n)"
+  expect box_for(body, 8, [10, 20])
+    == "2 × ( (10) + (20) + g(3) + g(4) + g(5) + g(6) + g(7) + g(8) )"
+  expect box_for(body, 9) == "2 × ( g(1) + g(2) + g(3) + g(4) + g(5) + g(6) + g(7) + g(8) + …)"
+  expect box_for(body, 9, [10])
+    == "2 × ( (10) + g(2) + g(3) + g(4) + g(5) + g(6) + g(7) + g(8) + …)"
+  expect box_for(body, 9, [10, 20])
+    == "2 × ( (30) + g(3) + g(4) + g(5) + g(6) + g(7) + g(8) + g(9) )"
+  expect box_for(body, 9, List.filled(9, -1)) == "2 × ( (−9) )"
+}
+
+test "only the terms that pass the if count toward the 8" {
+  expect box_for("sum(k for k = 1 to n if n mod k = 0)", 30, [])
+    == "1 + 2 + 3 + 5 + 6 + 10 + 15 + 30"
+}
+
+test "a term folds only when all its calls have answered" {
+  body = "max(g(k) - g(-k) for k = 1 to n)"
+  expect box_for(body, 50, [9, 2, 8, 7, 6]).starts_with("max( (7) , (6) − g(−3) , g(4) − g(−4) ,")
+}
+
+test "a long range with no calls folds once the calls before it have answered" {
+  body = "g(0) + sum(k for k = 1 to n)"
+  expect box_for(body, 100, []) == "g(0) + 1 + 2 + 3 + 4 + 5 + 6 + 7 + 8 + …"
+  expect box_for(body, 100, [0]) == "(0) + (5050)"
+}
+
+test "the term that stops a run stays in view" {
+  expect box_for("sum(2 // (n - k) for k = 1 to 21)", 20, [])
+    == "(3) + 2 // (20 − 20) + 2 // (20 − 21)"
+  expect box_for("product(10 ^ 400 for k = 1 to n)", 9, [])
+    .starts_with("(10000…00000) × 10 ^ 400 ×")
+  expect box_for("sum(k for k = 1 to 99 if 1 // (n - k) >= 0)", 11, []) == "(55) + ?"
+}
+
+test "folded and unseen calls keep their numbers" {
+  text = "f(n) = g(sum(g(k) * g(k) for k = 1 to n)) + g(0); g(n) = n; f(20)"
+  row = of(definition_of(text), parser.parse(text).question, List.filled(7, Integer.from_int(1)))
+  expect row.pieces.filter_map(piece => piece.call)
+    == [40] + List.filled_by(14, at => 6 + at) + [40, 41]
+  expect (row.calls, row.calls_seen(), row.folded) == (42, 22, 3)
+}
+
+// A row with a `…` is read by the picture's tests, which know the terms that are to come.
+test "after any number of answers, what a box shows, read as arithmetic, comes to its answer" {
+  var rows_read = 0
+  for seed in u64(0)..1500 {
     text = twins(seed).with_ranges
-    ending = run_text(text, :remembering).ending
-    shown = reading(of(definition_of(text), parser.parse(text).question))
-    if ending is :answered(_) and not shown.contains("…") {
-      expect (text, run_text(twins.formula(shown), :remembering).ending) == (text, ending)
+    (definition, call) =
+      (Definition { ..definition_of(text), max_digits: 14 }, parser.parse(text).question)
+    run = runs.run(definition, call, :remembering, 1000)
+    some(:closed(box, _)) = run.events.last() else continue
+    if run.ending is not :answered(_) { continue }
+
+    expect not reading(of(definition, call, box.answers)).contains("…")
+    later =
+      List.filled_by(box.answers.size + 1, count => of(definition, call, box.answers[..count]))
+    for shown in ([of(definition, call)] + later).map(row => reading(row)) {
+      if shown.contains("…") { continue }
+      expect (text, run_text(twins.formula(shown), :remembering).ending) == (text, run.ending)
+      rows_read += 1
     }
   }
+
+  expect rows_read > 3000
 }

@@ -10,7 +10,7 @@ import ./formula { Call }
 import ./geometry { Rect, Span, text_width }
 import ./labels
 import ./palette
-import ./rows { Piece }
+import ./rows { Piece, Row }
 
 pub const font_size = 20
 const title_size = 18
@@ -24,9 +24,18 @@ const framed_levels = 4
 const longest_arrow = 13  // boxes
 
 // Something in a row. Plain symbols have no card.
-data Item { text: Text, words: ActorId, card: ActorId?, call: Size?, paint: Paint, ink: Color }
+data Item {
+  text: Text,
+  words: ActorId,
+  card: ActorId?,
+  call: Size?,
+  calls_before: Size,
+  paint: Paint,
+  ink: Color,
+}
 
-// What's in one box. `active` is the item of the latest call, and `calls` is how many it has made.
+// What's in one box. `active` is the item of the latest call or running result, and `calls` is how
+// many calls it has made.
 data Level { owner: Call?, left: Int, items: List<Item>, active: Size = 0, calls: Size = 0 }
 
 // The first level holds just the question. Each of the others is inside the one before.
@@ -87,6 +96,35 @@ pub fn Stage.answer(edit self, value: Integer, paint: Paint, ink: Color, span: S
   item = Item { ..item, text, words, paint, ink }
   @arrange(span)
   @actors.fade_out(title, @active_area().resized(0, 0), span)
+}
+
+// Changes what's in the innermost box, between two of its calls. What stays slides to its new
+// place, and what goes shrinks into the item that replaces it.
+pub fn Stage.rewrite(edit self, row: Row, span: Span) {
+  level = @levels.pop() else panic("the question's own level is never closed")
+  var items = List<Item>(), next: Size = 0, replaced = List<(Item, Size)>()
+  for piece in row.pieces {
+    if level.items[next..].find_where(item => item.shows(piece)) is some(passed) {
+      for item in level.items[next..next + passed] { replaced.push((item, items.size - 1)) }
+      items.push(level.items[next + passed])
+      next += passed + 1
+    } else {
+      seed = @actors.pose(level.items[min(next, level.items.size - 1)].words).area
+      items.push(@new_item(piece, seed, span.start))
+    }
+  }
+
+  for item in level.items[next..] { replaced.push((item, items.size - 1)) }
+
+  active = row.pieces.find_last_where(piece => piece.is_answer) else 0
+  @levels.push(Level { ..level, items, active, calls: row.answered })
+  @arrange(span)
+  for (item, into) in replaced { @dismiss(item, @actors.pose(items[into].words).area, span) }
+}
+
+fn Item.shows(self, piece: Piece) -> Bool {
+  (@text, @card is not none, @call, @calls_before)
+    == (piece.text, piece.is_chip, piece.call, piece.calls_before)
 }
 
 // Turns the open boxes for these calls red.
@@ -154,8 +192,11 @@ fn Stage.take_next_call(edit self, call: Call, paint: Paint, span: Span) {
     seed = @actors.pose(level.items[first].words).area
     for item in level.items[first..last + 1] { @dismiss(item, seed, span) }
     level.items.remove_range(first + 1, last + 1)
-    level.items[first] =
-      @new_item(Piece { text: labels.of_call(call), is_chip: true }, seed, span.start)
+    level.items[first] = @new_item(
+      Piece { text: labels.of_call(call), is_chip: true, call: level.calls },
+      seed,
+      span.start,
+    )
   }
 
   level.items[first].paint = paint
@@ -165,14 +206,28 @@ fn Stage.take_next_call(edit self, call: Call, paint: Paint, span: Span) {
 }
 
 fn Stage.new_item(edit self, piece: Piece, seed: Rect, time: Int) -> Item {
+  (paint, ink) = if piece.is_answer {
+    (palette.computed, palette.white)
+  } else {
+    (palette.plain, palette.ink)
+  }
+
   card: ActorId? = if piece.is_chip {
-    @actors.add(:card, hidden_in(seed, palette.plain), time)
+    @actors.add(:card, hidden_in(seed, paint), time)
   } else {
     none
   }
 
-  words = @actors.add(:words(piece.text), hidden_in(seed, palette.pen(palette.ink)), time)
-  Item { text: piece.text, words, card, call: piece.call, paint: palette.plain, ink: palette.ink }
+  words = @actors.add(:words(piece.text), hidden_in(seed, palette.pen(ink)), time)
+  Item {
+    text: piece.text,
+    words,
+    card,
+    call: piece.call,
+    calls_before: piece.calls_before,
+    paint,
+    ink,
+  }
 }
 
 fn hidden_in(area: Rect, paint: Paint) -> Pose {

@@ -57,3 +57,27 @@ test "at any depth, the newest box is inside its caller's, and in view" {
     caller = card
   }
 }
+
+test "when a row is rewritten, what stays is kept, and the next call can still be made" {
+  plus = [1, 2].map(calls_before => Piece { text: "+", calls_before })
+  var stage = Stage(window, f(9))
+  stage.open(
+    f(9),
+    [chip(1, 0), plus[0], chip(2, 1), Piece { text: "+ …" }],
+    palette.plain,
+    second(0),
+  )
+  kept = stage.levels[1].items[1..3].map(item => item.words)
+
+  total = Piece { text: "7", is_chip: true, is_answer: true }
+  stage.rewrite(
+    Row { answered: 1, pieces: [total, plus[0], chip(2, 1), plus[1], chip(3, 2)] },
+    second(1),
+  )
+  expect stage.reading() == "f(9) 7 + f(2) + f(3)"
+  expect stage.levels[1].items[1..3].map(item => item.words) == kept
+
+  stage.ask(f(2), palette.stored, second(2))
+  stage.answer(Integer.from_int(4), palette.remembered, palette.ink, second(3))
+  expect stage.reading() == "f(9) 7 + 4 + f(3)"
+}

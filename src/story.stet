@@ -4,7 +4,7 @@ import ./evaluate { Definition }
 import ./formula { Call }
 import ./geometry { Span }
 import ./history { Event }
-import ./rows
+import ./rows { Row }
 import ./runs { Mode, Run }
 
 pub type Action =
@@ -12,10 +12,11 @@ pub type Action =
   | close(Call, Integer)
   | reuse(Call, Integer)
   | skip(Call, Integer?)  // A whole call at once, with its answer if it ever gives one.
+  | fold(Call, Row)       // The finished terms in the call's box fold, and leave this row.
 
 pub fn Action.call(self) -> Call {
   match self {
-    :open(call) | :close(call, _) | :reuse(call, _) | :skip(call, _) => call
+    :open(call) | :close(call, _) | :reuse(call, _) | :skip(call, _) | :fold(call, _) => call
   }
 }
 
@@ -26,36 +27,88 @@ pub data Beat { action: Action, first_event: Size, end_event: Size, span: Span }
 // open, and the calls that are left are skipped over whole. Every box that was opened still waits
 // for its calls, and the counts still include them.
 pub fn beats_of(definition: Definition, run: Run, max_shown: Int, start: Int) -> List<Beat> {
-  var beats = List<Beat>(), first_event: Size = 0, written = 0, time = start
-  while first_event < run.events.size {
-    (action, end_event) = next_action(run.events, first_event, may_open: written < max_shown)
-    if action is :open(call) { written += rows.of(definition, call).calls }
+  var teller = Teller { definition, events: run.events, max_shown }
+  var beats = List<Beat>(), first_event: Size = 0, time = start
+  while teller.next_action() is some(action) {
     span = Span { start: time, end: time + duration(action, run.mode, beats.size) }
-    beats.push(Beat { action, first_event, end_event, span })
-    first_event = end_event
+    beats.push(Beat { action, first_event, end_event: teller.next_event, span })
+    first_event = teller.next_event
     time = span.end
   }
 
   beats
 }
 
-fn next_action(events: [Event], at: Size, may_open: Bool) -> (Action, Size) {
-  match events[at] {
-    :opened(call) => if may_open { (:open(call), at + 1) } else { skip(call, events, at) }
-    :closed(box, value) => (:close(box.call, value), at + 1)
-    :reused(call, value, _) => (:reuse(call, value), at + 1)
+// A box on the stage. `row` is as it was when it opened, or last folded.
+data OpenBox { call: Call, row: Row, answers: List<Integer> = [] }
+
+type Teller {
+  definition: read Definition,
+  events: [Event],
+  max_shown: Int,
+  next_event: Size = 0,
+  written: Int = 0,
+  open: List<OpenBox> = [],
+}
+
+fn Teller.next_action(edit self) -> Action? {
+  if @fold() is some(action) { return action }
+  match try @events.get(@next_event) {
+    :opened(call) if @written < @max_shown => {
+      row = rows.of(@definition, call)
+      @written += row.calls_seen()
+      @open.push(OpenBox { call, row })
+      @next_event += 1
+      :open(call)
+    }
+    :closed(box, value) => {
+      _ = @open.pop()
+      @pass_back(value)
+      @next_event += 1
+      :close(box.call, value)
+    }
+    :opened(call) => :skip(call, @pass_over_call())
+    :reused(call, value, _) => {
+      _ = @pass_over_call()
+      :reuse(call, value)
+    }
   }
 }
 
-fn skip(call: Call, events: [Event], opened_at: Size) -> (Action, Size) {
+// Folds any terms that have just finished in the innermost box, which brings more into view.
+fn Teller.fold(edit self) -> Action? {
+  edit box = try @open.last()
+  if box.row.ranges.is_empty() { return none }
+  row = rows.of(@definition, box.call, box.answers)
+  if row.folded == box.row.folded { return none }
+  @written += row.calls_seen() - box.row.calls_seen()
+  box.row = row
+  :fold(box.call, row)
+}
+
+// Moves past the next call and all that's inside it, and returns its answer if it ever gives one.
+fn Teller.pass_over_call(edit self) -> Integer? {
+  (answer, end_event) = outcome_of(@events, @next_event)
+  @next_event = end_event
+  if answer is some(value) { @pass_back(value) }
+  answer
+}
+
+fn Teller.pass_back(edit self, answer: Integer) {
+  if edit @open.last() is some(caller) { caller.answers.push(answer) }
+}
+
+// Returns the answer of the call that's made at the event `start`, and where its events end.
+fn outcome_of(events: [Event], start: Size) -> (Integer?, Size) {
+  if events[start] is :reused(_, value, _) { return (value, start + 1) }
+  :opened(call) = events[start] else panic("a call is either reused or opened")
+
   // A call is never opened inside itself, so the next box that closes for it is its own.
-  for at in opened_at..events.size {
-    if events[at] is :closed(box, value) and box.call == call {
-      return (:skip(call, value), at + 1)
-    }
+  for at in start..events.size {
+    if events[at] is :closed(box, value) and box.call == call { return (value, at + 1) }
   }
 
-  (:skip(call, none), events.size)
+  (none, events.size)
 }
 
 const first_beat = 1100  // milliseconds
@@ -68,7 +121,7 @@ fn duration(action: Action, mode: Mode, earlier_beats: Int) -> Int {
   pace =
     max(first_beat * beats_to_double_speed / (beats_to_double_speed + earlier_beats), quickest_beat)
   match action {
-    :open(_) => pace
+    :open(_) | :fold(_, _) => pace
     :close(_, _) => if mode is :remembering { pace * 3 / 2 } else { pace }
     :reuse(_, _) => pace * 2
     :skip(_, _) => pace + first_beat

@@ -8,6 +8,7 @@ fn told(text: Str, mode: Mode, max_shown: Int) -> Text {
       :reuse(call, value) => "{call.text()}:{value}"
       :skip(call, some(value)) => "{call.text()}>>{value}"
       :skip(call, none) => "{call.text()}>>"
+      :fold(_, row) => "<{row.pieces[0].text}>"
     })
 
   actions.join(" ")
@@ -45,6 +46,13 @@ test "a rule with many calls opens few boxes" {
   calls = List.filled_by(300, n => "f(n - {n + 1})").join(" + ")
   text = "f(n) = 1 if n < 1; f(n) = {calls}; f(5)"
   expect beats_of(definition_of(text), run_text(text, :remembering), 200, 0).size == 302
+}
+
+test "a long range folds each term as it finishes" {
+  expect told("f(n) = sum(g(k) for k = 1 to n); g(n) = n; f(9)", :from_scratch, 200)
+    .starts_with("f(9)[ g(1)[ ]=1 <1> g(2)[ ]=2 <3> g(3)[ ]=3 <6> g(4)[")
+  expect told("f(n) = sum(k for k = 1 to n); f(100)", :from_scratch, 200) == "f(100)[ <5050> ]=5050"
+  expect told("f(n) = sum(k for k = 1 to n); f(8)", :from_scratch, 200) == "f(8)[ ]=36"
 }
 
 test "a run starts slowly and speeds up" {

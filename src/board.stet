@@ -57,7 +57,11 @@ pub fn Board.new(window: Rect, run: Run, beats: [Beat]) -> Board {
 // that they're first worked out.
 fn cells_for(run: Run, beats: [Beat]) -> Map<Call, Cell> {
   var seen = Set<Call>(), cells = Map<Call, Cell>()
-  for beat in beats { seen.add(beat.action.call()) }
+  for beat in beats {
+    seen.add(beat.action.call())
+    if beat.action is :skip_range(skip) { seen.extend(skip.seen) }
+  }
+
   for event in run.events {
     if event is :closed(box, answer) and seen.has(box.call) and not cells.has(box.call) {
       cells[box.call] = Cell { answer, slot: cells.size }

@@ -206,6 +206,11 @@ test "formulas with ranges are answered, stopped or refused" with scenarios {
       0,
       "Remembering made 31 calls against 243, and opened 6 boxes against 243.",
     ),
+    (
+      "{catalan}; C(100)",
+      0,
+      "C(100) = 896519947090131496687170070074100632420837521538745909320\n",
+    ),
     ("best(0) = 0; {rods}; best(8)", 0, "best(8) = 22\n"),
     ("sum(n) = 1 + product(sum(k) for k = 0 to n - 1); sum(4)", 0, "sum(4) = 1807\n"),
     (

@@ -16,7 +16,7 @@ import ./rows { Row }
 import ./runs { Run }
 import ./smil { Playback }
 import ./stage { Stage }
-import ./story { Beat }
+import ./story { Beat, RangeSkip }
 
 const meter_height = 42
 const stage_top = 52
@@ -70,7 +70,7 @@ pub fn Panel.perform(edit self, beats: [Beat], ending: Span) {
   @stage.blame(@run.ending.culprits(), ending.part(0, 25))
 
   // If the run stopped inside a call that was skipped, only the footer can show the circle.
-  was_skipped = beats[beats.size - 1].action is :skip(_, none)
+  was_skipped = beats[beats.size - 1].action.hides_the_ending()
   if @run.ending is :circular(circle) and not was_skipped {
     @stage.show_circle(circle[0].call, ending.part(25, 100))
   }
@@ -85,6 +85,7 @@ fn Panel.play(edit self, beat: Beat) {
     :reuse(call, value) => @reuse(call, value, beat.span)
     :skip(call, answer) => @skip(call, answer, events, beat.span)
     :fold(call, row) => @fold(call, row, beat.span)
+    :skip_range(skip) => @skip_range(skip, events, beat.span)
   }
 }
 
@@ -132,14 +133,25 @@ fn Panel.reuse(edit self, call: Call, value: Integer, span: Span) {
 }
 
 fn Panel.skip(edit self, call: Call, answer: Integer?, events: [Event], span: Span) {
-  calls = events.count(event => event is not :closed(_, _)).with_noun("call", "calls")
-  @say("Skipping ahead: {calls} for {labels.of_call(call)}", span.start)
+  @say_skipping(events, labels.of_call(call), span.start)
   @stage.ask(call, @paints[call], span.part(0, 25))
   @board.record(events, span.part(25, 50))
   if answer is some(value) {
     @board.scroll_to(call, span.part(0, 25))
     @stage.answer(value, palette.computed, palette.white, span.part(50, 80))
   }
+}
+
+fn Panel.skip_range(edit self, skip: RangeSkip, events: [Event], span: Span) {
+  @say_skipping(events, "the rest of the range in {labels.of_call(skip.owner)}", span.start)
+  @board.record(events, span.part(25, 50))
+  @stage.rewrite(skip.row, span.part(25, 60))
+  if skip.unfinished is some(call) { @stage.ask(call, @paints[call], span.part(60, 80)) }
+}
+
+fn Panel.say_skipping(edit self, events: [Event], what: Str, time: Int) {
+  calls = events.count(event => event is not :closed(_, _)).with_noun("call", "calls")
+  @say("Skipping ahead: {calls} for {what}", time)
 }
 
 fn Panel.fold(edit self, call: Call, row: Row, span: Span) {

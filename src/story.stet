@@ -4,7 +4,7 @@ import ./evaluate { Definition }
 import ./formula { Call }
 import ./geometry { Span }
 import ./history { Event }
-import ./rows { Row }
+import ./rows { RangeCalls, Row }
 import ./runs { Mode, Run }
 
 pub type Action =
@@ -13,19 +13,30 @@ pub type Action =
   | reuse(Call, Integer)
   | skip(Call, Integer?)  // A whole call at once, with its answer if it ever gives one.
   | fold(Call, Row)       // The finished terms in the call's box fold, and leave this row.
+  | skip_range(RangeSkip)
+
+// The rest of a range in the box for `owner`, all at once. `seen` has the skipped calls that were
+// written in the box. If the run stops inside a skipped call, that's `unfinished`.
+pub data RangeSkip { owner: Call, row: Row, seen: List<Call>, unfinished: Call? }
 
 pub fn Action.call(self) -> Call {
   match self {
     :open(call) | :close(call, _) | :reuse(call, _) | :skip(call, _) | :fold(call, _) => call
+    :skip_range(skip) => skip.owner
   }
+}
+
+// Says whether the run stopped inside a call that's skipped here.
+pub fn Action.hides_the_ending(self) -> Bool {
+  self is :skip(_, none) or (self is :skip_range(skip) and skip.unfinished is not none)
 }
 
 // A beat stands for the run's events from `first_event` up to, but not including, `end_event`.
 pub data Beat { action: Action, first_event: Size, end_event: Size, span: Span }
 
 // Each call that's written in a box takes a beat. Once `max_shown` have been written, no more boxes
-// open, and the calls that are left are skipped over whole. Every box that was opened still waits
-// for its calls, and the counts still include them.
+// open, and the calls that are left are skipped over whole, with one beat for the rest of a range.
+// Every box that was opened still waits for its calls, and the counts still include them.
 pub fn beats_of(definition: Definition, run: Run, max_shown: Int, start: Int) -> List<Beat> {
   var teller = Teller { definition, events: run.events, max_shown }
   var beats = List<Beat>(), first_event: Size = 0, time = start
@@ -52,6 +63,7 @@ type Teller {
 }
 
 fn Teller.next_action(edit self) -> Action? {
+  if @range_to_skip() is some(range) { return :skip_range(@skip_range(range)) }
   if @fold() is some(action) { return action }
   match try @events.get(@next_event) {
     :opened(call) if @written < @max_shown => {
@@ -84,6 +96,28 @@ fn Teller.fold(edit self) -> Action? {
   @written += row.calls_seen() - box.row.calls_seen()
   box.row = row
   :fold(box.call, row)
+}
+
+// Returns the range that makes the next call, if no more may be shown.
+fn Teller.range_to_skip(self) -> RangeCalls? {
+  if @written < @max_shown or @next_event == @events.size { return none }
+  box = try @open.last()
+  box.row.ranges.first_where(range => range.first <= box.answers.size < range.end)
+}
+
+fn Teller.skip_range(edit self, range: RangeCalls) -> RangeSkip {
+  var seen = List<Call>(), unfinished: Call? = none
+  for position in @open[@open.size - 1].answers.size..range.end {
+    if @next_event == @events.size { break }
+    :opened(call) | :reused(call, _, _) =
+      @events[@next_event] else panic("a box waits for its calls")
+    if position < range.first_unseen { seen.push(call) }
+    if @pass_over_call() is none { unfinished = call }
+  }
+
+  edit box = @open[@open.size - 1]
+  box.row = rows.of(@definition, box.call, box.answers)
+  RangeSkip { owner: box.call, row: box.row, seen, unfinished }
 }
 
 // Moves past the next call and all that's inside it, and returns its answer if it ever gives one.
@@ -124,6 +158,6 @@ fn duration(action: Action, mode: Mode, earlier_beats: Int) -> Int {
     :open(_) | :fold(_, _) => pace
     :close(_, _) => if mode is :remembering { pace * 3 / 2 } else { pace }
     :reuse(_, _) => pace * 2
-    :skip(_, _) => pace + first_beat
+    :skip(_, _) | :skip_range(_) => pace + first_beat
   }
 }

@@ -1,4 +1,4 @@
-import ./samples { Tangle, definition_of, run_text, stairs }
+import ./samples { Tangle, catalan, definition_of, run_text, stairs }
 
 fn told(text: Str, mode: Mode, max_shown: Int) -> Text {
   actions = beats_of(definition_of(text), run_text(text, mode), max_shown, 0)
@@ -8,6 +8,7 @@ fn told(text: Str, mode: Mode, max_shown: Int) -> Text {
       :reuse(call, value) => "{call.text()}:{value}"
       :skip(call, some(value)) => "{call.text()}>>{value}"
       :skip(call, none) => "{call.text()}>>"
+      :skip_range(skip) => ">>{skip.row.answered}{skip.unfinished?.text() else ""}"
       :fold(_, row) => "<{row.pieces[0].text}>"
     })
 
@@ -53,6 +54,25 @@ test "a long range folds each term as it finishes" {
     .starts_with("f(9)[ g(1)[ ]=1 <1> g(2)[ ]=2 <3> g(3)[ ]=3 <6> g(4)[")
   expect told("f(n) = sum(k for k = 1 to n); f(100)", :from_scratch, 200) == "f(100)[ <5050> ]=5050"
   expect told("f(n) = sum(k for k = 1 to n); f(8)", :from_scratch, 200) == "f(8)[ ]=36"
+}
+
+test "once enough calls have been written, the rest of a range is one beat" {
+  text = "f(n) = sum(g(k) for k = 1 to n) + g(0); g(n) = n"
+  expect told("{text}; f(1000)", each(Mode.all), 11)
+    == "f(1000)[ g(1)[ ]=1 <1> g(2)[ ]=2 <3> g(3)[ ]=3 <6> >>1000 g(0)>>0 ]=500500"
+  expect told("{text}; f(3)", each(Mode.all), 4) == "f(3)[ >>3 g(0)>>0 ]=6"
+}
+
+test "so it is if the run stops in that range" {
+  text = "f(n) = sum(g(k) for k = 1 to n); g(n) = 1 // (n - 50); f(99)"
+  expect told(text, :from_scratch, 1) == "f(99)[ >>49g(50)"
+  expect told("f(n) = sum(f(k) for k = 1 to n); f(k) = 1 if k < 20; f(20)", :remembering, 1)
+    == "f(20)[ >>19"
+}
+
+test "calls that aren't shown yet don't use up the limit" {
+  expect told("{catalan}; C(100)", :remembering, 40)
+    .starts_with("C(100)[ C(0)[ ]=1 C(99)[ C(0):1 C(98)[ >>")
 }
 
 test "a run starts slowly and speeds up" {

@@ -187,23 +187,54 @@ test "so it does for several functions of several numbers" (seed: u64, max_shown
   check_show(sketch, max_shown)
 }
 
+fn kind_of_ending(sketch: Sketch) -> Text {
+  second = Storyboard(sketch, :remembering, 8)
+  match second.stop {
+    none => if second.reused > 0 { "reused" } else { "answered" }
+    some(:circle(_)) => "circle"
+    some(:no_rule(_)) => "no rule"
+    some(:flawed(_, flaw)) => flaw.name
+    some(:gave_up) => "gave up"
+  }
+}
+
+const flaws_of_ranges: List<Flaw> = [:too_wide, :no_min, :no_max]
+
 // A quick run draws few cases, so these are always tried.
 test "so it does for a set of those that end in every way" {
   var endings = Set<Text>()
   for seed in u64(0)..200 {
     sketch = weave(seed)
     check_show(sketch, 8)
-    second = Storyboard(sketch, :remembering, 8)
-    endings.add(match second.stop {
-      none => if second.reused > 0 { "reused" } else { "answered" }
-      some(:circle(_)) => "circle"
-      some(:no_rule(_)) => "no rule"
-      some(:flawed(_, flaw)) => flaw.name
-      some(:gave_up) => "gave up"
-    })
+    endings.add(kind_of_ending(sketch))
+  }
+
+  expect endings.size == 5 + Flaw.all.size - flaws_of_ranges.size
+}
+
+type RangeShownLimit = Int where 1 <= it <= 60
+
+test "so it does with ranges" (seed: u64, max_shown: RangeShownLimit) {
+  set_time_limit(120s)
+  sketch = weave(seed, has_ranges: true)
+  Log.line("{sketch.text()}")  // A failure shows this.
+  check_show(sketch, max_shown)
+}
+
+test "so it does for a set of ranges that end in every way" {
+  set_time_limit(120s)
+  var endings = Set<Text>(), said = List<Text>()
+  for seed in u64(0)..200 {
+    (sketch, max_shown) = (weave(seed, has_ranges: true), [1, 12, 24, 60][Int(seed) % 4])
+    check_show(sketch, max_shown)
+    endings.add(kind_of_ending(sketch))
+    said.append(Storyboard(sketch, :remembering, max_shown).shots.map(shot => shot.frame.caption))
   }
 
   expect endings.size == 5 + Flaw.all.size
+  for words in ["folds", "the rest of the range"] {
+    expect said.count(caption => caption.contains(words)) > 50
+  }
 }
 
 test "so it does with negative answers, reused ones and skipped calls" {
@@ -365,5 +396,40 @@ test "so does a tile that's too narrow for the call's name" {
   for side in seen.sides() {
     narrow = screen.readable(seen.map(side)).filter(words => words.text.starts_with("("))
     expect narrow.max_by(words => words.area.x)?.text == "(3, 0)"
+  }
+}
+
+// Lists the texts that the camera shows of a stage.
+fn in_view(seen: Screen, side: Side) -> List<Text> {
+  words = screen.readable(seen.scene(side.stage))
+  screen.texts(words.filter(text => screen.has_point(text.window.view, text.area)))
+}
+
+test "in a range that's wider than the stage, the running result and the call being made are in view" {
+  rule = "f(n) = 2 * sum(1000000 * weight(k mod 5) - weight(-k) for k = 1 to n)"
+  show = show_of("{rule}; weight(n) = n; f(12)", 200)
+  terms = List.filled_by(13, k => 1_000_000 * (k % 5) + k)
+  for position, steps in show.steps {
+    var folds = 0
+    for step in steps {
+      seen = Screen(show.movie, step.end - 1)
+      side = seen.sides()[position]
+      (subject, some(verb)) = seen.caption(side).cut(' ') else panic("a caption is a sentence")
+      if verb == "opens a box" { expect in_view(seen, side).has(subject) }
+      if verb.starts_with("folds") {
+        folds += 1
+        expect in_view(seen, side).has("{terms[1..folds + 1].sum()}")
+      }
+    }
+
+    expect folds == 12
+  }
+}
+
+test "if a run stops deep in a range that's skipped, the call that it was making is in view" {
+  (term, last_words) = each(("g(k)", "g(500)"), ("f(k mod 500)", "f(0)"))
+  seen = ending_of("f(0) = sum({term} for k = 1 to 999); f(n) = n; g(n) = 1 // (n - 500); f(0)")
+  for side in seen.sides() {
+    expect seen.row(side).contains("+{last_words}+") and in_view(seen, side).has(last_words)
   }
 }

@@ -20,6 +20,11 @@ pub type Part =
   | bracketed(Part)
   | extreme(Text, List<Part>)
   | call(Text, List<Part>)
+  | range(Sweep)
+  | counter  // a range's letter
+
+// This is `name(term for j = first to last if nonzero != 0)`.
+pub data Sweep { name: Text, term: Part, first: Part, last: Part, nonzero: Part? = none }
 
 pub table Sign | typed: Str | shown: Str {
   plus         | " + "      | "+"
@@ -56,6 +61,24 @@ fn Part.text(self) -> Text {
     :bracketed(inner) => "({inner.text()})"
     :extreme(name, parts) | :call(name, parts) =>
       "{name}({parts.map(part => part.text()).join(", ")})"
+    :range(sweep) => {
+      condition = if sweep.nonzero is some(part) { " if {part.text()} != 0" } else { "" }
+      "{sweep.name}({sweep.term.text()} for j = {sweep.first.text()} to {sweep.last.text()}{condition})"
+    }
+    :counter => "j"
+  }
+}
+
+// Writes a range's term out by hand, for one value of its letter.
+pub fn Part.at(self, j: Int) -> Part {
+  match self {
+    :counter => if j < 0 { :bracketed(:number(j)) } else { :number(j) }
+    :number(_) | :letter(_) | :range(_) => self
+    :operation(left, sign, right) => :operation(left.at(j), sign, right.at(j))
+    :negated(inner) => :negated(inner.at(j))
+    :bracketed(inner) => :bracketed(inner.at(j))
+    :extreme(name, parts) => :extreme(name, parts.map(part => part.at(j)))
+    :call(name, parts) => :call(name, parts.map(part => part.at(j)))
   }
 }
 
@@ -72,6 +95,9 @@ pub table Flaw   | words: Str {
   has_remainder  | "divides with a remainder. Multiply first, or write // to round down."
   negative_power | "takes a negative power, which isn't a whole number."
   too_long       | "makes a number with more digits than --max-digits allows."
+  too_wide       | "has a range of more than 1,000 values."
+  no_min         | "takes the min of nothing. Is a stopping case missing?"
+  no_max         | "takes the max of nothing. Is a stopping case missing?"
 }
 
 // A sketch whose numbers may outgrow an Int has to allow no more than 18 digits.
@@ -97,25 +123,79 @@ pub fn extreme(name: Str, numbers: [Int]) -> Int {
   (if name == "min" { numbers.min() } else { numbers.max() }) else panic("no numbers")
 }
 
+// Takes one more term into a range's running result.
+pub fn Sketch.gather(self, name: Str, so_far: Int?, term: Int) -> Int {
+  total = so_far else return term
+  match name {
+    "sum" => @apply(total, :plus, term)
+    "product" => @apply(total, :times, term)
+    else => extreme(name, [total, term])
+  }
+}
+
+pub fn of_nothing(name: Str) -> Int {
+  match name {
+    "sum" => 0
+    "product" => 1
+    "min" => fail Flaw.no_min
+    else => fail Flaw.no_max
+  }
+}
+
+// Lists a range's terms, and says whether that's all of them, or the rest can't be known.
+pub fn Sketch.terms_of(self, sweep: Sweep, call: Ask) -> (List<Part>, Bool) {
+  first = @plain_value(sweep.first, call) else return ([], false)
+  last = @plain_value(sweep.last, call) else return ([], false)
+  if last - first >= 1000 { return ([], false) }
+  var terms = List<Part>()
+  for j in first..last + 1 {
+    test = @plain_value(sweep.nonzero?.at(j) else :number(1), call) else return (terms, false)
+    if test != 0 { terms.push(sweep.term.at(j)) }
+  }
+
+  (terms, true)
+}
+
 // Returns none for a part that makes a call, or has a flaw.
 pub fn Sketch.plain_value(self, part: Part, call: Ask) -> Int? {
+  var answers = List<Int>()
+  @value_using(part, call, edit answers)
+}
+
+// Each call takes the first of the `answers` that are left.
+pub fn Sketch.value_using(self, part: Part, call: Ask, edit answers: List<Int>) -> Int? {
   match part {
     :number(number) => number
     :letter(position) => call.arguments[position]
     :operation(left, sign, right) => @apply(
-      try @plain_value(left, call),
+      try @value_using(left, call, edit answers),
       sign,
-      try @plain_value(right, call),
+      try @value_using(right, call, edit answers),
     ) catch _ {
       none
     }
-    :negated(inner) => -(try @plain_value(inner, call))
-    :bracketed(inner) => @plain_value(inner, call)
+    :negated(inner) => -(try @value_using(inner, call, edit answers))
+    :bracketed(inner) => @value_using(inner, call, edit answers)
     :extreme(name, parts) => {
-      numbers = parts.filter_map(inner => @plain_value(inner, call))
+      numbers = parts.filter_map(inner => @value_using(inner, call, edit answers))
       if numbers.size == parts.size { extreme(name, numbers) } else { none }
     }
-    :call(_, _) => none
+    :call(_, parts) => {
+      for inner in parts { _ = try @value_using(inner, call, edit answers) }
+      if answers.is_empty() { none } else { answers.remove(0) }
+    }
+    :range(sweep) => {
+      (terms, true) = @terms_of(sweep, call) else return none
+      var total: Int? = none
+      for term in terms {
+        total = @gather(sweep.name, total, try @value_using(term, call, edit answers)) catch _ {
+          return none
+        }
+      }
+
+      total else (of_nothing(sweep.name) catch _ { return none })
+    }
+    :counter => panic("a term is written out before it's worked out")
   }
 }
 

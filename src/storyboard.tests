@@ -1,7 +1,7 @@
 // What a pupil should see after each step of a run, worked out by plain recursion on a Sketch. It
 // uses nothing from the program.
 import ./runs { Mode }
-import ./sketch { Ask, Flaw, Part, Sketch, extreme }
+import ./sketch { Ask, Flaw, Part, Sketch, Sweep, extreme, of_nothing }
 
 // `boxes` has the titles of the open boxes, and `row` is what's in the innermost, without spaces.
 pub data Frame {
@@ -26,7 +26,17 @@ pub type Stop = circle(List<Ask>) | no_rule(Ask) | flawed(Ask, Flaw) | gave_up
 
 // `cost` is the calls that the answer takes from scratch.
 data Cell { times: Int, answer: Int, cost: Int }
-data OpenBox { call: Ask, answers: List<Int> = [] }
+
+// `folded_after` is how many answers the box had when it last folded.
+data OpenBox {
+  call: Ask,
+  answers: List<Int> = [],
+  folded_after: Size? = none,
+  is_in_range: Bool = false,
+}
+
+// The rest of a range, while it's being skipped. `calls` is the count from before.
+data Leap { calls: Int, unfinished: Ask? = none }
 
 pub type Storyboard {
   sketch: Sketch,
@@ -34,6 +44,7 @@ pub type Storyboard {
   max_shown: Int,
   written: Int = 0,  // the calls that have been written in boxes
   open: List<OpenBox> = [],
+  leap: Leap? = none,
   cells: Map<Ask, Cell> = Map(),
   seen: Set<Text> = Set(),
   pub readonly reused: Int = 0,
@@ -51,6 +62,7 @@ pub fn Storyboard.new(sketch: Sketch, mode: Mode, max_shown: Int) -> Storyboard 
   _ = {
     board.answer = board.ask(sketch.question, [], is_shown: true)
   } catch stop {
+    board.fold()
     board.stop = stop
   }
 
@@ -87,7 +99,12 @@ pub fn summary(first: Storyboard, second: Storyboard) -> (Text, Text) {
   }
 
   stop = second.stop else panic("a run answers or stops")
-  outcome = if stop is :gave_up | :flawed(_, :too_long) { "didn't finish" } else { "has no answer" }
+  outcome = if stop is :gave_up | :flawed(_, :too_long | :too_wide) {
+    "didn't finish"
+  } else {
+    "has no answer"
+  }
+
   reason = match stop {
     :circle(chain) => "The definition is circular: {label(chain[0])} depends on itself."
     :no_rule(call) => "No rule covers {label(call)}. Is a stopping case missing?"
@@ -127,6 +144,8 @@ pub fn label(call: Ask) -> Text {
 fn Storyboard.ask(edit self, call: Ask, callers: [Ask], is_shown: Bool) -> Int {
   if callers.find(call) is some(first) { fail Stop.circle(callers[first..] + [call]) }
   if @calls == @sketch.limits.calls { fail Stop.gave_up }
+  if is_shown and not @is_skipping_range() { @fold() }
+  if is_shown and @is_skipping_range() { return @leap_over(call, callers) }
   @calls += 1
   @branches.push(Branch {
     call,
@@ -155,8 +174,8 @@ fn Storyboard.ask(edit self, call: Ask, callers: [Ask], is_shown: Bool) -> Int {
   if @written >= @max_shown { return @skip(call, callers) }
 
   @open.push(OpenBox { call })
-  Row { calls, text, .. } = @row(none)
-  @written += calls
+  Row { calls, unseen, text, .. } = @row(none)
+  @written += calls - unseen.size
   @shoot("{label(call)} opens a box", text, call)
   value = @work_out(call, callers, is_shown)
   _ = @open.pop()
@@ -175,17 +194,53 @@ fn entry(call: Ask, answer: Int) -> Text { "{label(call)} = {signed(answer)}" }
 fn Storyboard.skip(edit self, call: Ask, callers: [Ask]) -> Int {
   earlier = @calls - 1
   value = @work_out(call, callers, is_shown: false) catch stop {
-    @shoot(skipping(@calls - earlier, call), @row(call).text, none)
+    @shoot(skipping(@calls - earlier, label(call)), @row(call).text, none)
     @ends_in_a_skip = true
     fail stop
   }
 
-  @land(value, skipping(@calls - earlier, call), none)
+  @land(value, skipping(@calls - earlier, label(call)), none)
   value
 }
 
-fn skipping(calls: Int, call: Ask) -> Text {
-  "Skipping ahead: {calls.with_noun("call", "calls")} for {label(call)}"
+fn skipping(calls: Int, what: Str) -> Text {
+  "Skipping ahead: {calls.with_noun("call", "calls")} for {what}"
+}
+
+fn Storyboard.innermost(self) -> edit OpenBox { @open[@open.size - 1] }
+
+fn Storyboard.fold(edit self) {
+  if @open.is_empty() { return }
+  Row { folded, unseen, .. } = @row(none)
+  @innermost().folded_after = @innermost().answers.size
+  Row { folded: now_folded, unseen: still_unseen, text, .. } = @row(none)
+  if now_folded == folded { return }
+  @written += unseen.size - still_unseen.size
+  call = @innermost().call
+  @shoot("{label(call)} folds its finished terms into one number", text, call)
+}
+
+fn Storyboard.is_skipping_range(self) -> Bool {
+  @written >= @max_shown and @open.last() is some(box) and box.is_in_range
+}
+
+fn Storyboard.leap_over(edit self, call: Ask, callers: [Ask]) -> Int {
+  leap = @leap else Leap { calls: @calls }
+  if not @row(none).unseen.has(@innermost().answers.size) { @seen.add(label(call)) }
+  @leap = Leap { ..leap, unfinished: call }
+  answer = @ask(call, callers, is_shown: false)
+  @leap = leap
+  @innermost().answers.push(answer)
+  answer
+}
+
+fn Storyboard.leave_range(edit self) {
+  @innermost().is_in_range = false
+  leap = @leap.take() else return
+  @innermost().folded_after = @innermost().answers.size
+  @ends_in_a_skip = leap.unfinished is not none
+  caption = skipping(@calls - leap.calls, "the rest of the range in {label(@innermost().call)}")
+  @shoot(caption, @row(leap.unfinished).text, none)
 }
 
 fn Storyboard.work_out(edit self, call: Ask, callers: [Ask], is_shown: Bool) -> Int {
@@ -193,6 +248,7 @@ fn Storyboard.work_out(edit self, call: Ask, callers: [Ask], is_shown: Bool) -> 
   @cost += 1
   body = @sketch.line_for(call)?.body else fail Stop.no_rule(call)
   answer = @value(body, callers + [call], is_shown)
+  if is_shown { @fold() }
   @cells.get_or_insert(call, Cell { times: 0, answer, cost: @cost - earlier }).times += 1
   answer
 }
@@ -214,7 +270,33 @@ fn Storyboard.value(edit self, part: Part, path: [Ask], is_shown: Bool) -> Int {
       arguments = parts.map(argument => @value(argument, path, is_shown))
       @ask(Ask { name, arguments }, path, is_shown)
     }
+    :range(sweep) if is_shown => {
+      @innermost().is_in_range = true
+      total = @go_through(sweep, path, is_shown) catch stop {
+        @leave_range()
+        fail stop
+      }
+
+      @leave_range()
+      total
+    }
+    :range(sweep) => @go_through(sweep, path, is_shown)
+    :counter => panic("a term is written out before it's worked out")
   }
+}
+
+fn Storyboard.go_through(edit self, sweep: Sweep, path: [Ask], is_shown: Bool) -> Int {
+  call = path[path.size - 1]
+  (first, last) = (@value(sweep.first, path, is_shown), @value(sweep.last, path, is_shown))
+  if last - first >= 1000 { fail Stop.flawed(call, :too_wide) }
+  var total: Int? = none
+  for j in first..last + 1 {
+    if sweep.nonzero is some(test) and @value(test.at(j), path, is_shown) == 0 { continue }
+    term = @value(sweep.term.at(j), path, is_shown)
+    total = @sketch.gather(sweep.name, total, term) catch flaw { fail Stop.flawed(call, flaw) }
+  }
+
+  total else (of_nothing(sweep.name) catch flaw { fail Stop.flawed(call, flaw) })
 }
 
 // An answer takes the place of its call.
@@ -225,8 +307,16 @@ fn Storyboard.land(edit self, answer: Int, caption: Text, lit: Ask?) {
 }
 
 // `asking` is a call that has been made, and has neither a box nor an answer. `calls` counts those
-// that have been written so far.
-data Row { sketch: read Sketch, box: OpenBox, asking: Ask?, calls: Size = 0, text: Text = "" }
+// that have been written so far, with those that are folded, and the `unseen` ones behind a `…`.
+data Row {
+  sketch: read Sketch,
+  box: OpenBox,
+  asking: Ask?,
+  calls: Size = 0,
+  unseen: Set<Int> = Set(),
+  folded: Int = 0,
+  text: Text = "",
+}
 
 fn Storyboard.row(self, asking: Ask?) -> Row {
   var row = Row { sketch: @sketch, box: @open[@open.size - 1], asking }
@@ -253,6 +343,53 @@ fn Row.write(edit self, part: Part) -> Text {
       @calls += 1
       text
     }
+    :range(sweep) => @write_range(sweep)
+    :counter => panic("a term is written out before it's shown")
+  }
+}
+
+// This adds no brackets, so a sketch has to have those that its ranges need.
+fn Row.write_range(edit self, sweep: Sweep) -> Text {
+  (terms, is_whole) = @sketch.terms_of(sweep, @box.call)
+  is_extreme = sweep.name is "min" | "max"
+  var shown = List<Text>(), total: Int? = none, is_folding = terms.size > 8, has_more = false
+  for term in terms {
+    first_call = @calls
+    text = if is_extreme { @write_arguments([term]) } else { @write(term) }
+    with_term = if is_folding { @total_with(sweep, total, term, first_call) } else { none }
+    is_folding = with_term is not none
+    if with_term is some(number) {
+      total = number
+      shown = [signed(number)]
+      @folded += 1
+    } else if shown.size < 8 {
+      shown.push(text)
+    } else {
+      has_more = true
+      for call in first_call..@calls { @unseen.add(call) }
+    }
+  }
+
+  if has_more { shown.push("…") } else if not is_whole { shown.push("?") }
+  if is_extreme { return "{sweep.name}({shown.join(",")})" }
+  if shown.is_empty() {
+    return if sweep.name == "sum" { "0" } else { "1" }
+  }
+
+  shown.join(if sweep.name == "sum" { "+" } else { "×" })
+}
+
+// Returns none unless the term had finished when the box last folded.
+fn Row.total_with(self, sweep: Sweep, total: Int?, term: Part, first_call: Size) -> Int? {
+  known = try @box.folded_after
+  if known < first_call { return none }
+  var answers = copy @box.answers[first_call..known]
+  @sketch.gather(
+    sweep.name,
+    total,
+    try @sketch.value_using(term, @box.call, edit answers),
+  ) catch _ {
+    none
   }
 }
 

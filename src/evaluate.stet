@@ -2,7 +2,7 @@
 import big { Integer }
 import ./arithmetic { ArithmeticError, DigitLimit }
 import ./formula { Call, Comparison, Condition, Pattern, Range, RangeKind, Rule, Term }
-import ./lockstep { work_of }
+import ./lockstep { work_of, work_of_range }
 import ./meaning { Place }
 
 // All that a call's answer can depend on.
@@ -252,11 +252,49 @@ fn Scope.value(edit self, term: Term) -> Integer {
 }
 
 fn Scope.range_value(edit self, range: Range) -> Integer {
+  spec start = old self
+  claim @definition == start.definition and @arguments == start.arguments
+  claim if succeeds {
+    every depth: Size {
+      work_of_range(start.place(depth), range)
+        .leaves(start.answers, lockstep.finished(result), @answers)
+    }
+  }
+
+  claim if fails Unanswered(next) {
+    every depth: Size {
+      work_of_range(start.place(depth), range)
+        .waits_for(start.answers, meaning.of(start.definition, next.call, depth))
+    }
+  }
+
+  claim if fails ArithmeticError(error) {
+    every depth: Size {
+      work_of_range(start.place(depth), range).ends_as(start.answers, :stuck(:arithmetic(error)))
+    }
+  }
+
   values = @definition.values_in(range, @arguments)
+  spec first = values.first.value()
 
   // The first term isn't added to 0, just as it wouldn't be by hand, so it meets no digit limit.
   var total: Integer? = none
   for step in 0..values.count {
+    invariant @definition == start.definition and @arguments == start.arguments
+    invariant every depth: Size {
+      work_of_range(start.place(depth), range).leaves(
+        start.answers,
+        lockstep.rest_of_range(
+          start.place(depth),
+          total,
+          range,
+          first + step,
+          first + values.count - 1,
+        ),
+        @answers,
+      )
+    }
+
     arguments = values.arguments_at(step, @arguments)
     if not @definition.passes(range, arguments) { continue }
     var inner = Scope { definition: @definition, arguments, answers: @answers }
@@ -283,6 +321,8 @@ pub fn Definition.values_in(self, range: Range, arguments: [Integer]) -> Values 
 
 // Puts the letter's value after the call's own `arguments`.
 pub fn Values.arguments_at(self, step: Size, arguments: [Integer]) -> List<Integer> {
+  claim meaning.values_of(result) == meaning.values_of(arguments) + [@first.value() + step]
+
   arguments + [@first.add_int(step)]
 }
 

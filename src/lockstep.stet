@@ -102,6 +102,24 @@ pub spec fn rest_of_extreme(
   }
 }
 
+pub spec fn work_of_range(place: Place, range: Range) -> Work {
+  Work { calls: calls_in_range(place, range), outcome: meaning.of_range(place, range) }
+}
+
+pub spec fn rest_of_range(
+  place: Place,
+  total: Integer?,
+  range: Range,
+  letter: Int,
+  last: Int,
+) -> Work {
+  before: Int? = if total is some(so_far) { so_far.value() } else { none }
+  Work {
+    calls: calls_in_values(place, range, letter, last),
+    outcome: meaning.of_values(place, before, range, letter, last),
+  }
+}
+
 pub spec fn finished(value: Integer) -> Work { Work { calls: [], outcome: :value(value.value()) } }
 
 // If the `answers` were right, each call so far has used one, and the `rest` comes to the same.

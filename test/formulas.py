@@ -8,6 +8,7 @@ import random
 import re
 import subprocess
 import sys
+import time
 import xml.etree.ElementTree as ElementTree
 from fractions import Fraction
 
@@ -217,12 +218,78 @@ def check_random_rules(rng):
     return "answered"
 
 
+class Nothing(Exception):
+    """Holds min or max."""
+
+
+def extreme(choose):
+    def over(terms):
+        best = choose(terms, default=None)
+        if best is None:
+            raise Nothing(choose.__name__)
+        return best
+    return over
+
+
+def check_random_range(rng):
+    """Returns how the formula fared."""
+    kind = rng.choice(["sum", "product", "min", "max"])
+    term = rng.choice(["j", "j - n", "f(n - 1 - j % 2)", "j * f(n - 1) % 7 - f(-j * j)", "12 // (j - 9)"])
+    first, last = rng.choice(["-2", "0", "1", "n", "-n"]), rng.choice(["n", "n - 2", "3 * n", "11"])
+    condition = rng.choice(["", "", " if j % 2 == 1", " if 0 < j <= n or j == 7", " if j != n and n % (j - n) == 0"])
+    around = rng.choice(["R", "2 * R", "n - R", "-R // 3", "R % 5 + f(n - 1)", "f(-(R % 3))"])
+    body = around.replace("R", f"{kind}({term} for j = {first} to {last}{condition})")
+    python = around.replace("R", f"{kind}({term} for j in range({first}, {last} + 1){condition})")
+    names = {"product": math.prod, "min": extreme(min), "max": extreme(max)}
+    calls = 0
+
+    def f(n):
+        nonlocal calls
+        calls += 1
+        return 2 + n if n <= 0 else evaluate(python, names | {"f": f, "n": n})
+
+    start = rng.randint(1, 3)
+    text = f"f(n) = {body}\nf(n) = 2 + n if n <= 0\nf({start})"
+    status, summary, ending = run(text, "--max-shown", str(rng.choice([1, 12, 40])), "--max-digits", "99999")
+    try:
+        answer, outcome = f"f({start}) = {f(start)}", "answered"
+        assert status == 0 and summary[0] == answer and answer in "".join(ending), text
+    except ZeroDivisionError:
+        outcome = "by zero"
+        assert status == 1 and summary[1].endswith("divides by zero."), text
+    except Nothing as nothing:
+        outcome = str(nothing)
+        assert status == 1 and f"takes the {outcome} of nothing." in summary[1], text
+    assert f"{calls:,} call{'s' * (calls > 1)}" in ending, text
+    return outcome
+
+
+def check_small_and_quick(text, answer):
+    start = time.monotonic()
+    done = subprocess.run([os.environ["PROGRAM"]], input=text.encode(), capture_output=True, check=True)
+    assert time.monotonic() - start < 10 and len(done.stdout) < 10_000_000, text
+    assert run(text)[1][0] == answer, text
+
+
 rng = random.Random(1)
 for _ in range(300):
     check_random_formula(rng)
 
 endings = {check_random_rules(rng) for _ in range(600)}
 assert endings == {"answered", "refused", *REASONS}, endings
+
+endings = {check_random_range(rng) for _ in range(300)}
+assert endings == {"answered", "by zero", "min", "max"}, endings
+
+CATALAN = "C(0) = 1; C(n) = sum(C(k) * C(n - 1 - k) for k = 0 to n - 1)"
+check_small_and_quick(f"{CATALAN}; C(100)", f"C(100) = {math.comb(200, 100) // 101}")
+for rules, g in [
+    ("g(n) = n * n", lambda n: n * n),
+    ("g(n) = 2 ^ n", lambda n: 2**n),
+    ("g(0) = 0; g(n) = g(n - 1) + 1", lambda n: n),
+]:
+    answer = f"f(1) = {sum(map(g, range(1, 1001)))}"
+    check_small_and_quick(f"{rules}; f(n) = sum(g(k) for k = 1 to 1000); f(1)", answer)
 
 # The largest runs that the default limits allow.
 answer = f"f(1700) = {math.factorial(1700)}"
@@ -240,6 +307,9 @@ assert status == 1 and summary[2].split(" → ") == [f"f({n % 100000})" for n in
 
 status, summary, _ = run("f(n) = 1 if n < 1; f(n) = %s; f(20)" % "+".join(f"f(n - {n + 1})" for n in range(300)))
 assert status == 0 and summary[0] == f"f(20) = {299 * 2**19 + 1}"
+
+status, summary, _ = run(f"{CATALAN}; C(315)")
+assert status == 0 and summary[0] == f"C(315) = {math.comb(630, 315) // 316}"
 
 # A title is only ever text.
 title = "<script>alert(1)</script> & \"quotes\""

@@ -16,6 +16,7 @@ That saves the animation, and prints this on standard error:
 Some more to try:
 
     tmp/main examples/stairs.txt --ask 'ways(100)' --speed 3 -o hundred.svg
+    tmp/main examples/catalan.txt --ask 'C(100)' -o catalan.svg
     tmp/main examples/circular.txt -o circular.svg
     echo 'f(0) = 1; f(n) = n * f(n - 1); f(5)' | tmp/main --loop > factorial.svg
 
@@ -48,6 +49,44 @@ Some more to try:
 - `#` starts a comment. A first line that's just a comment is the picture's title, unless `--ask`
   replaces the formula's own question with a different one.
 
+## Ranges
+
+`sum`, `product`, `min` and `max` take a range, anywhere in a right side or a condition. These are the
+Catalan numbers (examples/catalan.txt), for which remembering opens 5 boxes against 81:
+
+    C(0) = 1
+    C(n) = sum(C(k) * C(n - 1 - k) for k = 0 to n - 1)
+    C(4)
+
+This is rod cutting (examples/rods.txt):
+
+    price(1) = 1; price(2) = 5; price(3) = 8; price(4) = 9; price(5) = 10
+    best(0) = 0
+    best(n) = max(price(k) + best(n - k) for k = 1 to n)
+    best(5)
+
+- The letter goes up by one, and includes both ends, which may be negative. An `if` picks some of the
+  values, as in `sum(H(d) for d = 1 to n - 1 if n mod d = 0)`. For each value in turn, the `if` is tested
+  and then the term is worked out. Terms combine from left to right.
+- A range is no call, and opens no box.
+- With no terms, a sum is 0 and a product is 1. A min or max of nothing stops the run, with no answer.
+- A range may have up to 1,000 values, counted before its `if`. A longer one stops the run before its
+  first term.
+- The ends and the `if` can't make a call. The letter can't be one from the left side, and can be used
+  only in the term and the `if`.
+- A range can't be inside another, so put the inner one in a function of its own.
+- `sum`, `product`, `for` and `to` still work as names.
+
+A box shows up to 8 terms written out, so `C(3)` reads `C(0) × C(2) + C(1) × C(1) + C(2) × C(0)`. In a
+longer range, finished terms fold into one running result, and `…` stands for those to come. Folded and
+unseen calls are still counted. A call uses up `--max-shown` only when it comes into the box, and once
+that's reached, the rest of a range is skipped in one step.
+
+A box works its rule out again after each answer, so a range's time grows with the square of its calls.
+With small numbers, one of 1,000 calls takes about a tenth of a second, and 100,000 calls in such ranges
+take 5 to 20 seconds. If each of its terms multiplies numbers with thousands of digits, that one range
+can take 20 seconds.
+
 ## Options
 
 | Option | What it does |
@@ -70,16 +109,16 @@ the picture can't be written.
 
 ## What's proved, and what's tested
 
-These are proved for every formula, once it has been read. src/meaning.stet defines what a formula
+These are proved for every formula, with or without ranges, once it has been read. src/meaning.stet defines what a formula
 says, as plain recursion on whole numbers that stops at any result longer than `--max-digits`.
 
 - An answer is exactly what the formula says, with its rules tried in the order given above. So is the
   answer of every call on the way (src/runs.stet and src/exactness.stet).
 - `/` never rounds: its result times the divisor is the number that was divided. `//` rounds down
   (src/arithmetic.stet).
-- A run stops for a missing rule, a division by zero, a remainder after `/`, a negative power or too
-  many digits only if plain recursion stops for the same reason. It gives up for too many calls only at
-  `--max-calls`.
+- A run stops for a missing rule, a division by zero, a remainder after `/`, a negative power, too
+  many digits, a min or max of nothing or a range of more than 1,000 values only if plain recursion stops
+  for the same reason. It gives up for too many calls only at `--max-calls`.
 - When both runs finish, they give the same whole number.
 - The second run gets at least as far as the first, in no more calls. Unless the first gives up at
   `--max-calls`, they have the same answer, the same chain, or the same call stuck for the same reason
@@ -102,12 +141,18 @@ They're about runs that end, and don't rule out a panic or running out of memory
 These are only tested:
 
 - Reading a formula, including how its operators are grouped, that `/` and `÷` are read as the exact
-  division, and the refusal of `2^2n` and of a hidden rule. Random formulas, with conditions and
-  several rules, are compared with Python (test/formulas.py).
+  division, and the refusal of `2^2n`, of a hidden rule and of a mistake in a range. Random formulas,
+  with conditions, ranges and several rules, are compared with Python (test/formulas.py).
+- That a range makes the same calls in the same order, and ends the same way, as its terms typed out by
+  hand (src/runs.tests).
 - All of the drawing. The tests play the finished SVG, and compare the screen with plain recursion
   after every step and at the end: the boxes and their numbers, the captions, flights, tables,
-  counters, rules, maps and chain (src/picture.tests). The random formulas have one or two
-  functions of up to three numbers, and end in every way that a run can.
+  counters, rules, maps and chain (src/picture.tests). That includes a range's running results,
+  and its skipping. The random formulas have one or two functions of up to three numbers, and end in
+  every way that a run can.
+- That a box with a range, read as arithmetic, comes to its answer (src/rows.tests).
+- That the pictures of `C(100)` and of a sum of 1,000 calls stay under 10 MB and 10 seconds
+  (test/formulas.py).
 - That the boxes in view are inside each other, and that just those of a circle turn red, up to 80 calls
   deep (src/panel.tests).
 - That the SVG is well formed, and that each shape and camera in it moves as planned, at several speeds

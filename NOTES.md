@@ -1,7 +1,9 @@
 # Notes
 
 ## Open questions about the spec
-None.
+- A negative answer is shown on its card with no brackets, so `g(1) ^ 2` can read `−3 ^ 2` and come to 9.
+  That's right only if a card is read as one thing. Brackets would change the pictures of formulas that
+  have no range, so ranges do the same for now. Should both get brackets?
 
 ## Rules that must always hold
 1. When both runs finish, they give the same whole number.
@@ -29,11 +31,10 @@ None.
 - A number that's longer than 15 characters loses its middle in a box, even if it's a running result,
   and a chain of more than 60 calls loses its middle in the picture. The final answer is always written
   in full, and the terminal gets the whole chain.
-- A number on a card is read as one thing, so a card with −3 before `^ 2` comes to 9.
 - A range's ends are worked out once, before its first term. `--max-digits` applies to its terms and its
   running result as if they were written out, and not to its letter.
 - A running result counts as one of the 8 terms in view. Each fold is a step of its own, and a long range
-  that makes no calls folds all at once.
+  that makes no calls folds all at once, as soon as the calls before it have answered.
 - A range that makes no calls is shown as its value where it's an argument of a call, `min` or `max`,
   like any other arithmetic. So are the terms of a `min` or `max` that make no calls.
 - A `?` stands for the terms of a range that can't be listed, because it's too long, or an end or its

@@ -1,9 +1,9 @@
 # Notes
 
 ## Open questions about the spec
-- A negative answer is shown on its card with no brackets, so `g(1) ^ 2` can read `−3 ^ 2` and come to 9.
-  That's right only if a card is read as one thing. Brackets would change the pictures of formulas that
-  have no range, so ranges do the same for now. Should both get brackets?
+- The ticket says that a key replaces "the earlier key", and not what happens to any other file. So that
+  rule 9 holds, `--table` replaces only a file that's empty or begins with `Answers for `, as `-o` does
+  with pictures. Should it also replace other files that aren't formulas?
 
 ## Rules that must always hold
 1. When both runs finish, they give the same whole number.
@@ -14,10 +14,14 @@
 6. The call counts that are shown are the calls that were really made.
 7. The first run reuses nothing. The second gets at least as far, in no more calls.
 8. No answer rests on a division that was rounded, unless the tutor wrote `//`.
-9. Saving a picture never destroys a formula.
+9. Saving a picture or an answer key never destroys a formula.
 10. A range gives the same answer, and makes the same calls in the same order, as its terms written out
     by hand.
-11. What a box shows, read as arithmetic, comes to its answer, and every running result is exact.
+11. What a box shows, read as arithmetic with each card as one number, comes to its answer, and every
+    running result is exact.
+12. Each answer in the key is the one that `--ask` gives for that call. No call is listed twice, or before
+    a call that it needs.
+13. Saving a key changes neither the picture nor the summary.
 
 ## Other rules that a user would notice
 - A reused answer counts as a call. The call that would close a circle is never made, so it doesn't.
@@ -46,6 +50,13 @@
   appeared on the stage.
 - The closing maps are drawn only if the first run finished, and went no more than 32 calls deep.
 - A viewer that can't animate SVG shows the ending.
-- `-o` says that it's "the formula's own file" if that's named or redirected with `<`. Any other file is
-  checked after the runs, just before the save. One that can't be read is left alone, with exit code 3.
-- `-o /dev/stdout`, `/dev/stderr`, `/dev/fd/1` and `/dev/fd/2` print, even if the stream goes to a file.
+- `-o` and `--table` say that it's "the formula's own file" if that's named or redirected with `<`. Any
+  other file is checked after the runs, just before the save. One that can't be read is left alone, with
+  exit code 3. If either file fails its check, neither is saved.
+- `/dev/stdout`, `/dev/stderr`, `/dev/fd/1` and `/dev/fd/2` print, for `-o` and for `--table`, even if the
+  stream goes to a file.
+- The picture is saved first, then the summary is printed, and the key comes last. So a key that can't be
+  written leaves both of those, and its exit code of 3 outranks a 1. If the picture can't be written, no
+  key is saved.
+- The key and the picture go to the same place if both lead to one file, pipe or device, under any name,
+  whether or not it exists yet. That includes `/dev/null`, and a file that standard output is sent to.

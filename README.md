@@ -5,6 +5,9 @@ a box inside its caller's, and shrinks into a number when it has answered. On th
 formula runs again, and answers that it already knows fly in from a table. Both sides count their
 calls, and end with a map of them. A circular definition is stopped, turns red, and has its chain shown.
 
+An answer sits on a card, and a card is read as one number, so a negative answer gets no brackets. If
+`g(1)` is −3, then `g(1) ^ 2` shows a card with `−3` and then `^ 2`, and comes to 9.
+
     stet build
     tmp/main examples/stairs.txt -o stairs.svg
 

@@ -381,6 +381,17 @@ test "a box has each of its call's numbers where its letter was" {
   }
 }
 
+test "a negative answer's card has no brackets, and is read as one number" {
+  text = "g(n) = -3; f(n) = g(n) ^ 2; f(1)"
+  show = show_of(text, 200)
+  for position, steps in show.steps {
+    seen = Screen(show.movie, steps[2].end - 1)
+    expect seen.row(seen.sides()[position]) == "−3^2"
+  }
+
+  expect ending_of(text).footer()[0] == "f(1) = 9"
+}
+
 test "the table keeps a call's numbers in their order" {
   seen = ending_of(choose)
   expect seen.footer()[0] == "C(5, 2) = 10"

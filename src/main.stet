@@ -1,6 +1,7 @@
 // The command: reads a formula, runs it twice, writes the animation, and says how the runs went.
 import cli
 import io
+import ./answer_key
 import ./arithmetic { DigitLimit }
 import ./evaluate { Definition }
 import ./parser
@@ -18,6 +19,7 @@ const exit_not_written: u8 = 3
 data Options {
   file: cli.File?,  // the formula. Without it, standard input is read
   out: cli.File?,  // where to save the SVG. Without it, the SVG is printed
+  table: cli.File?,  // also save the second run's table of answers here, as a plain-text answer key
   ask: Text?,  // the call to work out, in place of the formula's own question
   speed: Speed = 1.0,  // 2 plays twice as fast, and 0.5 half as fast
   is_looping: Bool,  // start again after the ending
@@ -29,7 +31,11 @@ data Options {
 type ShownLimit = Int where it >= 1
 
 Options is cli.Cli {
-  file as "FILE", out as "-o --out", ask as "--ask CALL", is_looping as "--loop"
+  file as "FILE",
+  out as "-o --out",
+  table as "--table FILE",
+  ask as "--ask CALL",
+  is_looping as "--loop"
 }
 
 // `redirected` is the file that standard input comes from, as in `boxes < stairs.txt`.
@@ -45,8 +51,8 @@ fn Source.read(self) -> Text {
   bytes.into_text() else fail io.error("standard input", :not_utf8)
 }
 
-fn Source.is_same_file(self, out: cli.File?) -> Bool {
-  path = out?.path() else return false
+fn Source.is_same_file(self, out: Path?) -> Bool {
+  path = out else return false
   if @named is some(file) { return io.is_same_file(file.path(), path) }
   @redirected is some(file) and io.stat(path) is some(target) and target.is_same_file(file.stat())
 }
@@ -54,15 +60,32 @@ fn Source.is_same_file(self, out: cli.File?) -> Bool {
 // These are printed to, and never replaced, even if the shell has sent them to a file.
 const standard_streams: List<Text> = ["/dev/stdout", "/dev/stderr", "/dev/fd/1", "/dev/fd/2"]
 
-const picture_start = "<svg"  // No formula begins with this.
+// What can be saved. No formula begins with either opening.
+table Output | option: LogLine | noun: LogLine   | opening: Str {
+  picture    | "--out"         | "a picture"     | "<svg"
+  key        | "--table"       | "an answer key" | answer_key.opening
+}
 
-// Says whether saving to `out` would lose nothing but an earlier picture.
-fn may_save_to(out: Path?) -> Bool {
+// Says whether saving to `out` would lose nothing but an earlier output of the same kind.
+fn may_save_to(out: Path?, output: Output) -> Bool {
   path = out else return true
   if standard_streams.has(path.display()) { return true }
   target = io.stat(path) else return true
   if target.kind is not :file or target.size == 0 { return true }
-  io.open(path).read_exact(0, picture_start.size) is some(start) and start == picture_start.bytes
+  opening = output.opening.bytes
+  io.open(path).read_exact(0, opening.size) is some(start) and start == opening
+}
+
+fn refuse_own_file(source: Source, out: Path?, output: Output) {
+  if source.is_same_file(out) {
+    fail cli.invalid("boxes", "{output.option} is the formula's own file")
+  }
+}
+
+fn refuse_other_file(out: Path?, output: Output) {
+  if not may_save_to(out, output) {
+    fail cli.invalid("boxes", "{output.option} isn't {output.noun}, so it's left as it is")
+  }
 }
 
 fn main() -> u8 {
@@ -72,19 +95,25 @@ fn main() -> u8 {
   options = cli.read<Options>("boxes") catch e { return cli.report(e) }
   source = Source(options.file) catch e { return io.report(exit_bad_input, "boxes: {e}") }
   text = source.read() catch e { return io.report(exit_bad_input, "boxes: {e}") }
-  is_same = source.is_same_file(options.out) catch e {
-    return io.report(exit_not_written, "boxes: {e}")
+  animate(options, source, text) catch e {
+    match e {
+      cli.Error(refusal) => cli.report(refusal)
+      io.Error(failure) => io.report(exit_not_written, "boxes: {failure}")
+      parser.Mistake(mistake) => {
+        io.print_error("boxes: {mistake.explanation()}")
+        exit_bad_input
+      }
+    }
   }
+}
 
-  if is_same {
-    return cli.report(cli.invalid("boxes", "--out is the formula's own file"))
-  }
+// Saves the picture and any key, prints the summary, and returns the exit code.
+fn animate(options: Options, source: Source, text: Str) -> u8 {
+  (picture_path, key_path) = (options.out?.path(), options.table?.path())
+  refuse_own_file(source, picture_path, :picture)
+  refuse_own_file(source, key_path, :key)
 
-  typed = parser.parse(text, options.ask) catch mistake {
-    io.print_error("boxes: {mistake.explanation()}")
-    return exit_bad_input
-  }
-
+  typed = parser.parse(text, options.ask)
   definition = Definition { rules: typed.rules, max_digits: options.max_digits }
   both = runs.run_both(definition, typed.question, options.max_calls)
   outcome = verdict.of(typed.question, both)
@@ -92,17 +121,16 @@ fn main() -> u8 {
   playback = Playback { speed: options.speed, is_looping: options.is_looping }
   svg = picture.draw(typed, definition, both, outcome, options.max_shown, playback)
 
-  // This is asked last, since a formula could be saved under that name during a long run.
-  out = options.out?.path()
-  may_save = may_save_to(out) catch e { return io.report(exit_not_written, "boxes: {e}") }
-  if not may_save {
-    return cli.report(cli.invalid("boxes", "--out isn't a picture, so it's left as it is"))
-  }
-
-  io.save_or_print(out, add => add(svg)) catch e {
-    return io.report(exit_not_written, "boxes: {e}")
-  }
-
+  // These are asked last, since a formula could be saved under either name during a long run.
+  refuse_other_file(key_path, :key)
+  refuse_other_file(picture_path, :picture)
+  io.save_or_print(picture_path, add => add(svg))
   io.print_error(outcome.lines().join("\n"))
+
+  if key_path is not none {
+    refuse_other_file(key_path, :key)  // The picture may have waited a long time for its reader.
+    io.save_or_print(key_path, add => answer_key.write(typed.question, both.second.events, add))
+  }
+
   if outcome.has_answer { 0 } else { exit_no_answer }
 }

@@ -192,7 +192,7 @@ test "a file that may be written but not read is left as it is"
     with Fs, Disk, FileInfo, FileControl = FakeDisk.new() {
   io.save("formula", one)
   file_details.chmod("formula", 0o200)
-  expect may_save_to("formula") fails io.Error { reason: :denied, .. }
+  expect may_save_to("formula", each(Output.all)) fails io.Error { reason: :denied, .. }
 }
 
 test "formulas with ranges are answered, stopped or refused" with scenarios {
@@ -236,4 +236,141 @@ test "formulas with ranges are answered, stopped or refused" with scenarios {
     ran = run_command("-o out.svg", input: text)
     expect ran.exit_code == exit_code and ran.stdout == "" and ran.stderr.contains(words)
   })
+}
+
+test "--table /dev/stdout prints the key" with scenarios {
+  (options, text, exit_code, words, key) = each(
+    (
+      "",
+      "{stairs}; ways(6)",
+      0,
+      "Remembering made 11 calls against 25",
+      "ways(6)\nways(1) = 1\nways(0) = 1\nways(2) = 2\nways(3) = 3\nways(4) = 5\nways(5) = 8\n"
+        + "ways(6) = 13\n",
+    ),
+    (
+      "--ask 'paths(2, 1)'",
+      "paths(x, y) = paths(x - 1, y) + paths(x, y - 1); paths(x, y) = 1 if x = 0 or y = 0; paths(3, 3)",
+      0,
+      "paths(2, 1) = 3",
+      "paths(2, 1)\npaths(0, 1) = 1\npaths(1, 0) = 1\npaths(1, 1) = 2\npaths(2, 0) = 1\n"
+        + "paths(2, 1) = 3\n",
+    ),
+    (
+      "--max-shown 1 --max-calls 50",
+      "{catalan}; C(5)",
+      0,
+      "From scratch it would take 243",
+      "C(5)\nC(0) = 1\nC(1) = 1\nC(2) = 2\nC(3) = 5\nC(4) = 14\nC(5) = 42\n",
+    ),
+    (
+      "",
+      "f(-1) = -7; f(n) = f(n - 1) * 10^10; f(1)",
+      0,
+      "f(1) = -700000000000000000000",
+      "f(1)\nf(-1) = -7\nf(0) = -70000000000\nf(1) = -700000000000000000000\n",
+    ),
+    (
+      "",
+      "price(1) = 1; price(2) = 5; best(0) = 0; best(n) = max(price(k) + best(n - k) for k = 1 to n); best(3)",
+      1,
+      "No rule covers price(3)",
+      "best(3)\nprice(1) = 1\nbest(0) = 0\nbest(1) = 1\nprice(2) = 5\nbest(2) = 5\n",
+    ),
+  )
+
+  with_tool(() => {
+    ran = run_command("-o out.svg --table /dev/stdout {options}", input: text)
+    expect ran.exit_code == exit_code and ran.stderr.contains(words)
+    expect ran.stdout == "Answers for {key}"
+  })
+}
+
+test "running again replaces the earlier key, even one with no answers" with scenarios {
+  with_tool(() => {
+    for (question, answer) in [("ways(6)", "13"), ("ways(10)", "89"), ("ways(2)", "2")] {
+      ran = run_command("stairs -o out.svg --table key.txt --ask {question}")
+      expect ran.exit_code == 0
+        and ran.stdout == ""
+        and ran.stderr.contains("{question} = {answer}")
+      key = read_file("key.txt") else panic("no key was saved")
+      expect key.starts_with("Answers for {question}\n")
+        and key.ends_with("\n{question} = {answer}\n")
+    }
+
+    expect run_command("stairs --table key.txt --max-calls 1").exit_code == 1
+    expect read_file("key.txt") == "Answers for ways(6)\n"
+    expect run_command("one --table key.txt").exit_code == 0
+    expect read_file("key.txt") == "Answers for f(1)\nf(1) = 1\n"
+  })
+}
+
+test "saving a key changes neither the picture nor the summary" with scenarios {
+  command = each("stairs", "stairs --max-shown 2", "stairs --max-calls 9", "one --ask f(-2)")
+  with_tool(() => {
+    expect run_command("{command} --table key.txt") == run_command(command)
+  })
+}
+
+test "a mistake in the formula saves no key" with scenarios {
+  with_tool(() => {
+    expect run_command("--table key.txt", input: "f(n) = k; f(1)").exit_code == 2
+    expect read_file("key.txt") is none
+  })
+}
+
+test "a key that can't be written exits with 3, and leaves the picture and the summary"
+    with scenarios {
+  command = each("stairs", "stairs --max-calls 9")
+  with_tool(() => {
+    plain = run_command(command)
+    expect run_command("{command} --table missing/key.txt") == CommandResult {
+      exit_code: 3,
+      stdout: plain.stdout,
+      stderr: "{plain.stderr}boxes: \"missing/key.txt\": no such file or folder\n",
+    }
+  })
+}
+
+test "no key is saved if the picture isn't" with scenarios {
+  with_tool(() => {
+    expect run_command("one -o missing/out.svg --table key.txt").exit_code == 3
+    expect run_command("one -o stairs --table key.txt").exit_code == 2
+    expect read_file("key.txt") is none
+  })
+}
+
+test "a key never replaces the formula's own file" with scenarios {
+  with_tool(() => {
+    ran = run_command("one -o out.svg --table ./one")
+    expect ran.exit_code == 2 and ran.stderr.contains("--table is the formula's own file")
+    expect read_file("one") == one and read_file("out.svg") is none
+  })
+}
+
+test "--table replaces a file just if it's empty or begins as a key does" (rest: List<u8>)
+    with scenarios {
+  starts: List<Text> = ["", one, "<svg", "Answers for", "# Answers for f(1)", "Answers for "]
+  with_tool(() => {
+    for before in starts.flat_map(start => [concat([start]), concat([start, rest])]) {
+      write_file("key.txt", before)
+      ran = run_command("--table key.txt", input: one)
+      if before.is_empty() or before.starts_with("Answers for ") {
+        expect ran.exit_code == 0 and read_file("key.txt") == "Answers for f(1)\nf(1) = 1\n"
+      } else {
+        expect ran.exit_code == 2
+          and ran.stdout == ""
+          and ran.stderr.contains("isn't an answer key")
+        expect read_file_bytes("key.txt") == before
+      }
+    }
+  })
+}
+
+test "no formula begins as a key or a picture does" (rest: Text) {
+  tail = each(rest, "f(1)\nf(1) = 1\n", "(n) = n", "(n) = n; for(n) = n")
+  expect parser.parse(
+    "{each(Output.all).opening}{tail}\nf(n) = n",
+    ask: "f(1)",
+  ) fails parser.Mistake { .. }
 }

@@ -27,6 +27,7 @@ expect_text err 'no such file or folder'
 
 expect_exit 0 "$PROGRAM" --help
 expect_text out usage
+expect_text out '--table FILE'
 
 # The formula's own file is never overwritten, even under another name.
 ln -s stairs soft
@@ -74,3 +75,30 @@ expect_exit 3 "$PROGRAM" -o . < stairs
 ln -s loop loop
 expect_exit 3 "$PROGRAM" -o loop < stairs
 expect_exit 3 "$PROGRAM" stairs -o loop
+
+# A key never replaces a formula either.
+for name in stairs soft hard; do
+  expect_exit 2 "$PROGRAM" stairs --table "$name"
+  expect_exit 2 "$PROGRAM" --table "$name" < stairs
+  expect_text err "--table is the formula's own file"
+  cat stairs | expect_exit 2 "$PROGRAM" --table "$name"
+  expect_text err "isn't an answer key"
+  expect_text "$name" 'w(0) = 1; w(1) = 1; w(6)'
+done
+
+# Not even one that's saved while the picture, which is more than a pipe holds, is being read.
+timeout 60 sh -c '{ head -c 1; cp stairs late; cat; } < pipe' > piped &
+expect_exit 2 timeout 60 "$PROGRAM" stairs --ask 'w(12)' -o pipe --table late
+wait
+cmp stairs late
+
+# A key is printed to a stream, and never replaces the file that the stream goes to.
+for stream in /dev/stdout /dev/stderr /dev/fd/1 /dev/fd/2; do
+  echo 'an earlier line' > log
+  "$PROGRAM" stairs -o other.svg --table "$stream" >> log 2>&1
+  expect_text log 'an earlier line'
+  expect_text log 'w(5) = 8'
+done
+for name in missing/key . loop /dev/full; do
+  expect_exit 3 "$PROGRAM" stairs --table "$name"
+done

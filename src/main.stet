@@ -1,5 +1,6 @@
 // The command: reads a formula, runs it twice, writes the animation, and says how the runs went.
 import cli
+import file_details
 import io
 import ./answer_key
 import ./arithmetic { DigitLimit }
@@ -58,7 +59,13 @@ fn Source.is_same_file(self, out: Path?) -> Bool {
 }
 
 // These are printed to, and never replaced, even if the shell has sent them to a file.
-const standard_streams: List<Text> = ["/dev/stdout", "/dev/stderr", "/dev/fd/1", "/dev/fd/2"]
+fn standard_stream(path: Path) -> Int? {
+  match path.display() {
+    "/dev/stdout" | "/dev/fd/1" => 1
+    "/dev/stderr" | "/dev/fd/2" => 2
+    else => none
+  }
+}
 
 // What can be saved. No formula begins with either opening.
 table Output | option: LogLine | noun: LogLine   | opening: Str {
@@ -69,11 +76,21 @@ table Output | option: LogLine | noun: LogLine   | opening: Str {
 // Says whether saving to `out` would lose nothing but an earlier output of the same kind.
 fn may_save_to(out: Path?, output: Output) -> Bool {
   path = out else return true
-  if standard_streams.has(path.display()) { return true }
+  if standard_stream(path) is not none { return true }
   target = io.stat(path) else return true
   if target.kind is not :file or target.size == 0 { return true }
   opening = output.opening.bytes
   io.open(path).read_exact(0, opening.size) is some(start) and start == opening
+}
+
+// Says whether both lead to one file, pipe or device, or will once it has been saved.
+fn is_same_place(a: Path, b: Path) -> Bool {
+  if standard_stream(a) is some(stream) and standard_stream(b) == stream { return true }
+  if io.stat(a) is not none or io.stat(b) is not none { return io.is_same_file(a, b) }
+
+  // A save follows a link, even to a file that isn't there yet.
+  (target_a, target_b) = (file_details.resolve_link(a), file_details.resolve_link(b))
+  io.is_within(target_a, target_b) and io.is_within(target_b, target_a)
 }
 
 fn refuse_own_file(source: Source, out: Path?, output: Output) {
@@ -112,6 +129,9 @@ fn animate(options: Options, source: Source, text: Str) -> u8 {
   (picture_path, key_path) = (options.out?.path(), options.table?.path())
   refuse_own_file(source, picture_path, :picture)
   refuse_own_file(source, key_path, :key)
+  if key_path is some(path) and is_same_place(path, picture_path else "/dev/stdout") {
+    fail cli.invalid("boxes", "the table and the picture need different files")
+  }
 
   typed = parser.parse(text, options.ask)
   definition = Definition { rules: typed.rules, max_digits: options.max_digits }

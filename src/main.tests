@@ -374,3 +374,23 @@ test "no formula begins as a key or a picture does" (rest: Text) {
     ask: "f(1)",
   ) fails parser.Mistake { .. }
 }
+
+test "if the key and the picture would go to the same place, neither is saved" with scenarios {
+  options = each(
+    "-o both.svg --table both.svg",
+    "-o both.svg --table ./both.svg",
+    "--table /dev/stdout",
+    "-o /dev/stdout --table /dev/stdout",
+    "-o /dev/fd/1 --table /dev/stdout",
+    "--table /dev/fd/1",
+    "-o /dev/stderr --table /dev/fd/2",
+  )
+
+  before: Text? = each(none, "", "<svg", "Answers for f(1)\n")
+  with_tool(() => {
+    if before is some(text) { write_file("both.svg", text) }
+    ran = run_command(options, input: "{stairs}; ways(6)\n")
+    expect ran.exit_code == 2 and ran.stdout == "" and read_file("both.svg") == before
+    expect ran.stderr.contains("the table and the picture need different files")
+  })
+}

@@ -102,3 +102,40 @@ done
 for name in missing/key . loop /dev/full; do
   expect_exit 3 "$PROGRAM" stairs --table "$name"
 done
+
+# The key and the picture can't share a place, whatever it's called, and even if it isn't there yet.
+expect_clash() {
+  expect_exit 2 timeout 60 "$PROGRAM" stairs "$@"
+  expect_text err 'the table and the picture need different files'
+  test ! -s out
+  test ! -e folder/both
+}
+
+mkdir folder
+ln -s folder shortcut
+ln -s folder/both dangling
+ln -s dangling chained
+for name in folder/both "$PWD/folder/both" folder/../folder/both shortcut/both dangling chained; do
+  expect_clash -o folder/both --table "$name"
+  expect_clash -o "$name" --table dangling
+done
+touch empty
+ln empty twin
+expect_clash -o empty --table twin
+expect_clash -o pipe --table pipe
+expect_clash -o /dev/null --table /dev/null
+
+# expect_exit sends standard output to the file out.
+ln -s /dev/stdout printed
+for name in /dev/stdout /dev/fd/1 printed out; do
+  expect_clash --table "$name"
+  expect_clash -o "$name" --table /dev/stdout
+done
+
+# Places that only look alike are both written, and so are two pipes.
+expect_exit 0 "$PROGRAM" stairs -o both --table dangling
+expect_text both '</svg>'
+expect_text folder/both 'Answers for w(6)'
+{ "$PROGRAM" stairs --table /dev/fd/3 | cat > out; } 3>&1 2> err | cat > piped
+expect_text out '</svg>'
+expect_text piped 'Answers for w(6)'

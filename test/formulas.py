@@ -45,6 +45,14 @@ def run(text, *options):
     return done.returncode, done.stderr.decode().splitlines(), ending
 
 
+def check_key(text, question, answers, status):
+    """`answers` has each call's answer, in the order that they were first worked out."""
+    options = ["-o", "/dev/null", "--table", "/dev/stdout", "--max-shown", "1", "--max-digits", "99999"]
+    done = subprocess.run([os.environ["PROGRAM"], *options], input=text.encode(), capture_output=True, timeout=60)
+    lines = "".join(f"{call} = {answer}\n" for call, answer in answers.items())
+    assert done.returncode == status and done.stdout.decode() == f"Answers for {question}\n{lines}", text
+
+
 class Remainder(Exception):
     message = "divides with a remainder. Multiply first, or write // to round down."
 
@@ -90,12 +98,14 @@ def random_body(rng, depth):
 def check_random_formula(rng):
     body, start = random_body(rng, 3), rng.randrange(4)
     python = body.replace("^", "**")
-    calls = 0
+    calls, answers = 0, {}
 
     def f(n, k):
         nonlocal calls
         calls += 1
-        return k - n if n <= 0 else evaluate(python, {"f": f, "n": n, "k": k})
+        value = k - n if n <= 0 else evaluate(python, {"f": f, "n": n, "k": k})
+        answers[f"f({n}, {k})"] = value
+        return value
 
     text = f"f(n, k) = {body}\nf(n, k) = k - n if n <= 0\nf({start}, 2)"
     status, summary, ending = run(text, "--max-shown", str(rng.choice([1, 8, 40])), "--max-digits", "99999")
@@ -108,6 +118,7 @@ def check_random_formula(rng):
     else:
         assert status == 0 and summary[0] == answer and answer in "".join(ending), text
     assert f"{calls:,} call{'s' * (calls > 1)}" in ending, text
+    check_key(text, f"f({start}, 2)", answers, status)
 
 
 # Each is Python's spelling, and then the others that a tutor may use.
@@ -241,12 +252,14 @@ def check_random_range(rng):
     body = around.replace("R", f"{kind}({term} for j = {first} to {last}{condition})")
     python = around.replace("R", f"{kind}({term} for j in range({first}, {last} + 1){condition})")
     names = {"product": math.prod, "min": extreme(min), "max": extreme(max)}
-    calls = 0
+    calls, answers = 0, {}
 
     def f(n):
         nonlocal calls
         calls += 1
-        return 2 + n if n <= 0 else evaluate(python, names | {"f": f, "n": n})
+        value = 2 + n if n <= 0 else evaluate(python, names | {"f": f, "n": n})
+        answers[f"f({n})"] = value
+        return value
 
     start = rng.randint(1, 3)
     text = f"f(n) = {body}\nf(n) = 2 + n if n <= 0\nf({start})"
@@ -261,6 +274,7 @@ def check_random_range(rng):
         outcome = str(nothing)
         assert status == 1 and f"takes the {outcome} of nothing." in summary[1], text
     assert f"{calls:,} call{'s' * (calls > 1)}" in ending, text
+    check_key(text, f"f({start})", answers, status)
     return outcome
 
 
@@ -310,6 +324,10 @@ assert status == 0 and summary[0] == f"f(20) = {299 * 2**19 + 1}"
 
 status, summary, _ = run(f"{CATALAN}; C(315)")
 assert status == 0 and summary[0] == f"C(315) = {math.comb(630, 315) // 316}"
+
+# The key with the most lines, and one whose numbers come near the most digits.
+check_key("f(0) = 0; f(n) = n + f(n - 1); f(99999)", "f(99999)", {f"f({n})": n * (n + 1) // 2 for n in range(100000)}, 0)
+check_key("f(0) = 1; f(n) = n * f(n - 1); f(1700)", "f(1700)", {f"f({n})": math.factorial(n) for n in range(1701)}, 0)
 
 # A title is only ever text.
 title = "<script>alert(1)</script> & \"quotes\""

@@ -302,3 +302,11 @@ pub spec fn opens_no_call_twice(events: [Event]) -> Bool {
     }
   }
 }
+
+pub spec fn closes_no_call_twice(events: [Event]) -> Bool {
+  every later in 0..events.size {
+    every earlier in 0..later {
+      not (events[earlier] is :closed(a, _) and events[later] is :closed(b, _) and a.call == b.call)
+    }
+  }
+}

@@ -30,6 +30,7 @@ pub type BothRuns { pub readonly first: Run, pub readonly second: Run }
   // It's the second run that remembers, and only the second.
   claim @first.mode is :from_scratch and history.reuses_nothing(@first.events)
   claim @second.mode is :remembering and history.opens_no_call_twice(@second.events)
+  claim history.closes_no_call_twice(@second.events)
 
 pub fn run_both(definition: Definition, question: Call, max_calls: CallLimit) -> BothRuns {
   claim is_run_of(definition, question, max_calls, result.first)
@@ -95,7 +96,7 @@ proof fn ending_is_right(definition: Definition, question: Call, run: Run, depth
 pub fn run(definition: Definition, question: Call, mode: Mode, max_calls: CallLimit) -> Run {
   claim is_run_of(definition, question, max_calls, result) and result.mode == mode
   claim if mode is :remembering {
-    history.opens_no_call_twice(result.events)
+    history.opens_no_call_twice(result.events) and history.closes_no_call_twice(result.events)
   } else {
     history.reuses_nothing(result.events)
   }
@@ -168,7 +169,7 @@ spec fn Machine.is_in_order(self) -> Bool {
   is_sound(@definition, @events)
     and @tracks_open_calls()
     and (if @mode is :remembering {
-      @tracks_opened_calls()
+      @tracks_opened_calls() and @tracks_closed_calls()
     } else {
       @closed_at.is_empty() and history.reuses_nothing(@events)
     })
@@ -191,6 +192,15 @@ spec fn Machine.tracks_open_calls(self) -> Bool {
 spec fn Machine.tracks_opened_calls(self) -> Bool {
   history.opens_no_call_twice(@events) and every event in @events {
     if event is :opened(call) { @depths.has(call) or @closed_at.has(call) }
+  }
+}
+
+// A call that has closed is in the table and isn't open, so it can't close again.
+spec fn Machine.tracks_closed_calls(self) -> Bool {
+  every at in 0..@events.size {
+    if @events[at] is :closed(box, _) {
+      @closed_at.get(box.call) == at and not @depths.has(box.call)
+    }
   }
 }
 

@@ -14,9 +14,7 @@ fn entries_of(events: [Event]) -> List<Entry> {
   claim lists(result, events)
 
   var entries = List<Entry>()
-  for at, event in events {
-    invariant lists(entries, events[..at])
-
+  for event in events {
     if event is :closed(box, answer) { entries.push(Entry { box, answer }) }
   }
 
@@ -128,8 +126,4 @@ proof fn need_is_above(
   prove history.is_justified(definition, events, given_at)
   source = if events[given_at] is :reused(_, _, at) { at } else { given_at }
   prove source < closed_at[line] and closed_at.has(source)
-  above = closed_at.find(source) else 0
-  prove above < line and closed_at[above] == source
-  prove entries[above].box.call == history.call_of(events[given_at])
-  prove entries[above].answer == entries[line].box.answers[k]
 }

@@ -90,11 +90,35 @@ With small numbers, one of 1,000 calls takes about a tenth of a second, and 100,
 take 5 to 20 seconds. If each of its terms multiplies numbers with thousands of digits, that one range
 can take 20 seconds.
 
+## An answer key
+
+`--table FILE` saves the second run's table as plain text, along with the picture:
+
+    tmp/main examples/stairs.txt --ask 'ways(3)' -o stairs.svg --table key.txt
+
+That puts this in key.txt:
+
+    Answers for ways(3)
+    ways(1) = 1
+    ways(0) = 1
+    ways(2) = 2
+    ways(3) = 3
+
+- Each call that the second run worked out has one line, in the order that they answered, even if the
+  picture skips it. Numbers are written in full, so 100,000 answers of 5,000 digits take 500 MB.
+- If the run stops without an answer, the key has what was worked out by then, which may be nothing. A
+  mistake in the formula saves no key.
+- Running again replaces the earlier key. Any other file that isn't empty is left as it is, so a slip
+  can't cost you a formula.
+- `--table /dev/stdout` prints the key. Give `-o` too, since the picture is otherwise printed, and if
+  both would go to the same place, neither is saved.
+
 ## Options
 
 | Option | What it does |
 |-|-|
 | `-o FILE` | Saves the SVG, which is otherwise printed. It replaces a file only if that's empty or begins with `<svg`. Devices such as `/dev/null` work too. |
+| `--table FILE` | Also saves an answer key. It replaces a file only if that's empty or begins with `Answers for `. |
 | `--ask CALL` | Asks this in place of the formula's own question. |
 | `--speed N` | Plays N times as fast. |
 | `--loop` | Starts again after the ending, where it otherwise stays. |
@@ -107,8 +131,8 @@ small argument, and 2 KB with three, so a million calls can take 2 GB. Long numb
 for each digit, which is 10 KB for a call with a 5,000-digit answer.
 
 The exit code is 0 if there's an answer, and 1 if there isn't, though the picture is still made. It's
-2 for a mistake in the formula or the options, such as an `-o` that isn't a picture, and 3 if
-the picture can't be written.
+2 for a mistake in the formula or the options, such as an `-o` that isn't a picture, or a `--table` that
+isn't a key or is the picture's file. It's 3 if the picture or the key can't be written.
 
 ## What's proved, and what's tested
 
@@ -136,9 +160,13 @@ says, as plain recursion on whole numbers that stops at any result longer than `
   question, each of those is the call that the innermost box needed next.
 - The verdict counts as an answer just when one of the runs has one. If either found a circle, the
   verdict holds its whole chain, and otherwise none (src/verdict.stet).
+- The key lists just the calls that the run worked out, in the order that they answered. No call is
+  listed twice, or before a call that it needs. Asking for one of them gives the answer in the key,
+  unless that run gives up at `--max-calls` (src/answer_key.stet).
 
-The proofs start at the rules as they were read, and stop at the record of the runs and the verdict,
-before any words or pictures are made. They rely on the claims of Stet's library for large numbers.
+The proofs start at the rules as they were read, and stop at the record of the runs, the verdict and the
+key's list of calls and answers, before any words or pictures are made. They rely on the claims of
+Stet's library for large numbers.
 They're about runs that end, and don't rule out a panic or running out of memory.
 
 These are only tested:
@@ -161,8 +189,11 @@ These are only tested:
 - That the SVG is well formed, and that each shape and camera in it moves as planned, at several speeds
   and in a loop (src/smil.tests).
 - The words and numbers of the summary, and the count of calls that a run from scratch would have made.
-- The options, the exit codes, and which files `-o` may replace. It's proved only that nothing is saved
-  unless that check has passed (src/main.stet).
+- The key's text, that it's taken from the second run, and that asking for one of its calls with the same
+  limits doesn't give up. Keys for random formulas are compared with Python's (test/formulas.py).
+- That saving a key changes neither the picture nor the summary, and that the two never share a place.
+- The options, the exit codes, and which files `-o` and `--table` may replace. It's proved only that
+  nothing is saved unless that check has passed (src/main.stet).
 
 The tests' player isn't a browser. It knows nothing of fonts, the style sheet or the easing of a move,
 and the animation has been watched only in Chromium.

@@ -108,8 +108,9 @@ That puts this in key.txt:
   picture skips it. Numbers are written in full, so 100,000 answers of 5,000 digits take 500 MB.
 - If the run stops without an answer, the key has what was worked out by then, which may be nothing. A
   mistake in the formula saves no key.
-- Running again replaces the earlier key. Any other file that isn't empty is left as it is, so a slip
-  can't cost you a formula.
+- Running again replaces the earlier key. Any file that begins with `Answers for ` is taken for a key,
+  even if you wrote it yourself. Other files that aren't empty are left as they are, so a slip can't
+  cost you a formula.
 - `--table /dev/stdout` prints the key. Give `-o` too, since the picture is otherwise printed, and if
   both would go to the same place, neither is saved.
 
@@ -136,8 +137,11 @@ isn't a key or is the picture's file. It's 3 if the picture or the key can't be 
 
 ## What's proved, and what's tested
 
-These are proved for every formula, with or without ranges, once it has been read. src/meaning.stet defines what a formula
-says, as plain recursion on whole numbers that stops at any result longer than `--max-digits`.
+The proofs cover the working out, for every formula. Reading what you typed is only tested, and so is
+turning the results into the picture, the summary and the key's text.
+
+What a formula says is defined in src/meaning.stet. It's plain recursion on whole numbers, which stops at
+any result longer than `--max-digits`. These are proved:
 
 - An answer is exactly what the formula says, with its rules tried in the order given above. So is the
   answer of every call on the way (src/runs.stet and src/exactness.stet).
@@ -156,18 +160,16 @@ says, as plain recursion on whole numbers that stops at any result longer than `
   nothing, and the second never opens a box for the same call twice.
 - No call is made inside itself. In a chain that's reported as circular, each call really needs the
   next, no run could answer any of them, and plain recursion on the question would never end.
-- A run's total of calls is the boxes that it opened and the answers that it reused. After the
-  question, each of those is the call that the innermost box needed next.
-- The verdict counts as an answer just when one of the runs has one. If either found a circle, the
-  verdict holds its whole chain, and otherwise none (src/verdict.stet).
-- The key lists just the calls that the run worked out, in the order that they answered. No call is
-  listed twice, or before a call that it needs. Asking for one of them gives the answer in the key,
-  unless that run gives up at `--max-calls` (src/answer_key.stet).
+- A run's count of calls is the boxes that it opened plus the answers that it reused. Apart from the
+  question, it makes only the call that the innermost box needs next.
+- The question counts as answered if either run answered it, and not otherwise. If either run found a
+  circle, its whole chain is kept for showing, and otherwise there's no chain (src/verdict.stet).
+- The second run's table, from which the key is written, has just the calls that it worked out, in the
+  order that they answered. No call is listed twice, or before a call that it needs. Asking for one of
+  them gives the listed answer, unless that run gives up at `--max-calls` (src/answer_key.stet).
 
-The proofs start at the rules as they were read, and stop at the record of the runs, the verdict and the
-key's list of calls and answers, before any words or pictures are made. They rely on the claims of
-Stet's library for large numbers.
-They're about runs that end, and don't rule out a panic or running out of memory.
+The proofs rely on Stet's library for large numbers. They're about runs that end, and don't rule out a
+crash or running out of memory.
 
 These are only tested:
 
@@ -192,10 +194,11 @@ These are only tested:
 - The key's text, that it's taken from the second run, and that asking for one of its calls with the same
   limits doesn't give up. Keys for random formulas are compared with Python's (test/formulas.py).
 - That saving a key changes neither the picture nor the summary, and that the two never share a place.
-- The options, the exit codes, and which files `-o` and `--table` may replace. It's proved only that
-  nothing is saved unless that check has passed (src/main.stet).
+- The options, the exit codes, and that saving never replaces a formula. It's proved that each file is
+  checked before it's saved, but not that the check refuses the right files (src/main.stet).
 
 The tests' player isn't a browser. It knows nothing of fonts, the style sheet or the easing of a move,
-and the animation has been watched only in Chromium.
+and the animation has been watched only in Chromium. There, a `--loop` picture can be wrong until its next
+restart if you come back to it from another tab (REVIEWS.md).
 
 Indexes, and the sums that lay out the picture, are checked at run time where they aren't proved.

@@ -348,6 +348,29 @@ test "a key never replaces the formula's own file" with scenarios {
   })
 }
 
+test "notes that begin as a key does are left as they are" with scenarios {
+  notes = each(
+    "Answers for homework 3\n1. 13\n2. 89\n",
+    "Answers for ways(6) and ways(7)\nways(6) = 13\nways(7) = 21\n",
+  )
+
+  with_tool(() => {
+    write_file("notes.txt", notes)
+    ran = run_command("stairs -o out.svg --table notes.txt")
+    expect ran.exit_code == 2 and ran.stdout == "" and ran.stderr.contains("isn't an answer key")
+    expect read_file("notes.txt") == notes and read_file("out.svg") is none
+  })
+}
+
+test "a key for another formula is replaced" with scenarios {
+  with_tool(() => {
+    write_file("key.txt", "Answers for g(-1, 20)\ng(-1, 20) = 19\n")
+    ran = run_command("stairs -o out.svg --table key.txt")
+    expect ran.exit_code == 0 and ran.stdout == "" and ran.stderr.contains("ways(6) = 13")
+    expect read_file("key.txt") is some(key) and key.starts_with("Answers for ways(6)\n")
+  })
+}
+
 test "--table replaces a file just if it's empty or begins as a key does" (rest: List<u8>)
     with scenarios {
   starts: List<Text> = ["", one, "<svg", "Answers for", "# Answers for f(1)", "Answers for "]

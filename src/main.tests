@@ -371,22 +371,79 @@ test "a key for another formula is replaced" with scenarios {
   })
 }
 
-test "--table replaces a file just if it's empty or begins as a key does" (rest: List<u8>)
+fn check_key_saved_over(before: [u8], is_replaced: Bool) {
+  write_file("key.txt", before)
+  ran = run_command("--table key.txt", input: one)
+  if is_replaced {
+    expect ran.exit_code == 0 and read_file("key.txt") == "Answers for f(1)\nf(1) = 1\n"
+  } else {
+    expect ran.exit_code == 2 and ran.stdout == "" and ran.stderr.contains("isn't an answer key")
+    expect read_file_bytes("key.txt") == before
+  }
+}
+
+// Says whether a key could have this first line. It shares no code with the program.
+fn could_head_a_key(line: [u8]) -> Bool {
+  call = line.strip_prefix("Answers for ")?.strip_suffix(")")?.utf8() else return false
+  (name, some(numbers)) = call.cut('(') else return false
+  is_name = name.get(0) is some(first)
+    and first.is_letter()
+    and name.bytes.all(byte => byte.is_letter() or byte.is_digit() or byte == '_')
+    and name is not "min" | "max" | "if" | "otherwise" | "and" | "or" | "mod"
+  is_name and numbers.split_text(", ").all(number => {
+    digits = number.trim_prefix("-")
+    number == "0"
+      or (digits.get(0) is some('1'..='9') and digits.bytes.all(byte => byte.is_digit()))
+  })
+}
+
+fn check_key_saved_over_any(before: [u8]) {
+  check_key_saved_over(before, before.is_empty() or could_head_a_key(before.cut('\n').0))
+}
+
+test "--table replaces a file just if it's empty or has a key's first line" (rest: List<u8>)
     with scenarios {
-  starts: List<Text> = ["", one, "<svg", "Answers for", "# Answers for f(1)", "Answers for "]
+  starts: List<Text> = [
+    "",
+    one,
+    "<svg",
+    "Answers for",
+    "# Answers for f(1)",
+    "Answers for ",
+    "Answers for f(1)",
+    "Answers for f(1)\n",
+  ]
+
   with_tool(() => {
     for before in starts.flat_map(start => [concat([start]), concat([start, rest])]) {
-      write_file("key.txt", before)
-      ran = run_command("--table key.txt", input: one)
-      if before.is_empty() or before.starts_with("Answers for ") {
-        expect ran.exit_code == 0 and read_file("key.txt") == "Answers for f(1)\nf(1) = 1\n"
-      } else {
-        expect ran.exit_code == 2
-          and ran.stdout == ""
-          and ran.stderr.contains("isn't an answer key")
-        expect read_file_bytes("key.txt") == before
+      check_key_saved_over_any(before)
+    }
+  })
+}
+
+test "so it does when that line has a slip at any place" with scenarios {
+  key = "Answers for g_2(-10, 0)\ng_2(-10, 0) = 1\n"
+  slip =
+    each("", " ", "\n", "\r", "\u{FEFF}", "0", "7", "x", "é", "-", "−", "+", ",", ")", ";", "#")
+  with_tool(() => {
+    for at in 0..=key.cut('\n').0.size {
+      for end in [at, at + 1] {
+        check_key_saved_over_any(concat([key[..at], slip, key[end..]]))
       }
     }
+  })
+}
+
+test "a first line that only reads as a question isn't a key's" with scenarios {
+  question = each("f()", "f(n)", "f(1) = ?", "f(1) = 1", "f(n) = n; f(1)", "f(1,000)", "max(1, 2)")
+  with_tool(() => check_key_saved_over("Answers for {question}\n", is_replaced: false))
+}
+
+test "a key is replaced however long its first line is" with scenarios {
+  with_tool(() => {
+    question = "f(-{"9".repeat(100_000)})"
+    expect run_command("--table key.txt", input: "f(n) = 1; {question}").exit_code == 0
+    check_key_saved_over(read_file("key.txt") else panic("no key was saved"), is_replaced: true)
   })
 }
 

@@ -1,9 +1,7 @@
 # Notes
 
 ## Open questions about the spec
-- The ticket says that a key replaces "the earlier key", and not what happens to any other file. So that
-  rule 9 holds, `--table` replaces only a file that's empty or begins with `Answers for `, as `-o` does
-  with pictures. Should it also replace other files that aren't formulas?
+None.
 
 ## Rules that must always hold
 1. When both runs finish, they give the same whole number.
@@ -53,6 +51,8 @@
 - `-o` and `--table` say that it's "the formula's own file" if that's named or redirected with `<`. Any
   other file is checked after the runs, just before the save. One that can't be read is left alone, with
   exit code 3. If either file fails its check, neither is saved.
+- A key's first line ends at a line feed, or at the end of the file. So one that an editor has saved with
+  CR LF or a byte-order mark is no longer taken for a key.
 - `/dev/stdout`, `/dev/stderr`, `/dev/fd/1` and `/dev/fd/2` print, for `-o` and for `--table`, even if the
   stream goes to a file.
 - The picture is saved first, then the summary is printed, and the key comes last. So a key that can't be

@@ -108,9 +108,9 @@ That puts this in key.txt:
   picture skips it. Numbers are written in full, so 100,000 answers of 5,000 digits take 500 MB.
 - If the run stops without an answer, the key has what was worked out by then, which may be nothing. A
   mistake in the formula saves no key.
-- Running again replaces the earlier key. Any file that begins with `Answers for ` is taken for a key,
-  even if you wrote it yourself. Other files that aren't empty are left as they are, so a slip can't
-  cost you a formula.
+- Running again replaces the earlier key. A file is taken for a key if its first line is `Answers for `,
+  then one call written as keys write it, such as `g(-1, 20)`, and nothing more. Only that line is looked
+  at. Other files that aren't empty are left as they are, so a slip can't cost you a formula.
 - `--table /dev/stdout` prints the key. Give `-o` too, since the picture is otherwise printed, and if
   both would go to the same place, neither is saved.
 
@@ -119,7 +119,7 @@ That puts this in key.txt:
 | Option | What it does |
 |-|-|
 | `-o FILE` | Saves the SVG, which is otherwise printed. It replaces a file only if that's empty or begins with `<svg`. Devices such as `/dev/null` work too. |
-| `--table FILE` | Also saves an answer key. It replaces a file only if that's empty or begins with `Answers for `. |
+| `--table FILE` | Also saves an answer key. It replaces a file only if that's empty or has a key's first line. |
 | `--ask CALL` | Asks this in place of the formula's own question. |
 | `--speed N` | Plays N times as fast. |
 | `--loop` | Starts again after the ending, where it otherwise stays. |

@@ -3,6 +3,7 @@ import big { Integer }
 import ./evaluate { Definition }
 import ./formula { Call }
 import ./history { Box, Event, is_sound, step_of }
+import ./parser
 import ./runs { Run }
 
 pub const opening = "Answers for "  // No formula begins with this.
@@ -25,6 +26,12 @@ fn entries_of(events: [Event]) -> List<Entry> {
 pub fn write<E>(question: Call, events: [Event], add: fn([u8]) fails E) {
   add("{opening}{question.text()}\n")
   for entry in entries_of(events) { add("{entry.box.call.text()} = {entry.answer.decimal()}\n") }
+}
+
+// Says whether this is a call just as `write` would put it after the opening.
+pub fn is_question(written: [u8]) -> Bool {
+  text = written.utf8() else return false
+  parser.question_in(text)?.text() == text
 }
 
 // The event at which each box closed, in order.

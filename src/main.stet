@@ -79,8 +79,15 @@ fn may_save_to(out: Path?, output: Output) -> Bool {
   if standard_stream(path) is not none { return true }
   target = io.stat(path) else return true
   if target.kind is not :file or target.size == 0 { return true }
-  opening = output.opening.bytes
-  io.open(path).read_exact(0, opening.size) is some(start) and start == opening
+  (file, opening) = (io.open(path), output.opening.bytes)
+  if file.read_exact(0, opening.size) != opening { return false }
+  match output {
+    :picture => true
+    :key => {
+      var rest = file.reader(at: opening.size)
+      rest.read_until('\n') is some(line) and answer_key.is_question(line)
+    }
+  }
 }
 
 // Says whether both lead to one file, pipe or device, or will once it has been saved.

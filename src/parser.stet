@@ -53,6 +53,13 @@ pub fn parse(text: Str, ask: Str? = none) -> Formula {
   Formula { title: if is_replaced { none } else { title_of(lines) }, rules: draft.rules, question }
 }
 
+// Reads a question by itself, with no rules to check it against.
+pub fn question_in(line: Str) -> Call? {
+  var draft = Draft {}
+  draft.add_line(:ask_option, line) catch _ { return none }
+  draft.question
+}
+
 fn title_of(lines: [Str]) -> Text? {
   first = try lines.first()
   title = (try first.trim().strip_prefix("#")).trim()

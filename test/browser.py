@@ -1,0 +1,85 @@
+#!/usr/bin/env python3
+"""Plays pictures in Chromium, for what the tests' own player can't know."""
+import math
+import os
+import re
+import subprocess
+import sys
+
+sys.dont_write_bytecode = True
+import chromium
+
+STAIRS = "ways(0) = 1; ways(1) = 1; ways(n) = ways(n - 1) + ways(n - 2); ways(6)"
+
+# Chromium gives each svg element a timeline of its own.
+PLAYER = """
+  const svg = document.documentElement, timelines = [...document.querySelectorAll("svg")]
+  const frame = () => new Promise(requestAnimationFrame)
+  while (svg.getCurrentTime() == 0) await frame()
+"""
+
+# Lists each thing that's displayed: its place in the file, its text, and the numbers that say how it looks.
+SCREEN = """
+  [...document.querySelectorAll("svg, rect, text, path")].flatMap((shape, place) => {
+    for (let outer = shape; outer; outer = outer.parentElement) {
+      if (getComputedStyle(outer).display == "none") return []
+    }
+    const style = getComputedStyle(shape), box = shape.viewBox?.animVal ?? shape.getBBox()
+    const colors = (style.fill + style.stroke).match(/\\d+/g) ?? []
+    const looks = [box.x, box.y, box.width, box.height, 100 * style.opacity, ...colors.map(Number)]
+    return [[place, shape.tagName == "text" ? shape.textContent : "", looks]]
+  })
+"""
+
+
+def draw(path, formula, *options):
+    command = [os.environ["PROGRAM"], "-o", path, *options]
+    subprocess.run(command, input=formula.encode(), capture_output=True, check=True, timeout=60)
+    with open(path, encoding="utf-8") as picture:
+        return picture.read()
+
+
+def screen_at(tab, time):
+    seek = f"for (const each of timelines) {{ each.pauseAnimations(); each.setCurrentTime({time}) }}"
+    return tab.run(f"{PLAYER}; {seek}; await frame(); return ({SCREEN})")
+
+
+def is_alike(screen, other):
+    """Allows for rounding in the middle of a move."""
+    return [shape[:2] for shape in screen] == [shape[:2] for shape in other] and all(
+        abs(a - b) <= 2 for shape, twin in zip(screen, other) for a, b in zip(shape[2], twin[2])
+    )
+
+
+def check_coming_back(tab, formula, speed, leaves, returns, is_looping=True):
+    """Compares the screen after a visit to another tab with that moment of a picture that plays once.
+
+    The times are in seconds at the usual speed.
+    """
+    draw("once.svg", formula, "--speed", str(speed))
+    looped = draw("looped.svg", formula, "--speed", str(speed), "--loop")
+    period = int(re.search(r"id='show'[^>]* dur='(\d+)ms'", looped)[1]) / 1000 if is_looping else math.inf
+
+    tab.open("looped.svg" if is_looping else "once.svg")
+    tab.run(f"{PLAYER}; while (svg.getCurrentTime() < {leaves / speed}) await frame()")
+    tab.hide_for((returns - leaves) / speed)
+    now, seen = tab.run(f"{PLAYER}; for (let n = 0; n < 3; n++) await frame(); return [svg.getCurrentTime(), {SCREEN}]")
+
+    # The clock is rounded, so a change that falls just at this moment may or may not have happened.
+    tab.open("once.svg")
+    expected = [screen_at(tab, (now + slip) % period) for slip in (-0.00001, 0.00001)]
+    assert any(is_alike(seen, screen) for screen in expected), (formula, speed, leaves, returns, is_looping)
+
+
+def main():
+    if not chromium.COMMAND:
+        with open(os.environ["SKIP_FILE"], "w") as reason:
+            reason.write("there's no chromium on the PATH")
+        return
+
+    with chromium.new_tab() as tab:
+        check_coming_back(tab, STAIRS, speed=20, leaves=20, returns=80)
+
+
+if __name__ == "__main__":
+    main()

@@ -2,6 +2,7 @@
 """Plays pictures in Chromium, for what the tests' own player can't know."""
 import math
 import os
+import random
 import re
 import subprocess
 import sys
@@ -10,6 +11,8 @@ sys.dont_write_bytecode = True
 import chromium
 
 STAIRS = "ways(0) = 1; ways(1) = 1; ways(n) = ways(n - 1) + ways(n - 2); ways(6)"
+CATALAN = "C(0) = 1; C(n) = sum(C(k) * C(n - 1 - k) for k = 0 to n - 1); C(3)"
+CIRCLE = "f(n) = 1 + f((n + 1) mod 9); f(0)"
 
 # Chromium gives each svg element a timeline of its own.
 PLAYER = """
@@ -20,11 +23,11 @@ PLAYER = """
 
 # Lists each thing that's displayed: its place in the file, its text, and the numbers that say how it looks.
 SCREEN = """
-  [...document.querySelectorAll("svg, rect, text, path")].flatMap((shape, place) => {
+  [...document.querySelectorAll("rect, text, path")].flatMap((shape, place) => {
     for (let outer = shape; outer; outer = outer.parentElement) {
       if (getComputedStyle(outer).display == "none") return []
     }
-    const style = getComputedStyle(shape), box = shape.viewBox?.animVal ?? shape.getBBox()
+    const style = getComputedStyle(shape), box = shape.getBoundingClientRect()
     const colors = (style.fill + style.stroke).match(/\\d+/g) ?? []
     const looks = [box.x, box.y, box.width, box.height, 100 * style.opacity, ...colors.map(Number)]
     return [[place, shape.tagName == "text" ? shape.textContent : "", looks]]
@@ -34,7 +37,8 @@ SCREEN = """
 
 def draw(path, formula, *options):
     command = [os.environ["PROGRAM"], "-o", path, *options]
-    subprocess.run(command, input=formula.encode(), capture_output=True, check=True, timeout=60)
+    done = subprocess.run(command, input=formula.encode(), capture_output=True, timeout=60)
+    assert done.returncode == (1 if formula == CIRCLE else 0), done.stderr
     with open(path, encoding="utf-8") as picture:
         return picture.read()
 
@@ -67,7 +71,7 @@ def check_coming_back(tab, formula, speed, leaves, returns, is_looping=True):
 
     # The clock is rounded, so a change that falls just at this moment may or may not have happened.
     tab.open("once.svg")
-    expected = [screen_at(tab, (now + slip) % period) for slip in (-0.00001, 0.00001)]
+    expected = [screen_at(tab, (now + slip) % period) for slip in (0, -0.00001, 0.00001)]
     assert any(is_alike(seen, screen) for screen in expected), (formula, speed, leaves, returns, is_looping)
 
 
@@ -79,6 +83,14 @@ def main():
 
     with chromium.new_tab() as tab:
         check_coming_back(tab, STAIRS, speed=20, leaves=20, returns=80)
+
+        # These come back in the same round, or up to several rounds later.
+        rng = random.Random(1)
+        for formula in [STAIRS, CATALAN, CIRCLE]:
+            for longest_absence, is_looping in [(20, False), (20, True), (90, True), (200, True)]:
+                leaves = rng.uniform(0, 40)
+                returns = leaves + longest_absence * rng.uniform(0.5, 1)
+                check_coming_back(tab, formula, 100, leaves, returns, is_looping)
 
 
 if __name__ == "__main__":

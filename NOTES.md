@@ -20,6 +20,7 @@ None.
 12. Each answer in the key is the one that `--ask` gives for that call. No call is listed twice, or before
     a call that it needs.
 13. Saving a key changes neither the picture nor the summary.
+14. What a picture shows at a moment doesn't depend on whether anyone was watching before.
 
 ## Other rules that a user would notice
 - A reused answer counts as a call. The call that would close a circle is never made, so it doesn't.
@@ -47,6 +48,8 @@ None.
 - Each run starts slowly and speeds up. After skipping ahead, its table lists only the calls that
   appeared on the stage.
 - The closing maps are drawn only if the first run finished, and went no more than 32 calls deep.
+- Chromium moves a picture on by no more than about a minute while it's out of sight. After a longer
+  absence, the whole picture carries on from there.
 - A viewer that can't animate SVG shows the ending.
 - `-o` and `--table` say that it's "the formula's own file" if that's named or redirected with `<`. Any
   other file is checked after the runs, just before the save. One that can't be read is left alone, with

@@ -190,6 +190,8 @@ These are only tested:
   deep (src/panel.tests).
 - That the SVG is well formed, and that each shape and camera in it moves as planned, at several speeds
   and in a loop (src/smil.tests).
+- That a picture is right in Chromium after a visit to another tab, with or without `--loop`
+  (test/browser.py, and slow/long_absence.py for more than a minute away).
 - The words and numbers of the summary, and the count of calls that a run from scratch would have made.
 - The key's text, that it's taken from the second run, and that asking for one of its calls with the same
   limits doesn't give up. Keys for random formulas are compared with Python's (test/formulas.py).
@@ -198,7 +200,6 @@ These are only tested:
   checked before it's saved, but not that the check refuses the right files (src/main.stet).
 
 The tests' player isn't a browser. It knows nothing of fonts, the style sheet or the easing of a move,
-and the animation has been watched only in Chromium. There, a `--loop` picture can be wrong until its next
-restart if you come back to it from another tab (REVIEWS.md).
+and the animation has been watched only in Chromium.
 
 Indexes, and the sums that lay out the picture, are checked at run time where they aren't proved.

@@ -9,18 +9,32 @@ import ./geometry { Rect }
 pub type Speed = F64 where 0.01 <= it <= 100.0
 pub data Playback { speed: Speed = 1.0, is_looping: Bool = false }
 
-table Property | attribute: Str {
-  x            | "x"
-  y            | "y"
-  center_x     | "x"
-  center_y     | "y"
-  width        | "width"
-  height       | "height"
-  font_size    | "font-size"
-  opacity      | "opacity"
-  fill         | "fill"
-  stroke       | "stroke"
-  view         | "viewBox"
+type Property =
+  | x
+  | y
+  | center_x
+  | center_y
+  | width
+  | height
+  | font_size
+  | opacity
+  | fill
+  | stroke
+  | zoom(Int)  // the scale at which the area has this width
+  | pan        // the shift that brings the area's center to the origin
+
+// The start of the tag that animates a property.
+table opening_tag(property: Property) -> Str {
+  :x or :center_x => "<animate attributeName='x'"
+  :y or :center_y => "<animate attributeName='y'"
+  :width          => "<animate attributeName='width'"
+  :height         => "<animate attributeName='height'"
+  :font_size      => "<animate attributeName='font-size'"
+  :opacity        => "<animate attributeName='opacity'"
+  :fill           => "<animate attributeName='fill'"
+  :stroke         => "<animate attributeName='stroke'"
+  :zoom(_)        => "<animateTransform attributeName='transform' type='scale'"
+  :pan            => "<animateTransform attributeName='transform' type='translate'"
 }
 
 fn Property.of(self, pose: Pose) -> Text {
@@ -35,7 +49,8 @@ fn Property.of(self, pose: Pose) -> Text {
     :opacity => "{F64(pose.opacity) / 100.0}"
     :fill => css(pose.paint.fill)
     :stroke => css(pose.paint.stroke)
-    :view => "{area.x} {area.y} {area.width} {area.height}"
+    :zoom(width) => fraction(width, area.width)
+    :pan => "{-area.center_x()} {-area.center_y()}"
   }
 }
 
@@ -45,12 +60,21 @@ pub fn Playback.draw(self, actors: Cast) -> Html {
   Html.join(actors.actors.map(actor => @with_lifetime(actor, @element(actor))))
 }
 
-// Shows `scene` in `frame`, as the camera sees it.
+// Shows `scene` in `frame`, as the camera sees it. The camera's area has the frame's shape.
+//
+// This mustn't be an inner svg element. Chromium gives each of those a timeline of its own, and
+// they fall out of step while nobody is watching.
 pub fn Playback.window(self, frame: Rect, camera: Actor, scene: Cast) -> Html {
-  view = Property.view.of(camera.last_pose())
+  Rect { x, y, width, height } = frame
+  (zoom, pan, pose) = (Property.zoom(width), Property.pan, camera.last_pose())
+
+  // Pictures that are pasted into one page share their ids, so a clip's id spells out its shape.
   """
-    <svg x="{frame.x}" y="{frame.y}" width="{frame.width}" height="{frame.height}" viewBox="{view}">{@animations(camera, [:view])}
-    {@draw(scene)}</svg>
+    <clipPath id="clip-{x}-{y}-{width}-{height}"><rect x="{x}" y="{y}" width="{width}" height="{height}"/></clipPath>
+    <g clip-path="url(#clip-{x}-{y}-{width}-{height})"><g transform="translate({frame.center_x()} {frame.center_y()})">
+    <g transform="scale({zoom.of(pose)})">{@animation(camera, zoom)}
+    <g transform="translate({pan.of(pose)})">{@animation(camera, pan)}
+    {@draw(scene)}</g></g></g></g>
     """
 }
 
@@ -136,7 +160,7 @@ fn Playback.animation(self, actor: Actor, property: Property) -> Html {
   times = keys.map(key => fraction(key.time - start, end - start)).join(";")
   easing = keys[1..].map(_ => ".4 0 .2 1").join(";")
   trusted(
-    "<animate attributeName='{property.attribute}' {@timing(start, end)} values='{values}' "
+    "{opening_tag(property)} {@timing(start, end)} values='{values}' "
       + "keyTimes='{times}' calcMode='spline' keySplines='{easing}'/>"
   )
 }

@@ -1,4 +1,4 @@
-import ./cast { Figure, Paint }
+import ./cast { Figure, Move, Paint }
 import ./geometry { Span }
 import ./viewer { Movie, Shape }
 
@@ -135,7 +135,7 @@ const playbacks: [Playback] = [
 ]
 
 test "the SVG has each actor where its poses say, for just as long as it's there" (part: Part) {
-  camera = Actor { figure: :camera, enters: 0, first: pose_at(0) }
+  camera = Actor { figure: :camera, enters: 0, first: Pose { ..pose_at(0), area: frame } }
   figures: List<Figure> = [:card, :words("f(1)"), :sentence("It opens"), :arrow]
   for figure in figures {
     actor = part.actor(figure)
@@ -151,19 +151,32 @@ test "the SVG has each actor where its poses say, for just as long as it's there
   }
 }
 
+// Gives a camera's pose the frame's shape, at one of three zooms.
+fn framing(pose: Pose) -> Pose {
+  width = [120, 300, 600][pose.area.width % 3]
+  Pose { ..pose, area: pose.area.resized(width, width * frame.height / frame.width) }
+}
+
 test "a window shows what its camera looks at" (part: Part) {
-  camera = part.actor(:camera)
+  sketched = part.actor(:camera)
+  moves = sketched.moves.map(move => Move { ..move, pose: framing(move.pose) })
+  camera = Actor { ..sketched, first: framing(sketched.first), moves }
   card = Actor { figure: :card, enters: 0, first: pose_at(0) }
   for time in key_times(camera) {
+    center = Rect {
+      x: measured(camera, time, pose => pose.area.center_x()),
+      y: measured(camera, time, pose => pose.area.center_y()),
+      width: 0,
+      height: 0,
+    }
+
+    percent = measured(camera, time, pose => 100 * frame.width / pose.area.width)
+    (width, height) = (unzoomed(frame.width, percent), unzoomed(frame.height, percent))
     for playback in playbacks {
       window = seen(playback, camera, card, time)[0].window
-      expect window.frame == frame
-      expect window.view == Rect {
-        x: measured(camera, time, pose => pose.area.x),
-        y: measured(camera, time, pose => pose.area.y),
-        width: measured(camera, time, pose => pose.area.width),
-        height: measured(camera, time, pose => pose.area.height),
-      }
+      expect window.frame == frame and window.view == center.resized(width, height)
     }
   }
 }
+
+fn unzoomed(length: Int, percent: Int) -> Int { (100 * length + percent / 2) / percent }

@@ -8,7 +8,7 @@ pub data Movie { elements: List<Element>, period: Int? }
 
 data Element { tag: Tag, parent: Size?, text: Text = "", animations: List<Animation> = [] }
 
-// A `set` is an animation with one value.
+// A `set` is an animation with one value. A transform's values are whole, as in `scale(2)`.
 data Animation {
   attribute: Text,
   begin: Int,
@@ -22,7 +22,7 @@ pub fn Movie.new(svg: Str) -> Movie {
   var elements = List<Element>(), open = List<Size>(), period: Int? = none
   for token in html.tokens(svg) {
     match token {
-      :start(tag) if tag.name == "animate" or tag.name == "set" => {
+      :start(tag) if tag.name is "animate" | "animatetransform" | "set" => {
         if tag.get("id") == "show" {
           expect tag.get("begin") == "0s;show.end"
           period = milliseconds(attribute(tag, "dur"))
@@ -31,6 +31,8 @@ pub fn Movie.new(svg: Str) -> Movie {
         }
       }
       :start(tag) => {
+        // This player has one timeline, and Chromium has one for each svg element.
+        expect tag.name != "svg" or elements.is_empty()
         elements.push(Element { tag, parent: open.last() })
         if not tag.is_self_closing { open.push(elements.size - 1) }
       }
@@ -56,12 +58,17 @@ fn milliseconds(text: Str) -> Int { whole(number(text.strip_suffix("ms") else pa
 fn animation_of(tag: Tag) -> Animation {
   written = attribute(tag, "begin")
   begin = milliseconds(written.trim_prefix("show.begin+"))
+  values = (tag.get("to") else attribute(tag, "values")).split(';').map(value => "{value}")
   Animation {
     attribute: attribute(tag, "attributename").lower_ascii(),
     begin,
     end: begin + milliseconds(attribute(tag, "dur")),
     repeats: written.starts_with("show.begin+"),
-    values: (tag.get("to") else attribute(tag, "values")).split(';').map(value => "{value}"),
+    values: if tag.get("type") is some(kind) {
+      values.map(value => "{kind}({value})")
+    } else {
+      values
+    },
     key_times: (tag.get("keytimes") else "0").split(';').map(time => number(time)),
   }
 }
@@ -89,6 +96,7 @@ fn Movie.blend(self, element: Element, name: Str, time: Int) -> Blend? {
 
 // A color is its red, green and blue.
 fn numbers_in(value: Str) -> List<F64> {
+  if value.cut('(') is (_, some(inside)) { return numbers_in(inside.trim_suffix(")")) }
   digits = value.strip_prefix("#") else return value.words().map(word => number(word))
   digits.bytes.chunks(2).map(pair => F64(pair.parse_digits(16) else panic("not a color")))
 }
@@ -124,7 +132,7 @@ fn Movie.area(self, element: Element, time: Int) -> Rect {
   }
 }
 
-// An `svg` element, which shows the part `view` of its contents in `frame`.
+// The picture, or a group that's clipped. It shows the part `view` of its contents in `frame`.
 pub data Window { frame: Rect, view: Rect }
 
 // A `rect`, a `text` or a `path`. A text's area is the point that it's anchored at, and its font
@@ -168,26 +176,54 @@ pub fn Movie.trips(self) -> List<Trip> {
   trips
 }
 
+// A point in a group is seen at `scale` times its place, plus `x` and `y`, if that's in `frame`.
+data Placement { frame: Rect, scale: F64 = 1.0, x: F64 = 0.0, y: F64 = 0.0 }
+
+fn Placement.window(self) -> Window {
+  center = Rect {
+    x: whole((F64(@frame.center_x()) - @x) / @scale),
+    y: whole((F64(@frame.center_y()) - @y) / @scale),
+    width: 0,
+    height: 0,
+  }
+
+  view = center.resized(whole(F64(@frame.width) / @scale), whole(F64(@frame.height) / @scale))
+  Window { frame: @frame, view }
+}
+
+fn Movie.placement(self, group: Element, outer: Placement, time: Int) -> Placement {
+  if group.tag.get("clip-path") is some(url) {
+    expect outer == Placement { frame: outer.frame }
+    clip = @elements.find_where(
+      element => element.tag.name == "clippath" and "url(#{attribute(element.tag, "id")})" == url
+    ) else panic("there's no {url}")
+    return Placement { frame: @area(@elements[clip + 1], time) }
+  }
+
+  transform = @blend(group, "transform", time) else return outer
+  match (transform.from.cut('(').0, @numbers(group, "transform", time)) {
+    ("scale", [factor]) => Placement { ..outer, scale: outer.scale * factor }
+    ("translate", [x, y]) => Placement {
+      ..outer,
+      x: outer.x + outer.scale * x,
+      y: outer.y + outer.scale * y,
+    }
+    else => panic("{transform.from} isn't known")
+  }
+}
+
 pub fn Movie.shapes_at(self, time: Int) -> List<Shape> {
-  var shapes = List<Shape>(), windows = Map<Size, Window>()  // the window of each displayed group
+  [x, y, width, height] =
+    @numbers(@elements[0], "viewbox", time).map(value => whole(value)) else panic("no viewBox")
+  var shapes = List<Shape>(), displayed = Map<Size, Placement>()  // the picture and its groups
+  displayed[0] = Placement { frame: Rect { x, y, width, height } }
   for id, element in @elements {
-    outer = if element.parent is some(parent) { windows.get(parent) } else { none }
-    if id > 0 and outer is none { continue }
+    parent = element.parent else continue
+    outer: Placement = displayed.get(parent) else continue
     if @blend(element, "display", time)?.from == "none" { continue }
 
-    if element.tag.name == "svg" {
-      view = @numbers(element, "viewbox", time).map(value => whole(value))
-      windows[id] = Window {
-        frame: @area(element, time),
-        view: Rect { x: view[0], y: view[1], width: view[2], height: view[3] },
-      }
-
-      continue
-    }
-
-    window: Window = outer else panic("the picture is an svg element")
     if element.tag.name == "g" {
-      windows[id] = window
+      displayed[id] = @placement(element, outer, time)
     } else if ["rect", "text", "path"].has(element.tag.name) {
       shapes.push(Shape {
         id,
@@ -198,7 +234,7 @@ pub fn Movie.shapes_at(self, time: Int) -> List<Shape> {
         fill: @color(element, "fill", time),
         stroke: @color(element, "stroke", time),
         opacity: whole(100.0 * (@numbers(element, "opacity", time).first() else 1.0)),
-        window,
+        window: outer.window(),
       })
     }
   }

@@ -14,10 +14,8 @@ STAIRS = "ways(0) = 1; ways(1) = 1; ways(n) = ways(n - 1) + ways(n - 2); ways(6)
 CATALAN = "C(0) = 1; C(n) = sum(C(k) * C(n - 1 - k) for k = 0 to n - 1); C(3)"
 CIRCLE = "f(n) = 1 + f((n + 1) mod 9); f(0)"
 
-# Chromium gives each svg element a timeline of its own.
 PLAYER = """
-  const svg = document.documentElement, timelines = [...document.querySelectorAll("svg")]
-  const frame = () => new Promise(requestAnimationFrame)
+  const svg = document.documentElement, frame = () => new Promise(requestAnimationFrame)
   while (svg.getCurrentTime() == 0) await frame()
 """
 
@@ -44,8 +42,8 @@ def draw(path, formula, *options):
 
 
 def screen_at(tab, time):
-    seek = f"for (const each of timelines) {{ each.pauseAnimations(); each.setCurrentTime({time}) }}"
-    return tab.run(f"{PLAYER}; {seek}; await frame(); return ({SCREEN})")
+    seek = f"svg.pauseAnimations(); svg.setCurrentTime({time}); await frame()"
+    return tab.run(f"{PLAYER}; {seek}; return ({SCREEN})")
 
 
 def is_alike(screen, other):

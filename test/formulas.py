@@ -39,6 +39,9 @@ def run(text, *options):
             check_animation(animation)
             # Otherwise the element would jump when its animation ends.
             assert parent.get(animation.get("attributeName")) == animation.get("values").split(";")[-1]
+        for animation in parent.findall(SVG + "animateTransform"):
+            check_animation(animation)
+            assert parent.get("transform") == f"{animation.get('type')}({animation.get('values').split(';')[-1]})"
 
     gone = {text for group in root.iter(SVG + "g") if group.get("display") == "none" for text in group}
     ending = [text.text for text in root.iter(SVG + "text") if text not in gone]

@@ -354,6 +354,19 @@ test "there are maps of a run that goes 32 calls deep, and of none that's deeper
   for side in seen.sides() { expect seen.map(side).is_empty() != has_maps }
 }
 
+test "a crowded second map has the rows that its run went down, and its reused answers in gold" {
+  rules = "ones(0) = 0; ones(n) = n mod 2 + ones(n // 2); total(n) = sum(ones(k) for k = 1 to n)"
+  limits = Limits { calls: 100_000 }
+  seen = Screen(show_of("{rules}; total(255)", 6, limits: limits).movie, long_after)
+  expect seen.footer()[1].contains("Remembering made 511 calls against 2,049")
+
+  tiles = seen.map(seen.sides()[1]).filter(shape => shape.tag == "rect")[1..]
+  expect tiles.all(tile => tile.area.height == tiles[0].area.height)
+  rows = Set.of(tiles.map(tile => tile.area.y)).keys().sorted()
+  gold = tiles.filter(tile => tile.fill == palette.remembered.fill)
+  expect rows.size == 3 and gold.size == 254 and gold.all(tile => tile.area.y == rows[2])
+}
+
 test "a call has the same color in both maps" {
   seen = ending_of("{samples.stairs}; ways(4)")
   colors = seen.sides().map(side => {

@@ -1,6 +1,9 @@
 import ./parser
 import ./runs { Mode }
-import ./samples { Tangle, run_text, stairs }
+import ./samples { Knot, Tangle, run_text, sketch_of, stairs }
+import ./sketch { Sketch }
+import ./storyboard { Branch, Storyboard }
+import ./weaver
 
 fn tiles_for(text: Str, mode: Mode) -> List<Tile> {
   tiles_of(run_text(text, mode).events, Rect { x: 0, y: 0, width: 600, height: 90 })
@@ -26,6 +29,61 @@ test "the second map is the first with parts left out" (tangle: Tangle) {
   for tile in tiles_for(tangle.text(), :remembering) {
     expect first.has(Tile { ..tile, is_reused: false })
   }
+}
+
+// Lists a call and all that were made inside it.
+fn family_of(branches: [Branch], at: Size) -> [Branch] {
+  inside = branches[at + 1..]
+  branches[at..=at + (inside.find_where(next => next.depth <= branches[at].depth) else inside.size)]
+}
+
+// Compares a map with the calls that plain recursion makes.
+fn check_map(sketch: Sketch, mode: Mode, width: Int) {
+  if Storyboard(sketch, :from_scratch, 1).answer is none { return }
+  made = Storyboard(sketch, mode, 1).branches
+  tiles = tiles_of(run_text(sketch.text(), mode).events, Rect { x: 0, y: 0, width, height: 2000 })
+  top = tiles[0].area.y
+  for tile in tiles {
+    (depth, rows) = ((tile.area.y - top) / tallest_row, tile.area.height / tallest_row)
+    at = made.find_where(
+      branch => branch.call.text() == tile.call.text()
+        and (branch.depth, branch.is_reused) == (depth, tile.is_reused)
+    ) else panic("{tile.call.text()} wasn't made at depth {depth}")
+
+    // Each row that the tile covers has a call of its kind, and there's nothing under a reused one.
+    family = family_of(made, at)
+    for row in depth..depth + rows {
+      expect family.any(branch => (branch.depth, branch.is_reused) == (row, tile.is_reused))
+    }
+
+    column = tiles.filter(other => tile.area.x <= other.area.x < tile.area.right())
+    lowest = column.max_by(other => other.area.bottom()) else panic("a tile is in its own column")
+    if tile.is_reused { expect lowest.area.bottom() == tile.area.bottom() }
+
+    // A sliver reaches its deepest calls, and ends in gold if one of those was reused.
+    if tile.area.width < narrowest_tile {
+      deepest = family.map(branch => branch.depth).max() else depth
+      expect lowest.area.bottom() == top + (deepest + 1) * tallest_row
+      expect lowest.is_reused == family.any(branch => branch.depth == deepest and branch.is_reused)
+    }
+  }
+}
+
+type MapWidth = Int where 1 <= it <= 100
+
+test "a map shows only calls that its run made, however crowded it is" (
+  tangle: Tangle,
+  mode: Mode,
+  width: MapWidth,
+) {
+  check_map(sketch_of(tangle.knots), mode, width)
+}
+
+// A quick run draws few cases that finish and reuse an answer, so these are always tried.
+test "so it does for a set of runs with ranges, or with much to reuse" {
+  (mode, width) = (each(Mode.all), each(1, 4, 5, 13, 40))
+  check_map(sketch_of(List.filled(12, Knot.later(0, 1))), mode, width)
+  for seed in u64(0)..100 { check_map(weaver.weave(seed, has_ranges: true), mode, width) }
 }
 
 test "a run that's too deep has no map" {

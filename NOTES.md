@@ -21,6 +21,7 @@ None.
     a call that it needs.
 13. Saving a key changes neither the picture nor the summary.
 14. What a picture shows at a moment doesn't depend on whether anyone was watching before.
+15. A run's map shows only calls that it made.
 
 ## Other rules that a user would notice
 - A reused answer counts as a call. The call that would close a circle is never made, so it doesn't.
@@ -48,6 +49,8 @@ None.
 - Each run starts slowly and speeds up. After skipping ahead, its table lists only the calls that
   appeared on the stage.
 - The closing maps are drawn only if the first run finished, and went no more than 32 calls deep.
+- In a map, a call that's too narrow to divide is one sliver, as deep as that run's calls went inside it.
+  It ends in gold if one of the deepest was reused. A call with no room at all is left out.
 - Chromium moves a picture on by no more than about a minute while it's out of sight. After a longer
   absence, the whole picture carries on from there.
 - A viewer that can't animate SVG shows the ending.

@@ -183,6 +183,7 @@ These are only tested:
   counters, rules, maps and chain (src/picture.tests). That includes a range's running results,
   and its skipping. The random formulas have one or two functions of up to three numbers, and end in
   every way that a run can.
+- That a map shows only calls that its run made, however crowded it is (src/recap.tests).
 - That a box with a range, read as arithmetic, comes to its answer (src/rows.tests).
 - That the pictures of `C(100)` and of a sum of 1,000 calls stay under 10 MB and 10 seconds
   (test/formulas.py).

@@ -361,10 +361,13 @@ test "a crowded second map has the rows that its run went down, and its reused a
   expect seen.footer()[1].contains("Remembering made 511 calls against 2,049")
 
   tiles = seen.map(seen.sides()[1]).filter(shape => shape.tag == "rect")[1..]
-  expect tiles.all(tile => tile.area.height == tiles[0].area.height)
-  rows = Set.of(tiles.map(tile => tile.area.y)).keys().sorted()
+  (top, row_height) = (tiles[0].area.y, tiles[1].area.y - tiles[0].area.y)
+  last_rows = tiles.map(tile => (tile.area.bottom() - top).ceil_div(row_height))
+  expect Set.of(last_rows) == Set.of([1, 2, 3])
+
   gold = tiles.filter(tile => tile.fill == palette.remembered.fill)
-  expect rows.size == 3 and gold.size == 254 and gold.all(tile => tile.area.y == rows[2])
+  expect gold.size == 254
+  expect gold.all(tile => (tile.area.center_y() - top).ceil_div(row_height) == 3)
 }
 
 test "a call has the same color in both maps" {

@@ -15,8 +15,12 @@ const largest_font = 15
 
 pub data Tile { call: Call, is_reused: Bool, area: Rect }
 
-// How many stopping cases a call reaches from scratch, and how many rows its calls fill.
-data Extent { leaves: Int, rows: Int }
+// How many stopping cases a call reaches from scratch, and how many rows its calls fill then.
+// `depth` is what this run made of it, which is less where an answer was reused.
+data Extent { leaves: Int, rows: Int, depth: Depth }
+
+// How many rows a call fills, and the event at which an answer was reused in the last, if any was.
+data Depth { rows: Int = 0, reused_at: Size? = none }
 
 // The run must also have finished from scratch, or there may be too many leaves to count. Returns
 // no tiles if it went too deep to draw.
@@ -51,13 +55,21 @@ pub fn label_of(call: Call, area: Rect) -> (Text, Int)? {
 
 fn extents_of(events: [Event]) -> List<Extent> {
   var extents = List<Extent>()
-  for event in events {
+  for position, event in events {
     extents.push(match event {
-      :opened(_) => Extent { leaves: 0, rows: 0 }
-      :reused(_, _, closed_at) => extents[closed_at]
-      :closed(box, _) => Extent {
-        leaves: max(box.answered_at.sum(at => extents[at].leaves), 1),
-        rows: 1 + (box.answered_at.map(at => extents[at].rows).max() else 0),
+      :opened(_) => Extent { leaves: 0, rows: 0, depth: Depth {} }
+      :reused(_, _, closed_at) => Extent {
+        ..extents[closed_at],
+        depth: Depth { rows: 1, reused_at: position },
+      }
+      :closed(box, _) => {
+        depths = box.answered_at.map(at => extents[at].depth)
+        deepest = depths.max_by(depth => (depth.rows, depth.reused_at is not none)) else Depth {}
+        Extent {
+          leaves: max(box.answered_at.sum(at => extents[at].leaves), 1),
+          rows: 1 + (box.answered_at.map(at => extents[at].rows).max() else 0),
+          depth: Depth { ..deepest, rows: 1 + deepest.rows },
+        }
       }
     })
   }
@@ -70,10 +82,15 @@ fn add_tiles(edit tiles: List<Tile>, events: [Event], extents: [Extent], at: Siz
   match events[at] {
     :opened(_) => panic("an answer never comes from the opening of a box")
     :reused(call, _, _) => tiles.push(Tile { call, is_reused: true, area })
-    // A call that's too narrow to divide is one sliver, which reaches as deep as its calls do.
+    // A call that's too narrow to divide is one sliver, which reaches as deep as its calls did. If
+    // one of the deepest was reused, that one has the last row.
     :closed(box, _) if area.width < narrowest_tile => {
-      sliver = Rect { ..area, height: area.height * extents[at].rows }
+      Depth { rows, reused_at } = extents[at].depth
+      sliver = Rect { ..area, height: area.height * (rows - Int(reused_at is not none)) }
       tiles.push(Tile { call: box.call, is_reused: false, area: sliver })
+      if reused_at is some(inner) {
+        add_tiles(edit tiles, events, extents, inner, Rect { ..area, y: sliver.bottom() })
+      }
     }
     :closed(box, _) => {
       tiles.push(Tile { call: box.call, is_reused: false, area })

@@ -129,6 +129,39 @@ test "2^2n and 12 / 2n are refused, and not guessed at" with scenarios {
   })
 }
 
+test "mod as a textbook writes it is refused, and not guessed at" with scenarios {
+  (before, after) = each(
+    ("x(0) = 7; x(n) = 5x(n - 1) + 3 ", "mod 16; x(4)"),
+    ("f(n) = sum(k for k = 1 to n if k = 1 ", "mod 2); f(9)"),
+  )
+
+  with_tool(() => {
+    message = "boxes: line 1: add brackets to show what's meant"
+    expect run_command("-o out.svg", input: "{before}{after}\n") == CommandResult {
+      exit_code: 2,
+      stderr: "{message}\n  {before}{after}\n  {" ".repeat(before.size)}^\n",
+    }
+
+    expect read_file("out.svg") is none
+  })
+}
+
+test "mod is answered where it can be read in only one way, and % is anywhere" with scenarios {
+  (text, answer) = each(
+    ("x(0) = 7; x(n) = (5x(n - 1) + 3) mod 16; x(4)", "x(4) = 11"),
+    ("x(0) = 7; x(n) = 5x(n - 1) + 3 % 16; x(4)", "x(4) = 4843"),
+    (
+      "f(n) = sum(-k mod 4 + k % 3 + (k mod 5) for k = 1 to n + 1 if k mod 2 = 1); f(8)",
+      "f(8) = 25",
+    ),
+  )
+
+  with_tool(() => {
+    ran = run_command("-o out.svg", input: text)
+    expect ran.exit_code == 0 and ran.stdout == "" and ran.stderr.starts_with("{answer}\n")
+  })
+}
+
 test "a rule that an otherwise would hide is refused" with scenarios {
   letter = each("n", "m")
   with_tool(() => {

@@ -199,3 +199,80 @@ test "a product with no * is refused just where it could be read in two ways" (
       }
   }
 }
+
+// What may come before and after some arithmetic in a right side, and leaves it to start afresh.
+const fresh_starts: List<(Text, Text)> = [
+  ("", " + 1"),
+  ("1 + (", ") * 2"),
+  ("1 - g(", ", 1 + 1)"),
+  ("1 - max(1 + 1, ", ")"),
+  ("1 + sum(", " for j = 1 to 2)"),
+  ("1 + sum(j + 1 for j = ", " to 2)"),
+  ("1 + sum(j for j = 1 - n to ", ")"),
+  ("1 + sum(j for j = 1 to n - 1 if ", " = 1)"),
+  ("1 + 1 if ", " != 1"),
+  ("1 if n + 1 < ", " = 1"),
+  ("1 if n <= ", ""),
+  ("1 if n ≤ ", ""),
+  ("1 if n >= ", ""),
+  ("1 if n ≥ ", ""),
+  ("1 if n = 1 > ", ""),
+  ("1 if n = 1 and ", " = 1"),
+  ("1 if n != 1 or ", " = 1"),
+  ("1 if n = (", ")"),
+  ("1 if n ≠ min(1, ", ")"),
+  ("1 if n = sum(", " for j = 1 to 2)"),
+  ("1 if n = sum(j for j = 1 to 2 if ", " = 1)"),
+]
+
+// In these, a textbook's mod would be about what comes before, too.
+const doubtful_starts: List<(Text, Text)> = [
+  ("(1 + 1) + ", ""),
+  ("1 if n < 1 - ", ""),
+  ("1 if n = ", ""),
+  ("1 if n == ", " and k < 1"),
+  ("1 if n != ", " < 1"),
+  ("1 if k < 1 or 0 < n ≠ ", ""),
+  ("sum(j for j = 1 to 2 if j = ", ")"),
+]
+
+fn right_side(text: Str) -> (Term, Condition?) {
+  var reader = reader_of(text)
+  body = reader.sum()
+  condition: Condition? = if reader.eat_keyword("if") { reader.condition() } else { none }
+  reader.input.expect_end()
+  (body, condition)
+}
+
+fn check_mod(before: Str, after: Str, starts_in_doubt: Bool, steps: [(Joint, Signs)]) {
+  var text = "{before}-n ", is_in_doubt = starts_in_doubt, doubt: Size? = none
+  for position, (joint, signs) in steps {
+    if doubt is none and joint is :word and is_in_doubt { doubt = text.size }
+    if joint is :plus | :hyphen | :minus { is_in_doubt = true }
+    text.add("{joint.text}{signs.text}{["12", "(k - 1)", "k "][position % 3]}")
+  }
+
+  text.add(after)
+  with_signs = right_side(text.replace("mod", "%"))
+  if doubt is some(at) {
+    refusal = grouping(right_side(text).0) catch scan.ParseError(error) {
+      "{error.offset}: {error.message}"
+    }
+
+    expect (text, refusal) == (text, "{at}: add brackets to show what's meant")
+  } else {
+    expect right_side(text) == with_signs
+  }
+}
+
+test "mod is refused just where it could be read in two ways, and otherwise means what % does" (
+  earlier: [(Joint, Signs); 2],
+  later: [(Joint, Signs); 2],
+) {
+  word: (Joint, Signs) = (:word, :no)
+  for count in 0..=2 {
+    steps = earlier[..count] + [word] + later
+    for (before, after) in fresh_starts { check_mod(before, after, false, steps) }
+    for (before, after) in doubtful_starts { check_mod(before, after, true, steps) }
+  }
+}

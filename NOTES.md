@@ -1,7 +1,9 @@
 # Notes
 
 ## Open questions about the spec
-None.
+- A box writes every remainder as `mod`, binding as `*` does. So `a + b % 10` shows `3 + 14 mod 10`, and
+  `sum(k mod 3 for …)` shows `1 mod 3 + 2 mod 3`, though neither could be typed. Should a box add brackets
+  there?
 
 ## Rules that must always hold
 1. When both runs finish, they give the same whole number.

@@ -48,6 +48,11 @@ Some more to try:
 - `3n` means `3 * n`. Straight after `^`, a division or a remainder, even with minus signs between, it
   could be read in two ways, and is refused. So write `2^(2n)` for `2^2n`, and `12 / (2n)` or
   `12 / 2 * n` for `12 / 2n`.
+- `mod` and `%` both bind as `*` does. A textbook's `mod` reaches further, so the word is refused after a
+  `+` or `-` that joins two terms, as in `a + b mod 10` or `a - 2 * b mod 10`, and on the right of `=` or
+  `!=` in a condition, as in `if k = 1 mod 2`. Brackets start afresh, and so does each argument, each
+  side of a comparison and each part of a range. So `(a + b) mod 10`, `a + (b mod 10)`, `n mod 2 + a`,
+  `-7 mod 2` and `if k mod 2 = 1` all work. `%` is never refused in this way.
 - A condition compares with `< <= = != >= >`, and joins comparisons with `and` and `or`.
 - `#` starts a comment. A first line that's just a comment is the picture's title, unless `--ask`
   replaces the formula's own question with a different one.
@@ -174,8 +179,9 @@ crash or running out of memory.
 These are only tested:
 
 - Reading a formula, including how its operators are grouped, that `/` and `÷` are read as the exact
-  division, and the refusal of `2^2n`, of a hidden rule and of a mistake in a range. Random formulas,
-  with conditions, ranges and several rules, are compared with Python (test/formulas.py).
+  division, and the refusal of `2^2n`, of `a + b mod 10`, of a hidden rule and of a mistake in a range.
+  Random formulas, with conditions, ranges and several rules, are compared with Python
+  (test/formulas.py).
 - That a range makes the same calls in the same order, and ends the same way, as its terms typed out by
   hand (src/runs.tests).
 - All of the drawing. The tests play the finished SVG, and compare the screen with plain recursion

@@ -194,7 +194,8 @@ test "after any number of answers, what a box shows, read as arithmetic, comes t
       List.filled_by(box.answers.size + 1, count => of(definition, call, box.answers[..count]))
     for shown in ([of(definition, call)] + later).map(row => reading(row)) {
       if shown.contains("…") { continue }
-      expect (text, run_text(twins.formula(shown), :remembering).ending) == (text, run.ending)
+      typed = twins.formula(shown.replace("mod", "%"))  // A box's mod binds as % does.
+      expect (text, run_text(typed, :remembering).ending) == (text, run.ending)
       rows_read += 1
     }
   }

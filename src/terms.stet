@@ -9,6 +9,7 @@ const digits = ascii_set("0123456789")
 const name_starts = ascii_set_where(c => c is 'a'..='z' | 'A'..='Z')
 const name_parts = ascii_set_where(c => c is 'a'..='z' | 'A'..='Z' | '0'..='9' | '_')
 const keywords: List<Text> = ["if", "otherwise", "and", "or", "mod"]
+const needs_brackets = "add brackets to show what's meant"
 
 // A spelling comes before any shorter one that it starts with.
 const relations: List<(Text, Relation)> = [
@@ -63,8 +64,11 @@ pub fn LineReader.name(edit self, expected: Str) -> Text {
   name
 }
 
-pub fn LineReader.sum(edit self) -> Term {
-  first = @product()
+// In a textbook, the mod of a + b mod 10 is about all of the sum, and that of a = b mod 10 about
+// both sides. So the word is refused in those places. `is_equated` says that this follows = or !=
+// in a condition.
+pub fn LineReader.sum(edit self, is_equated: Bool = false) -> Term {
+  first = @product(allows_mod: not is_equated)
   var links = List<Link>()
   loop {
     operator: Operator = if @input.eat_token("+") {
@@ -75,27 +79,35 @@ pub fn LineReader.sum(edit self) -> Term {
       break
     }
 
-    links.push(Link { operator, operand: @product() })
+    links.push(Link { operator, operand: @product(allows_mod: false) })
   }
 
   if links.is_empty() { first } else { :chain(first, links) }
 }
 
-fn LineReader.product(edit self) -> Term {
+fn LineReader.product(edit self, allows_mod: Bool) -> Term {
   first = @factor()
   var links = List<Link>()
-  while @eat_product_operator() is some(operator) {
+  while @eat_product_operator(allows_mod) is some(operator) {
     links.push(Link { operator, operand: @factor(is_divisor_or_exponent: operator != :multiply) })
   }
 
   if links.is_empty() { first } else { :chain(first, links) }
 }
 
-fn LineReader.eat_product_operator(edit self) -> Operator? {
+fn LineReader.eat_product_operator(edit self, allows_mod: Bool) -> Operator? {
   if @input.eat_token("*") or @input.eat_token("×") or @input.eat_token("·") { return :multiply }
   if @input.eat_token("//") { return :floor_divide }
   if @input.eat_token("/") or @input.eat_token("÷") { return :divide }
-  if @input.eat_token("%") or @eat_keyword("mod") { return :remainder }
+  if @input.eat_token("%") { return :remainder }
+  if @eat_keyword("mod") {
+    if not allows_mod {
+      fail @input.error_at(@input.offset() - "mod".size, needs_brackets)
+    }
+
+    return :remainder
+  }
+
   if @is_touching_number() { :multiply } else { none }
 }
 
@@ -118,7 +130,7 @@ fn LineReader.factor(edit self, is_divisor_or_exponent: Bool = false) -> Term {
 
   // 12 / 2n could be 12 / (2n) or (12 / 2) * n, and likewise 2^2n. 12 / 2mod 5 is no such product.
   if is_divisor_or_exponent and @is_touching_number() and not @is_at_keyword() {
-    fail @input.error_at(start, "add brackets to show what's meant")
+    fail @input.error_at(start, needs_brackets)
   }
 
   if @input.eat_token("^") {
@@ -243,7 +255,7 @@ pub fn LineReader.condition(edit self) -> Condition {
 fn LineReader.comparisons(edit self) -> List<Comparison> {
   var comparisons = List<Comparison>(), left = @side()
   while @eat_relation() is some(relation) {
-    right = @side()
+    right = @side(is_equated: relation is :equal | :unequal)
     comparisons.push(Comparison { left, relation, right })
     left = right
   }
@@ -252,12 +264,14 @@ fn LineReader.comparisons(edit self) -> List<Comparison> {
   comparisons
 }
 
-fn LineReader.side(edit self) -> Term { @plain_sum("a condition can't make a call") }
+fn LineReader.side(edit self, is_equated: Bool = false) -> Term {
+  @plain_sum("a condition can't make a call", is_equated)
+}
 
 // Reads arithmetic that may make no call.
-fn LineReader.plain_sum(edit self, refusal: Str) -> Term {
+fn LineReader.plain_sum(edit self, refusal: Str, is_equated: Bool = false) -> Term {
   start = @next_offset()
-  term = @sum()
+  term = @sum(is_equated)
   if term.has_calls() { fail @input.error_at(start, refusal) }
   term
 }

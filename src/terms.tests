@@ -184,7 +184,10 @@ test "a product with no * is refused just where it could be read in two ways" (
   rest: [(Joint, Signs, Operand); 4],
 ) {
   var text: Text = first.text, in_full: Text = first.in_full, doubt: Size? = none
+  var follows_sum = false
   for (joint, signs, operand) in rest {
+    if doubt is none and joint is :word and follows_sum { doubt = text.size }
+    if joint is :plus | :hyphen | :minus { follows_sum = true }
     text.add("{joint.text}{signs.text}")
     if doubt is none and operand.is_bare_product and not joint.is_harmless { doubt = text.size }
     text.add(operand.text)

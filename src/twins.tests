@@ -22,7 +22,7 @@ fn strung(edit rng: Rng, operands: [Text]) -> Text {
   var text = ""
   for position in 0..rng.between(1, 3) {
     if position > 0 {
-      text.add(" {pick(edit rng, ["+", "-", "*", "*", "//", "mod", "/", "^"])} ")
+      text.add(" {pick(edit rng, ["+", "-", "*", "*", "//", "%", "/", "^"])} ")
     }
 
     if rng.chance(0.15) { text.add("-") }

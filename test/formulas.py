@@ -133,7 +133,13 @@ SPELLINGS = [
 
 def respelled(rng, python):
     choices = {spellings[0]: spellings for spellings in SPELLINGS}
-    return " ".join(rng.choice(choices.get(word, [word])) for word in python.split(" "))
+    words, is_equated = [], False
+    for word in python.split(" "):
+        if word in ("<", "<=", "==", "!=", ">=", ">", "and", "or"):
+            is_equated = word in ("==", "!=")
+        spelling = rng.choice(choices.get(word, [word]))
+        words.append("%" if spelling == "mod" and is_equated else spelling)  # There, mod is refused.
+    return " ".join(words)
 
 
 def random_rule(rng):

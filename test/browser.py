@@ -73,6 +73,18 @@ def check_coming_back(tab, formula, speed, leaves, returns, is_looping=True):
     assert any(is_alike(seen, screen) for screen in expected), (formula, speed, leaves, returns, is_looping)
 
 
+def check_title(tab, title, font):
+    draw("titled.svg", f"# {title}\n{STAIRS}")
+    tab.open("titled.svg")
+    text, right, width = tab.run(f"""
+      const title = document.querySelector(".title")
+      title.style.fontFamily = "{font}"
+      const box = title.getBBox()
+      return [title.textContent, box.x + box.width, document.documentElement.viewBox.baseVal.width]
+    """)
+    assert text == title and right <= width, (title, font, right)
+
+
 def main():
     if not chromium.COMMAND:
         with open(os.environ["SKIP_FILE"], "w") as reason:
@@ -80,6 +92,10 @@ def main():
         return
 
     with chromium.new_tab() as tab:
+        for font in ["DejaVu Sans", "Liberation Sans"]:
+            check_title(tab, "HOMEWORK 4: HOW MANY WAYS ARE THERE TO CLIMB A STAIRCASE OF HEIGHT 100", font)
+            check_title(tab, "How many ways can a monkey jump up a number of wooden beams when n = 100", font)
+
         check_coming_back(tab, STAIRS, speed=20, leaves=20, returns=80)
 
         # These come back in the same round, or up to several rounds later.

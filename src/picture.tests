@@ -1,4 +1,5 @@
 // These play the finished SVG, and compare what's on the screen with plain recursion.
+import ./font
 import ./parser
 import ./runs { Mode }
 import ./samples { Knot, Tangle, sketch_of }
@@ -162,6 +163,7 @@ fn check_show(sketch: Sketch, max_shown: Int) {
       seen = Screen(show.movie, steps[at].end - 1)
       expect seen.frame(side) == shot.frame
       check_bar(seen, side, shot, boards[0].calls)
+      check_prose_fits(seen)
 
       flying = trips.filter(trip => steps[at].start <= trip.span.start < steps[at].end)
       expect flying.size == if shot.flight is none { 0 } else { 1 }
@@ -385,6 +387,32 @@ test "the title is the first line's comment, or else the question" {
   (text, title) = each(("# Stairs\n", "Stairs"), ("", "What is f(−2)?"))
   shapes = ending_of("{text}f(n) = n; f(-2)").shapes
   expect screen.texts(shapes.filter(shape => shape.class == "title")) == [title]
+}
+
+// Checks the title, the captions and the summary, which are in the viewer's own font.
+fn check_prose_fits(seen: Screen) {
+  sides = seen.sides()
+  for text in seen.band(0, Int.max_value()) {
+    if text.tag != "text" or text.class is not "title" | "" { continue }
+    side = sides.last_where(
+      side => side.stage.x <= text.area.x and side.stage.y < text.area.y < side.table.y
+    )
+    expect (text.text, font.right_end(text) <= (side else sides[1]).stage.right())
+      == (text.text, true)
+  }
+}
+
+type Repeats = Int where 1 <= it <= 40
+
+test "a title is all in view, whatever its letters" (picks: [u8; 5], repeats: Repeats) {
+  word = picks.map(pick => "{font.chars[Int(pick) % font.chars.size]}").join("")
+  check_prose_fits(ending_of("# {word.repeat(repeats)}?\nf(n) = n; f(1)"))
+}
+
+test "so it is with a long run of any one letter, and so are sentences about a long name" {
+  run = "{each(font.chars)}".repeat(each(45, 130))
+  name = if run.bytes.all(byte => byte.is_letter() or byte.is_digit()) { "f{run}" } else { "f" }
+  check_prose_fits(ending_of("# {run}?\n{name}(n) = 1 / n; {name}(0)"))
 }
 
 const choose = "C(n, 0) = 1; C(n, k) = n * C(n - 1, k - 1) / k; C(5, 2)"

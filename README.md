@@ -56,6 +56,9 @@ Some more to try:
 - A condition compares with `< <= = != >= >`, and joins comparisons with `and` and `or`.
 - `#` starts a comment. A first line that's just a comment is the picture's title, unless `--ask`
   replaces the formula's own question with a different one.
+- A title stays on one line, in letters that are small enough to fit in DejaVu Sans, the widest of the
+  usual fonts. So one of more than about 150 characters is hard to read. It can still be cut in a wider
+  font, if it's full of unusually wide letters such as `Щ`, or if it's over 950 characters long.
 
 ## Ranges
 
@@ -190,6 +193,7 @@ These are only tested:
   and its skipping. The random formulas have one or two functions of up to three numbers, and end in
   every way that a run can.
 - That a map shows only calls that its run made, however crowded it is (src/recap.tests).
+- That the title, the captions and the summary fit, by the widths of DejaVu Sans (src/picture.tests).
 - That a box with a range, read as arithmetic, comes to its answer (src/rows.tests).
 - That the pictures of `C(100)` and of a sum of 1,000 calls stay under 10 MB and 10 seconds
   (test/formulas.py).
@@ -206,7 +210,7 @@ These are only tested:
 - The options, the exit codes, and that saving never replaces a formula. It's proved that each file is
   checked before it's saved, but not that the check refuses the right files (src/main.stet).
 
-The tests' player isn't a browser. It knows nothing of fonts, the style sheet or the easing of a move,
-and the animation has been watched only in Chromium.
+The tests' player isn't a browser. It knows nothing of other fonts, the style sheet or the easing of a
+move, and the animation has been watched only in Chromium.
 
 Indexes, and the sums that lay out the picture, are checked at run time where they aren't proved.

@@ -1,8 +1,7 @@
 // The widths of DejaVu Sans, which is the widest of the usual fonts, as Chromium measures them.
 import ./viewer { Shape }
 
-pub const chars: List<Char> =
-  List.filled_by(95, at => Char(u8(32 + at))) + "−…×—éœЖ😀".char_list()
+pub const chars: List<Char> = List.filled_by(95, at => Char(u8(32 + at))) + "−…×—éœЖ😀".char_list()
 
 // These are thousandths of the font's size, for each of `chars`.
 const regular: [Int] = [
@@ -28,6 +27,7 @@ const bold: [Int] = [
 // Says where the title or a sentence ends.
 pub fn right_end(text: Shape) -> Int {
   widths = if text.class == "title" { bold } else { regular }
-  total = text.text.char_list().sum(char => widths[chars.find(char) else panic("{char} isn't known")])
+  total =
+    text.text.char_list().sum(char => widths[chars.find(char) else panic("{char} isn't known")])
   text.area.x + (total * text.area.height).ceil_div(1000)
 }

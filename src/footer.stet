@@ -41,7 +41,7 @@ fn Footer.add_headline(edit self, headline: Str, color: Color) {
 }
 
 fn Footer.add_sentence(edit self, text: Text) {
-  area = @next_line(geometry.fitting_size(text, @area.width, 19))
+  area = @next_line(geometry.prose_size(text, @area.width, 19))
   _ = @actors.fade_in(:sentence(text), Pose { area, paint: palette.pen(palette.ink) }, @span)
 }
 

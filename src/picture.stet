@@ -64,7 +64,7 @@ pub fn draw(
     <desc>{outcome.headline}. {outcome.detail}</desc>
     {style}
     <rect width="{width}" height="{height}" fill="{smil.css(palette.paper)}">{playback.clock(ending.end + pause_before_loop)}</rect>
-    <text class="title" x="{margin}" y="36" font-size="{geometry.fitting_size(title, inner_width, 28)}">{title}</text>
+    <text class="title" x="{margin}" y="36" font-size="{geometry.prose_size(title, inner_width, 28, is_bold: true)}">{title}</text>
     {playback.draw(rules.actors)}
     {first.draw(playback)}
     {second.draw(playback)}

@@ -143,6 +143,15 @@ The exit code is 0 if there's an answer, and 1 if there isn't, though the pictur
 2 for a mistake in the formula or the options, such as an `-o` that isn't a picture, or a `--table` that
 isn't a key or is the picture's file. It's 3 if the picture or the key can't be written.
 
+## Things to watch for
+
+- Write `1000`, with no comma. Inside `min` or `max`, `1,000` is two arguments, and there's no warning.
+- `%` is a remainder, and never a percentage. `1000 * 110% - 100` divides by -100, and gives 0.
+- In the picture, a number of more than 15 characters loses its middle, so different ones can look alike.
+  The final answer and the key are in full.
+- Put each `--loop` picture in its own `<img>`. If the text of two is pasted into one page, the second
+  restarts with the first, and plays over itself.
+
 ## What's proved, and what's tested
 
 The proofs cover the working out, for every formula. Reading what you typed is only tested, and so is

@@ -69,9 +69,11 @@ pub fn Playback.window(self, frame: Rect, camera: Actor, scene: Cast) -> Html {
   (zoom, pan, pose) = (Property.zoom(width), Property.pan, camera.last_pose())
 
   // Pictures that are pasted into one page share their ids, so a clip's id spells out its shape.
+  // It's no use if the first of them is hidden, so a browser gets the same clip as a style.
   """
     <clipPath id="clip-{x}-{y}-{width}-{height}"><rect x="{x}" y="{y}" width="{width}" height="{height}"/></clipPath>
-    <g clip-path="url(#clip-{x}-{y}-{width}-{height})"><g transform="translate({frame.center_x()} {frame.center_y()})">
+    <g clip-path="url(#clip-{x}-{y}-{width}-{height})" style="clip-path: xywh({x}px {y}px {width}px {height}px) view-box">
+    <g transform="translate({frame.center_x()} {frame.center_y()})">
     <g transform="scale({zoom.of(pose)})">{@animation(camera, zoom)}
     <g transform="translate({pan.of(pose)})">{@animation(camera, pan)}
     {@draw(scene)}</g></g></g></g>

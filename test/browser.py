@@ -85,6 +85,25 @@ def check_title(tab, title, font):
     assert text == title and right <= width, (title, font, right)
 
 
+def check_pasted_after_hidden(tab):
+    """In slides, the text of a picture may follow that of one which is hidden."""
+    picture = draw("deep.svg", STAIRS.replace("ways(6)", "ways(12)"))
+    with open("slides.html", "w", encoding="utf-8") as page:
+        page.write(f"<meta charset='utf-8'><div hidden>{picture}</div>{picture}")
+    tab.open("slides.html")
+    is_boxed = tab.run("""
+      const svg = document.querySelector("body > svg"), frame = () => new Promise(requestAnimationFrame)
+      while (svg.getCurrentTime() == 0) await frame()
+      svg.pauseAnimations()
+      svg.setCurrentTime(11)
+      await frame()
+      const stage = svg.querySelector(".floor").getBoundingClientRect()
+      const is_boxed = y => document.elementsFromPoint(stage.x + stage.width / 2, y).some(hit => hit.closest("[clip-path]"))
+      return [stage.top - 3, stage.top + 3].map(is_boxed)
+    """)
+    assert is_boxed == [False, True], "the boxes should fill their stage, and not spill out of it"
+
+
 def main():
     if not chromium.COMMAND:
         with open(os.environ["SKIP_FILE"], "w") as reason:
@@ -96,6 +115,7 @@ def main():
             check_title(tab, "HOMEWORK 4: HOW MANY WAYS ARE THERE TO CLIMB A STAIRCASE OF HEIGHT 100", font)
             check_title(tab, "How many ways can a monkey jump up a number of wooden beams when n = 100", font)
 
+        check_pasted_after_hidden(tab)
         check_coming_back(tab, STAIRS, speed=20, leaves=20, returns=80)
 
         # These come back in the same round, or up to several rounds later.

@@ -1,9 +1,10 @@
 # Recursion as Nested Boxes
 
 Turns a recursive formula into an SVG animation that plays in a browser. On the left, each call opens
-a box inside its caller's, and shrinks into a number when it has answered. On the right, the same
-formula runs again, and answers that it already knows fly in from a table. Both sides count their
-calls, and end with a map of them. A circular definition is stopped, turns red, and has its chain shown.
+a box inside its caller's, and shrinks into a number when it has answered. When that run has ended,
+the same formula runs again on the right, and answers that it already knows fly in from a table. Both
+sides count their calls, and end with a map of them. A circular definition is stopped, turns red, and has
+its chain shown.
 
 An answer sits on a card, and a card is read as one number, so a negative answer gets no brackets. If
 `g(1)` is −3, then `g(1) ^ 2` shows a card with `−3` and then `^ 2`, and comes to 9.
@@ -147,6 +148,8 @@ isn't a key or is the picture's file. It's 3 if the picture or the key can't be 
 
 - Write `1000`, with no comma. Inside `min` or `max`, `1,000` is two arguments, and there's no warning.
 - `%` is a remainder, and never a percentage. `1000 * 110% - 100` divides by -100, and gives 0.
+- A box writes every remainder as `mod`, which binds there as `*` does, and it adds no brackets. So
+  `a + b % 10` may show as `3 + 14 mod 10`, which comes to 7.
 - In the picture, a number of more than 15 characters loses its middle, so different ones can look alike.
   The final answer and the key are in full.
 - Put each `--loop` picture in its own `<img>`. If the text of two is pasted into one page, the second

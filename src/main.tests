@@ -35,6 +35,36 @@ test "a formula with no answer exits with 1" with scenarios {
   })
 }
 
+test "the summary gives the answer and the work saved, or says why the runs gave up"
+    with scenarios {
+  (options, text, exit_code, words) = each(
+    (
+      "",
+      "C(n, k) = C(n - 1, k - 1) + C(n - 1, k); C(n, 0) = 1; C(n, n) = 1; C(5, 2)",
+      0,
+      "Remembering made 13 calls against 19, and opened 11 boxes against 19.",
+    ),
+    (
+      "",
+      "f(n) = 0^0 + (n mod −5) × sum(d for d = 1 to n, if n mod d = 0), if 0 < n ≤ 12; "
+        + "f(n) = 0 otherwise; f(12)",
+      0,
+      "f(12) = -83",
+    ),
+    (
+      "--max-calls 50",
+      "f(0) = 1; f(n) = f(n - 1) + f(n - 2); f(5)",
+      1,
+      "Both runs gave up after 50 calls.",
+    ),
+  )
+
+  with_tool(() => {
+    ran = run_command("-o out.svg {options}", input: text)
+    expect ran.exit_code == exit_code and ran.stdout == "" and ran.stderr.contains(words)
+  })
+}
+
 test "bad input exits with 2" with scenarios {
   with_tool(() => {
     expect run_command("missing")
@@ -310,6 +340,20 @@ test "--table /dev/stdout prints the key" with scenarios {
       "No rule covers price(3)",
       "best(3)\nprice(1) = 1\nbest(0) = 0\nbest(1) = 1\nprice(2) = 5\nbest(2) = 5\n",
     ),
+    (
+      "",
+      "A(0, n) = n + 1; A(m, 0) = A(m - 1, 1); A(m, n) = A(m - 1, A(m, n - 1)); A(1, 1)",
+      0,
+      "No call was repeated, so there was nothing to save.",
+      "A(1, 1)\nA(0, 1) = 2\nA(1, 0) = 2\nA(0, 2) = 3\nA(1, 1) = 3\n",
+    ),
+    (
+      "--max-digits 4",
+      "f(0) = 2; f(n) = f(n - 1)^2; f(5)",
+      1,
+      "f(4) makes a number with more digits than --max-digits allows.",
+      "f(5)\nf(0) = 2\nf(1) = 4\nf(2) = 16\nf(3) = 256\n",
+    ),
   )
 
   with_tool(() => {
@@ -365,6 +409,15 @@ test "a key that can't be written exits with 3, and leaves the picture and the s
   })
 }
 
+test "a key that can't be written leaves a picture that was saved to a file" with scenarios {
+  with_tool(() => {
+    before = read_file("stairs")
+    ran = run_command("stairs -o out.svg --table missing/key.txt")
+    expect ran.exit_code == 3 and ran.stdout == "" and ran.stderr.contains("ways(6) = 13")
+    expect read_file("out.svg") == run_command("stairs").stdout and read_file("stairs") == before
+  })
+}
+
 test "no key is saved if the picture isn't" with scenarios {
   with_tool(() => {
     expect run_command("one -o missing/out.svg --table key.txt").exit_code == 3
@@ -375,16 +428,22 @@ test "no key is saved if the picture isn't" with scenarios {
 
 test "a key never replaces the formula's own file" with scenarios {
   with_tool(() => {
-    ran = run_command("one -o out.svg --table ./one")
-    expect ran.exit_code == 2 and ran.stderr.contains("--table is the formula's own file")
-    expect read_file("one") == one and read_file("out.svg") is none
+    for name in ["one", "stairs"] {
+      before = read_file(name)
+      ran = run_command("{name} -o out.svg --table ./{name}")
+      expect ran.exit_code == 2 and ran.stdout == ""
+      expect ran.stderr.contains("--table is the formula's own file")
+      expect read_file(name) == before and read_file("out.svg") is none
+    }
   })
 }
 
-test "notes that begin as a key does are left as they are" with scenarios {
+test "notes that begin as a key does, or a key saved with CR LF, are left as they are"
+    with scenarios {
   notes = each(
     "Answers for homework 3\n1. 13\n2. 89\n",
     "Answers for ways(6) and ways(7)\nways(6) = 13\nways(7) = 21\n",
+    "Answers for ways(1)\r\nways(1) = 1\r\n",
   )
 
   with_tool(() => {

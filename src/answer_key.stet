@@ -1,5 +1,6 @@
 // Writes out a run's table of answers as plain text, for marking pupils' tables against.
 import big { Integer }
+import io
 import ./evaluate { Definition }
 import ./formula { Call }
 import ./history { Box, Event, is_sound, step_of }
@@ -28,10 +29,14 @@ pub fn write<E>(question: Call, events: [Event], add: fn([u8]) fails E) {
   for entry in entries_of(events) { add("{entry.box.call.text()} = {entry.answer.decimal()}\n") }
 }
 
-// Says whether this is a call just as `write` would put it after the opening.
-pub fn is_question(written: [u8]) -> Bool {
-  text = written.utf8() else return false
-  parser.question_in(text)?.text() == text
+// Says whether the file's first line is one that `write` could have put there. The opening is read
+// by itself, since another kind of file may have a very long first line.
+pub fn is_key(file: io.File) -> Bool {
+  if file.read_exact(0, opening.size) != opening.bytes { return false }
+  var rest = file.reader(at: opening.size)
+  line = rest.read_until('\n') else return false
+  question = line.utf8() else return false
+  parser.question_in(question)?.text() == question
 }
 
 // The event at which each box closed, in order.

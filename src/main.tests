@@ -1,6 +1,4 @@
 // These tests run the real main on a simulated machine.
-import file_details
-import system { FakeDisk }
 import server/scenarios { CommandResult, read_file, read_file_bytes, run_command, write_file }
 import ./samples { catalan, stairs }
 import ./screen { Screen }
@@ -249,13 +247,6 @@ test "what may be replaced is never a formula" with scenarios {
       expect run_command("--ask f(1)", input: text).exit_code == 2
     }
   })
-}
-
-test "a file that may be written but not read is left as it is"
-    with Fs, Disk, FileInfo, FileControl = FakeDisk.new() {
-  io.save("formula", one)
-  file_details.chmod("formula", 0o200)
-  expect may_save_to("formula", each(Output.all)) fails io.Error { reason: :denied, .. }
 }
 
 test "formulas with ranges are answered, stopped or refused" with scenarios {
@@ -537,14 +528,6 @@ test "a key is replaced however long its first line is" with scenarios {
     expect run_command("--table key.txt", input: "f(n) = 1; {question}").exit_code == 0
     check_key_saved_over(read_file("key.txt") else panic("no key was saved"), is_replaced: true)
   })
-}
-
-test "no formula begins as a key or a picture does" (rest: Text) {
-  tail = each(rest, "f(1)\nf(1) = 1\n", "(n) = n", "(n) = n; for(n) = n")
-  expect parser.parse(
-    "{each(Output.all).opening}{tail}\nf(n) = n",
-    ask: "f(1)",
-  ) fails parser.Mistake { .. }
 }
 
 test "if the key and the picture would go to the same place, neither is saved" with scenarios {

@@ -15,6 +15,8 @@ fn with_tool(scene: fn()) {
   )
 }
 
+// Answers and exit codes.
+
 test "a formula comes from a file or from standard input" with scenarios {
   with_tool(() => {
     from_file = run_command("stairs")
@@ -63,61 +65,6 @@ test "the summary gives the answer and the work saved, or says why the runs gave
   })
 }
 
-test "bad input exits with 2" with scenarios {
-  with_tool(() => {
-    expect run_command("missing")
-      == CommandResult { exit_code: 2, stderr: "boxes: \"missing\": no such file or folder\n" }
-    expect run_command("", input: "f(n) = k") == CommandResult {
-      exit_code: 2,
-      stderr: "boxes: line 1: k isn't on the left side\n  f(n) = k\n         ^\n",
-    }
-
-    expect run_command("stairs --max-calls 0").exit_code == 2
-  })
-}
-
-test "the picture is printed, or saved with --out" with scenarios {
-  with_tool(() => {
-    printed = run_command("stairs").stdout
-    expect printed.starts_with("<svg ") and printed.ends_with("</svg>\n")
-    expect run_command("stairs -o out.svg").stdout == ""
-    expect read_file("out.svg") == printed
-    expect run_command("stairs -o missing/out.svg").exit_code == 3
-  })
-}
-
-test "the formula's own file is never overwritten" with scenarios {
-  with_tool(() => {
-    before = read_file("stairs")
-    expect run_command("stairs -o ./stairs").exit_code == 2
-    expect read_file("stairs") == before
-  })
-}
-
-test "--speed and --loop change the timing" with scenarios {
-  with_tool(() => {
-    expect run_command("stairs").stdout.contains("begin='900ms'")
-    expect run_command("stairs --speed 2 --loop").stdout.contains("begin='show.begin+450ms'")
-    expect run_command("stairs --speed 0").exit_code == 2
-  })
-}
-
-test "--max-shown changes what's drawn, and not what's counted" with scenarios {
-  with_tool(() => {
-    (whole, short) = (run_command("stairs"), run_command("stairs --max-shown 2"))
-    expect short.stdout.contains("Skipping ahead") and not whole.stdout.contains("Skipping ahead")
-    expect short.stderr == whole.stderr
-  })
-}
-
-test "a title about 6 stairs doesn't head the answer for 10" with scenarios {
-  with_tool(() => {
-    text = "# How many ways are there to climb 6 stairs?\n{stairs}\nways(6)"
-    svg = run_command("--ask ways(10)", input: text).stdout
-    expect svg.contains("<title>What is ways(10)?</title>") and not svg.contains("6 stairs")
-  })
-}
-
 test "the Catalan numbers stop at a remainder, and don't come to 24" with scenarios {
   with_tool(() => {
     ran = run_command("-o out.svg", input: "C(0) = 1; C(n) = (4n - 2) / (n + 1) * C(n - 1); C(5)\n")
@@ -141,39 +88,6 @@ test "// rounds down, and / answers where it's exact" with scenarios {
   })
 }
 
-test "2^2n and 12 / 2n are refused, and not guessed at" with scenarios {
-  with_tool(() => {
-    expect run_command("-o out.svg", input: "f(n) = 2^2n; f(3)\n") == CommandResult {
-      exit_code: 2,
-      stderr: "boxes: line 1: add brackets to show what's meant\n  f(n) = 2^2n; f(3)\n           ^\n",
-    }
-
-    for text in ["f(n) = 12 / 2n; f(3)\n", "f(n) = 12 / -2(n + 1); f(2)\n"] {
-      ran = run_command("-o out.svg", input: text)
-      expect ran.exit_code == 2 and ran.stdout == "" and ran.stderr.contains("add brackets")
-    }
-
-    expect read_file("out.svg") is none
-  })
-}
-
-test "mod as a textbook writes it is refused, and not guessed at" with scenarios {
-  (before, after) = each(
-    ("x(0) = 7; x(n) = 5x(n - 1) + 3 ", "mod 16; x(4)"),
-    ("f(n) = sum(k for k = 1 to n if k = 1 ", "mod 2); f(9)"),
-  )
-
-  with_tool(() => {
-    message = "boxes: line 1: add brackets to show what's meant"
-    expect run_command("-o out.svg", input: "{before}{after}\n") == CommandResult {
-      exit_code: 2,
-      stderr: "{message}\n  {before}{after}\n  {" ".repeat(before.size)}^\n",
-    }
-
-    expect read_file("out.svg") is none
-  })
-}
-
 test "mod is answered where it can be read in only one way, and % is anywhere" with scenarios {
   (text, answer) = each(
     ("x(0) = 7; x(n) = (5x(n - 1) + 3) mod 16; x(4)", "x(4) = 11"),
@@ -187,65 +101,6 @@ test "mod is answered where it can be read in only one way, and % is anywhere" w
   with_tool(() => {
     ran = run_command("-o out.svg", input: text)
     expect ran.exit_code == 0 and ran.stdout == "" and ran.stderr.starts_with("{answer}\n")
-  })
-}
-
-test "a rule that an otherwise would hide is refused" with scenarios {
-  letter = each("n", "m")
-  with_tool(() => {
-    text = "f(n, 0) = 1 otherwise; f({letter}, 0) = 2 if {letter} > 1; f(3, 0)"
-    message = "boxes: line 1: an earlier rule already covers this case"
-    expect run_command("-o out.svg", input: "{text}\n")
-      == CommandResult { exit_code: 2, stderr: "{message}\n  {text}\n  {" ".repeat(23)}^\n" }
-  })
-}
-
-test "a formula that's piped in isn't replaced by its picture" with scenarios {
-  with_tool(() => {
-    text = "f(0) = 1; f(n) = n * f(n - 1); f(5)\n"
-    write_file("formula.txt", text)
-    ran = run_command("-o formula.txt", input: text)
-    expect ran.exit_code == 2 and ran.stdout == "" and ran.stderr.contains("isn't a picture")
-    expect read_file("formula.txt") == text
-  })
-}
-
-// Only the last of these is the start of a picture.
-const openings: List<Text> = [
-  "",
-  "<",
-  "<sv",
-  "<SVG",
-  " <svg",
-  "\u{FEFF}<svg",
-  "# <svg\nf(n) = n",
-  "<?xml ",
-  "<svg",
-]
-
-test "--out replaces a file just if it's empty or begins as a picture does" (
-  rest: List<u8>,
-  is_piped: Bool,
-) with scenarios {
-  with_tool(() => {
-    for before in openings.flat_map(opening => [concat([opening]), concat([opening, rest])]) {
-      write_file("out.svg", before)
-      ran = run_command(if is_piped { "-o out.svg" } else { "one -o out.svg" }, input: one)
-      if before.is_empty() or before.starts_with("<svg") {
-        expect ran.exit_code == 0 and read_file("out.svg") == run_command("one").stdout
-      } else {
-        expect ran.exit_code == 2 and ran.stdout == "" and ran.stderr.contains("isn't a picture")
-        expect read_file_bytes("out.svg") == before
-      }
-    }
-  })
-}
-
-test "what may be replaced is never a formula" with scenarios {
-  with_tool(() => {
-    for text in ["", "<svg", "<svg(n) = n\n{one}", "<svg>\n{one}", run_command("one").stdout] {
-      expect run_command("--ask f(1)", input: text).exit_code == 2
-    }
   })
 }
 
@@ -289,6 +144,102 @@ test "formulas with ranges are answered, stopped or refused" with scenarios {
   with_tool(() => {
     ran = run_command("-o out.svg", input: text)
     expect ran.exit_code == exit_code and ran.stdout == "" and ran.stderr.contains(words)
+  })
+}
+
+// Mistakes in what was typed.
+
+test "bad input exits with 2" with scenarios {
+  with_tool(() => {
+    expect run_command("missing")
+      == CommandResult { exit_code: 2, stderr: "boxes: \"missing\": no such file or folder\n" }
+    expect run_command("", input: "f(n) = k") == CommandResult {
+      exit_code: 2,
+      stderr: "boxes: line 1: k isn't on the left side\n  f(n) = k\n         ^\n",
+    }
+
+    expect run_command("stairs --max-calls 0").exit_code == 2
+  })
+}
+
+test "2^2n and 12 / 2n are refused, and not guessed at" with scenarios {
+  with_tool(() => {
+    expect run_command("-o out.svg", input: "f(n) = 2^2n; f(3)\n") == CommandResult {
+      exit_code: 2,
+      stderr: "boxes: line 1: add brackets to show what's meant\n  f(n) = 2^2n; f(3)\n           ^\n",
+    }
+
+    for text in ["f(n) = 12 / 2n; f(3)\n", "f(n) = 12 / -2(n + 1); f(2)\n"] {
+      ran = run_command("-o out.svg", input: text)
+      expect ran.exit_code == 2 and ran.stdout == "" and ran.stderr.contains("add brackets")
+    }
+
+    expect read_file("out.svg") is none
+  })
+}
+
+test "mod as a textbook writes it is refused, and not guessed at" with scenarios {
+  (before, after) = each(
+    ("x(0) = 7; x(n) = 5x(n - 1) + 3 ", "mod 16; x(4)"),
+    ("f(n) = sum(k for k = 1 to n if k = 1 ", "mod 2); f(9)"),
+  )
+
+  with_tool(() => {
+    message = "boxes: line 1: add brackets to show what's meant"
+    expect run_command("-o out.svg", input: "{before}{after}\n") == CommandResult {
+      exit_code: 2,
+      stderr: "{message}\n  {before}{after}\n  {" ".repeat(before.size)}^\n",
+    }
+
+    expect read_file("out.svg") is none
+  })
+}
+
+test "a rule that an otherwise would hide is refused" with scenarios {
+  letter = each("n", "m")
+  with_tool(() => {
+    text = "f(n, 0) = 1 otherwise; f({letter}, 0) = 2 if {letter} > 1; f(3, 0)"
+    message = "boxes: line 1: an earlier rule already covers this case"
+    expect run_command("-o out.svg", input: "{text}\n")
+      == CommandResult { exit_code: 2, stderr: "{message}\n  {text}\n  {" ".repeat(23)}^\n" }
+  })
+}
+
+// Options for the picture.
+
+test "--speed and --loop change the timing" with scenarios {
+  with_tool(() => {
+    expect run_command("stairs").stdout.contains("begin='900ms'")
+    expect run_command("stairs --speed 2 --loop").stdout.contains("begin='show.begin+450ms'")
+    expect run_command("stairs --speed 0").exit_code == 2
+  })
+}
+
+test "--max-shown changes what's drawn, and not what's counted" with scenarios {
+  with_tool(() => {
+    (whole, short) = (run_command("stairs"), run_command("stairs --max-shown 2"))
+    expect short.stdout.contains("Skipping ahead") and not whole.stdout.contains("Skipping ahead")
+    expect short.stderr == whole.stderr
+  })
+}
+
+test "a title about 6 stairs doesn't head the answer for 10" with scenarios {
+  with_tool(() => {
+    text = "# How many ways are there to climb 6 stairs?\n{stairs}\nways(6)"
+    svg = run_command("--ask ways(10)", input: text).stdout
+    expect svg.contains("<title>What is ways(10)?</title>") and not svg.contains("6 stairs")
+  })
+}
+
+// Saving the picture and the key.
+
+test "the picture is printed, or saved with --out" with scenarios {
+  with_tool(() => {
+    printed = run_command("stairs").stdout
+    expect printed.starts_with("<svg ") and printed.ends_with("</svg>\n")
+    expect run_command("stairs -o out.svg").stdout == ""
+    expect read_file("out.svg") == printed
+    expect run_command("stairs -o missing/out.svg").exit_code == 3
   })
 }
 
@@ -354,25 +305,6 @@ test "--table /dev/stdout prints the key" with scenarios {
   })
 }
 
-test "running again replaces the earlier key, even one with no answers" with scenarios {
-  with_tool(() => {
-    for (question, answer) in [("ways(6)", "13"), ("ways(10)", "89"), ("ways(2)", "2")] {
-      ran = run_command("stairs -o out.svg --table key.txt --ask {question}")
-      expect ran.exit_code == 0
-        and ran.stdout == ""
-        and ran.stderr.contains("{question} = {answer}")
-      key = read_file("key.txt") else panic("no key was saved")
-      expect key.starts_with("Answers for {question}\n")
-        and key.ends_with("\n{question} = {answer}\n")
-    }
-
-    expect run_command("stairs --table key.txt --max-calls 1").exit_code == 1
-    expect read_file("key.txt") == "Answers for ways(6)\n"
-    expect run_command("one --table key.txt").exit_code == 0
-    expect read_file("key.txt") == "Answers for f(1)\nf(1) = 1\n"
-  })
-}
-
 test "saving a key changes neither the picture nor the summary" with scenarios {
   command = each("stairs", "stairs --max-shown 2", "stairs --max-calls 9", "one --ask f(-2)")
   with_tool(() => {
@@ -417,6 +349,36 @@ test "no key is saved if the picture isn't" with scenarios {
   })
 }
 
+test "if the key and the picture would go to the same place, neither is saved" with scenarios {
+  options = each(
+    "-o both.svg --table both.svg",
+    "-o both.svg --table ./both.svg",
+    "--table /dev/stdout",
+    "-o /dev/stdout --table /dev/stdout",
+    "-o /dev/fd/1 --table /dev/stdout",
+    "--table /dev/fd/1",
+    "-o /dev/stderr --table /dev/fd/2",
+  )
+
+  before: Text? = each(none, "", "<svg", "Answers for f(1)\n")
+  with_tool(() => {
+    if before is some(text) { write_file("both.svg", text) }
+    ran = run_command(options, input: "{stairs}; ways(6)\n")
+    expect ran.exit_code == 2 and ran.stdout == "" and read_file("both.svg") == before
+    expect ran.stderr.contains("the table and the picture need different files")
+  })
+}
+
+// Saving never replaces a formula.
+
+test "the formula's own file is never overwritten" with scenarios {
+  with_tool(() => {
+    before = read_file("stairs")
+    expect run_command("stairs -o ./stairs").exit_code == 2
+    expect read_file("stairs") == before
+  })
+}
+
 test "a key never replaces the formula's own file" with scenarios {
   with_tool(() => {
     for name in ["one", "stairs"] {
@@ -426,6 +388,87 @@ test "a key never replaces the formula's own file" with scenarios {
       expect ran.stderr.contains("--table is the formula's own file")
       expect read_file(name) == before and read_file("out.svg") is none
     }
+  })
+}
+
+test "a formula that's piped in isn't replaced by its picture" with scenarios {
+  with_tool(() => {
+    text = "f(0) = 1; f(n) = n * f(n - 1); f(5)\n"
+    write_file("formula.txt", text)
+    ran = run_command("-o formula.txt", input: text)
+    expect ran.exit_code == 2 and ran.stdout == "" and ran.stderr.contains("isn't a picture")
+    expect read_file("formula.txt") == text
+  })
+}
+
+test "what may be replaced is never a formula" with scenarios {
+  with_tool(() => {
+    for text in ["", "<svg", "<svg(n) = n\n{one}", "<svg>\n{one}", run_command("one").stdout] {
+      expect run_command("--ask f(1)", input: text).exit_code == 2
+    }
+  })
+}
+
+// The files that a picture replaces.
+
+// Only the last of these is the start of a picture.
+const openings: List<Text> = [
+  "",
+  "<",
+  "<sv",
+  "<SVG",
+  " <svg",
+  "\u{FEFF}<svg",
+  "# <svg\nf(n) = n",
+  "<?xml ",
+  "<svg",
+]
+
+test "--out replaces a file just if it's empty or begins as a picture does" (
+  rest: List<u8>,
+  is_piped: Bool,
+) with scenarios {
+  with_tool(() => {
+    for before in openings.flat_map(opening => [concat([opening]), concat([opening, rest])]) {
+      write_file("out.svg", before)
+      ran = run_command(if is_piped { "-o out.svg" } else { "one -o out.svg" }, input: one)
+      if before.is_empty() or before.starts_with("<svg") {
+        expect ran.exit_code == 0 and read_file("out.svg") == run_command("one").stdout
+      } else {
+        expect ran.exit_code == 2 and ran.stdout == "" and ran.stderr.contains("isn't a picture")
+        expect read_file_bytes("out.svg") == before
+      }
+    }
+  })
+}
+
+// The files that a key replaces.
+
+test "running again replaces the earlier key, even one with no answers" with scenarios {
+  with_tool(() => {
+    for (question, answer) in [("ways(6)", "13"), ("ways(10)", "89"), ("ways(2)", "2")] {
+      ran = run_command("stairs -o out.svg --table key.txt --ask {question}")
+      expect ran.exit_code == 0
+        and ran.stdout == ""
+        and ran.stderr.contains("{question} = {answer}")
+      key = read_file("key.txt") else panic("no key was saved")
+      expect key.starts_with("Answers for {question}\n")
+        and key.ends_with("\n{question} = {answer}\n")
+    }
+
+    expect run_command("stairs --table key.txt --max-calls 1").exit_code == 1
+    expect read_file("key.txt") == "Answers for ways(6)\n"
+    expect run_command("one --table key.txt").exit_code == 0
+    expect read_file("key.txt") == "Answers for f(1)\nf(1) = 1\n"
+  })
+}
+
+test "a key for another formula is replaced" with scenarios {
+  with_tool(() => {
+    write_file("key.txt", "Answers for g(-1, 20)\ng(-1, 20) = 19\n")
+    ran = run_command("stairs -o out.svg --table key.txt")
+    expect ran.exit_code == 0 and ran.stdout == "" and ran.stderr.contains("ways(6) = 13")
+    expect read_file("key.txt") is some(key) and key.starts_with("Answers for ways(6)\n")
   })
 }
 
@@ -442,15 +485,6 @@ test "notes that begin as a key does, or a key saved with CR LF, are left as the
     ran = run_command("stairs -o out.svg --table notes.txt")
     expect ran.exit_code == 2 and ran.stdout == "" and ran.stderr.contains("isn't an answer key")
     expect read_file("notes.txt") == notes and read_file("out.svg") is none
-  })
-}
-
-test "a key for another formula is replaced" with scenarios {
-  with_tool(() => {
-    write_file("key.txt", "Answers for g(-1, 20)\ng(-1, 20) = 19\n")
-    ran = run_command("stairs -o out.svg --table key.txt")
-    expect ran.exit_code == 0 and ran.stdout == "" and ran.stderr.contains("ways(6) = 13")
-    expect read_file("key.txt") is some(key) and key.starts_with("Answers for ways(6)\n")
   })
 }
 
@@ -527,25 +561,5 @@ test "a key is replaced however long its first line is" with scenarios {
     question = "f(-{"9".repeat(100_000)})"
     expect run_command("--table key.txt", input: "f(n) = 1; {question}").exit_code == 0
     check_key_saved_over(read_file("key.txt") else panic("no key was saved"), is_replaced: true)
-  })
-}
-
-test "if the key and the picture would go to the same place, neither is saved" with scenarios {
-  options = each(
-    "-o both.svg --table both.svg",
-    "-o both.svg --table ./both.svg",
-    "--table /dev/stdout",
-    "-o /dev/stdout --table /dev/stdout",
-    "-o /dev/fd/1 --table /dev/stdout",
-    "--table /dev/fd/1",
-    "-o /dev/stderr --table /dev/fd/2",
-  )
-
-  before: Text? = each(none, "", "<svg", "Answers for f(1)\n")
-  with_tool(() => {
-    if before is some(text) { write_file("both.svg", text) }
-    ran = run_command(options, input: "{stairs}; ways(6)\n")
-    expect ran.exit_code == 2 and ran.stdout == "" and read_file("both.svg") == before
-    expect ran.stderr.contains("the table and the picture need different files")
   })
 }

@@ -7,24 +7,42 @@ import ./labels
 
 const most_terms = 8  // of a range, counting any running result
 
-// `call` counts the rule's calls in the order that they're made. A call is usually one piece, which
-// is drawn as a chip. One with calls in its arguments can't be named yet, so it runs from the first
-// piece that has its number to the last.
-pub data Piece {
-  text: Text,
-  is_chip: Bool = false,
-  call: Size? = none,
-  is_answer: Bool = false,  // a chip with a call's answer, or with a running result
-  calls_before: Size = 0,   // This tells plain pieces apart, such as one + from the next.
+// A piece that's equal to one in the box's earlier row is that same piece, and stays on the stage.
+pub data Piece { text: Text, kind: Kind }
+
+// A rule's calls are numbered in the order that they're made. One with calls in its arguments can't
+// be named yet, so it runs from its `call_opening` to its `call_closing`.
+pub type Kind =
+  | symbols(SymbolsId)
+  | call(number: Size)
+  | call_opening(number: Size)
+  | call_closing(number: Size, SymbolsId)
+  | answer(number: Size)
+  | running_result
+
+// Tells symbols that read alike apart, such as one + from the next. It's the number of calls that
+// come before them, since that doesn't change when earlier terms fold.
+pub type SymbolsId = Size
+
+// A chip is drawn on a card.
+pub fn Piece.is_chip(self) -> Bool { @kind is :call(_) or @is_result() }
+
+pub fn Piece.is_result(self) -> Bool { @kind is :answer(_) | :running_result }
+
+pub fn Piece.call_number(self) -> Size? {
+  match @kind {
+    :call(number) | :call_opening(number) | :call_closing(number, _) | :answer(number) => number
+    :symbols(_) | :running_result => none
+  }
 }
 
 // The calls that a range makes. Those from `first_unseen` on are still behind its `…`.
 pub data RangeCalls { first: Size, first_unseen: Size, end: Size }
 
-// `calls` is how many calls the rule makes, and `answered` is how many of them are done. `folded`
-// is how many terms are in running results.
+// The rule makes `total_calls`, of which `answered` are done. `folded` is how many terms are in
+// running results.
 pub data Row {
-  calls: Size = 0,
+  total_calls: Size = 0,
   answered: Size = 0,
   pieces: List<Piece> = [],
   ranges: List<RangeCalls> = [],
@@ -32,7 +50,7 @@ pub data Row {
 }
 
 pub fn Row.calls_seen(self) -> Int {
-  @calls - @ranges.sum(range => range.end - range.first_unseen)
+  @total_calls - @ranges.sum(range => range.end - range.first_unseen)
 }
 
 // Returns the row as its box opens. With `answers`, it's the row once the first calls have given
@@ -40,12 +58,12 @@ pub fn Row.calls_seen(self) -> Int {
 pub fn of(definition: Definition, call: Call, answers: [Integer]? = none) -> Row {
   // The run stops at a call whose rule can't be chosen, and the verdict says why.
   found = definition.find_rule(call) catch _ { none }
-  rule = found else return Row { pieces: [Piece { text: "?" }] }
+  rule = found else return Row { pieces: [Piece { text: "?", kind: :symbols(0) }] }
 
   var writer = Writer { definition, arguments: call.arguments, answers }
   writer.add_term(definition.rules[rule].body)
   Row {
-    calls: writer.calls,
+    total_calls: writer.next_call,
     answered: answers?.size else 0,
     pieces: writer.pieces.map(piece => Piece { ..piece, text: piece.text.trim() }),
     ranges: writer.ranges,
@@ -58,21 +76,25 @@ type Writer {
   arguments: List<Integer>,
   answers: [Integer]? = none,
   pieces: List<Piece> = [],
-  calls: Size = 0,
+  next_call: Size = 0,
   ranges: List<RangeCalls> = [],
   folded: Size = 0,
 }
 
 fn Writer.add(edit self, text: Str) {
-  if @pieces.last() is some(last) and last.call is none and not last.is_chip {
-    @pieces[@pieces.size - 1].text.add(text)
+  if edit @pieces.last() is some(last) and last.kind is :symbols(_) {
+    last.text.add(text)
   } else {
-    @pieces.push(Piece { text, calls_before: @calls })
+    @start_symbols(text)
   }
 }
 
-fn Writer.add_answer(edit self, answer: Integer, call: Size?) {
-  @pieces.push(Piece { text: labels.of_number(answer), is_chip: true, call, is_answer: true })
+fn Writer.start_symbols(edit self, take text: Text) {
+  @pieces.push(Piece { text, kind: :symbols(@next_call) })
+}
+
+fn Writer.add_result(edit self, value: Integer, kind: Kind) {
+  @pieces.push(Piece { text: labels.of_number(value), kind })
 }
 
 // A range gets brackets if it would be looser than is `needed` here.
@@ -112,20 +134,22 @@ fn Writer.add_bracketed(edit self, term: Term) {
 
 fn Writer.add_call(edit self, name: Str, arguments: [Term]) {
   first = @pieces.size
-  @pieces.push(Piece { text: "{name}(" })
+  @start_symbols("{name}(")
   @add_arguments(arguments)
+  last = @pieces.size - 1
 
-  if @answers?.get(@calls) is some(answer) {
+  if @answers?.get(@next_call) is some(answer) {
     @pieces.truncate(first)
-    @add_answer(answer, @calls)
+    @add_result(answer, :answer(@next_call))
+  } else if first == last {
+    @pieces[first].kind = :call(@next_call)
   } else {
-    last = @pieces.size - 1
-    @pieces[first].is_chip = first == last
-    @pieces[first].call = @calls
-    @pieces[last].call = @calls
+    :symbols(id) = @pieces[last].kind else panic("a call ends with a bracket")
+    @pieces[first].kind = :call_opening(@next_call)
+    @pieces[last].kind = :call_closing(@next_call, id)
   }
 
-  @calls += 1
+  @next_call += 1
 }
 
 fn Writer.add_arguments(edit self, arguments: [Term]) {
@@ -187,12 +211,12 @@ fn Writer.add_range(edit self, range: Range, needed: Binding) {
 
 // Writes any running result, the next few terms, and a sign for any that are left.
 fn Writer.add_range_terms(edit self, range: Range, listing: Listing, needed: Binding) {
-  (terms, first_call) = (listing.terms, @calls)
+  (terms, first_call) = (listing.terms, @next_call)
   calls_each = @calls_in_each(range, terms)
   fold = if terms.size > most_terms { @fold(range, terms, calls_each) } else { Fold {} }
-  if fold.total is some(total) { @add_answer(total, none) }
+  if fold.total is some(total) { @add_result(total, :running_result) }
   @folded += fold.terms
-  @calls += fold.terms * calls_each
+  @next_call += fold.terms * calls_each
 
   joint: Text = if range.kind is :min | :max { ", " } else { " {range.kind.operator.symbol} " }
   end = min(fold.terms + most_terms - Int(fold.total is not none), terms.size)
@@ -207,15 +231,15 @@ fn Writer.add_range_terms(edit self, range: Range, listing: Listing, needed: Bin
   }
 
   end_call = first_call + terms.size * calls_each
-  @ranges.push(RangeCalls { first: first_call, first_unseen: @calls, end: end_call })
-  @calls = end_call
+  @ranges.push(RangeCalls { first: first_call, first_unseen: @next_call, end: end_call })
+  @next_call = end_call
 }
 
 // A term has no range in it, so it makes as many calls for one value as for any other.
 fn Writer.calls_in_each(self, range: Range, terms: [List<Integer>]) -> Size {
   var trial = Writer { definition: @definition, arguments: terms.first() else return 0 }
   trial.add_term(range.term)
-  trial.calls
+  trial.next_call
 }
 
 // How many of a range's first terms are finished, and what they come to.
@@ -225,9 +249,9 @@ data Fold { terms: Size = 0, total: Integer? = none }
 fn Writer.fold(self, range: Range, terms: [List<Integer>], calls_each: Size) -> Fold {
   var fold = Fold {}
   answers = @answers else return fold
-  if answers.size < @calls { return fold }
+  if answers.size < @next_call { return fold }
   for position, arguments in terms {
-    own_answers = answers[@calls + position * calls_each..]
+    own_answers = answers[@next_call + position * calls_each..]
     value = @definition.value_given(range.term, arguments, own_answers) else break
     total = @definition.combine(fold.total, range.kind, value) catch _ { break }
     fold = Fold { terms: position + 1, total }

@@ -7,8 +7,8 @@ fn row_of(text: Str) -> Text {
   parsed = parser.parse(text)
   row = of(Definition { rules: parsed.rules, max_digits: 100 }, parsed.question)
   written = row.pieces.map(piece => {
-    call = piece.call else return piece.text
-    if piece.is_chip { "[{piece.text}]#{call}" } else { "{piece.text}#{call}" }
+    call = piece.call_number() else return piece.text
+    if piece.is_chip() { "[{piece.text}]#{call}" } else { "{piece.text}#{call}" }
   })
 
   written.join(" | ")
@@ -68,19 +68,20 @@ test "the chips name the calls that are made, in their order" (left: Side, right
   row = of(definition, parsed.question)
   var answers = List<Integer>()
   while definition.next_step(parsed.question, answers) is :needs(call) {
-    piece = row.pieces.first_where(each_one => each_one.call == answers.size) else panic("no chip")
-    if piece.is_chip { expect piece.text == call.text().replace("-", "−") }
+    piece = row.pieces.first_where(each_one => each_one.call_number() == answers.size)
+      else panic("no chip")
+    if piece.is_chip() { expect piece.text == call.text().replace("-", "−") }
     answers.push(Integer.from_int(answers.size + 1))
   }
 
   if definition.next_step(parsed.question, answers) is :gives(_) {
-    expect row.calls == answers.size
+    expect row.total_calls == answers.size
   }
 }
 
 // A number on a card is read as one thing, so it's put in brackets here.
 fn reading(row: Row) -> Text {
-  row.pieces.map(piece => if piece.is_answer { "({piece.text})" } else { piece.text }).join(" ")
+  row.pieces.map(piece => if piece.is_result() { "({piece.text})" } else { piece.text }).join(" ")
 }
 
 // Reads the box for f(n), whose rule is `body`.
@@ -173,9 +174,9 @@ test "the term that stops a run stays in view" {
 test "folded and unseen calls keep their numbers" {
   text = "f(n) = g(sum(g(k) * g(k) for k = 1 to n)) + g(0); g(n) = n; f(20)"
   row = of(definition_of(text), parser.parse(text).question, List.filled(7, Integer.from_int(1)))
-  expect row.pieces.filter_map(piece => piece.call)
+  expect row.pieces.filter_map(piece => piece.call_number())
     == [40] + List.filled_by(14, at => 6 + at) + [40, 41]
-  expect (row.calls, row.calls_seen(), row.folded) == (42, 22, 3)
+  expect (row.total_calls, row.calls_seen(), row.folded) == (42, 22, 3)
 }
 
 // A row with a `…` is read by the picture's tests, which know the terms that are to come.

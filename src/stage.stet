@@ -23,20 +23,12 @@ const title_height = 36
 const framed_levels = 4
 const longest_arrow = 13  // boxes
 
-// Something in a row. Plain symbols have no card.
-data Item {
-  text: Text,
-  words: ActorId,
-  card: ActorId?,
-  call: Size?,
-  calls_before: Size,
-  paint: Paint,
-  ink: Color,
-}
+// A piece of a row, and the actors that show it. Only a chip has a card.
+data Item { piece: Piece, words: ActorId, card: ActorId?, paint: Paint, ink: Color }
 
-// What's in one box. `active` is the item of the latest call or running result, and `calls` is how
-// many calls it has made.
-data Level { owner: Call?, left: Int, items: List<Item>, active: Size = 0, calls: Size = 0 }
+// What's in one box. `active` is the item of the latest call or running result, and `next_call` is
+// the number of the first call that it hasn't made yet.
+data Level { owner: Call?, left: Int, items: List<Item>, active: Size = 0, next_call: Size = 0 }
 
 // The first level holds just the question. Each of the others is inside the one before.
 pub type Stage {
@@ -57,7 +49,7 @@ pub fn Stage.new(window: Rect, question: Call) -> Stage {
     levels: [],
   }
 
-  chip = stage.new_item(Piece { text, is_chip: true, call: 0 }, area, 0)
+  chip = stage.new_item(Piece { text, kind: :call(0) }, area, 0)
   stage.levels.push(Level { owner: none, left: 0, items: [chip] })
   stage.arrange(Span { start: 0, end: 0 })
   stage
@@ -93,7 +85,8 @@ pub fn Stage.answer(edit self, value: Integer, paint: Paint, ink: Color, span: S
   words = @actors.add(:words(text), hidden_in(@active_area(), palette.pen(ink)), span.start)
   edit item = @active_item()
   title = item.words
-  item = Item { ..item, text, words, paint, ink }
+  :call(number) = item.piece.kind else panic("only a call that has been made can answer")
+  item = Item { ..item, piece: Piece { text, kind: :answer(number) }, words, paint, ink }
   @arrange(span)
   @actors.fade_out(title, @active_area().resized(0, 0), span)
 }
@@ -104,7 +97,7 @@ pub fn Stage.rewrite(edit self, row: Row, span: Span) {
   level = @levels.pop() else panic("the question's own level is never closed")
   var items = List<Item>(), next: Size = 0, replaced = List<(Item, Size)>()
   for piece in row.pieces {
-    if level.items[next..].find_where(item => item.shows(piece)) is some(passed) {
+    if level.items[next..].find_where(item => item.piece == piece) is some(passed) {
       for item in level.items[next..next + passed] { replaced.push((item, items.size - 1)) }
       items.push(level.items[next + passed])
       next += passed + 1
@@ -116,15 +109,10 @@ pub fn Stage.rewrite(edit self, row: Row, span: Span) {
 
   for item in level.items[next..] { replaced.push((item, items.size - 1)) }
 
-  active = row.pieces.find_last_where(piece => piece.is_answer) else 0
-  @levels.push(Level { ..level, items, active, calls: row.answered })
+  active = row.pieces.find_last_where(piece => piece.is_result()) else 0
+  @levels.push(Level { ..level, items, active, next_call: row.answered })
   @arrange(span)
   for (item, into) in replaced { @dismiss(item, @actors.pose(items[into].words).area, span) }
-}
-
-fn Item.shows(self, piece: Piece) -> Bool {
-  (@text, @card is not none, @call, @calls_before)
-    == (piece.text, piece.is_chip, piece.call, piece.calls_before)
 }
 
 // Turns the open boxes for these calls red.
@@ -185,49 +173,39 @@ fn Stage.item_of_box(self, depth: Size) -> read Item {
 // Makes the next call the active item. If it's spread over several items, they merge into a chip.
 fn Stage.take_next_call(edit self, call: Call, paint: Paint, span: Span) {
   var level = @levels.pop() else panic("the question's own level is never closed")
-  first =
-    level.items.find_where(item => item.call == level.calls) else panic("a row has every call")
-  last = level.items.find_last_where(item => item.call == level.calls) else first
+  number = level.next_call
+  first = level.items.find_where(item => item.piece.call_number() == number)
+    else panic("a row has every call")
+  last = level.items.find_last_where(item => item.piece.call_number() == number) else first
   if last > first {
     seed = @actors.pose(level.items[first].words).area
     for item in level.items[first..last + 1] { @dismiss(item, seed, span) }
     level.items.remove_range(first + 1, last + 1)
-    level.items[first] = @new_item(
-      Piece { text: labels.of_call(call), is_chip: true, call: level.calls },
-      seed,
-      span.start,
-    )
+    chip = Piece { text: labels.of_call(call), kind: :call(number) }
+    level.items[first] = @new_item(chip, seed, span.start)
   }
 
   level.items[first].paint = paint
   level.active = first
-  level.calls += 1
+  level.next_call += 1
   @levels.push(level)
 }
 
 fn Stage.new_item(edit self, piece: Piece, seed: Rect, time: Int) -> Item {
-  (paint, ink) = if piece.is_answer {
+  (paint, ink) = if piece.is_result() {
     (palette.computed, palette.white)
   } else {
     (palette.plain, palette.ink)
   }
 
-  card: ActorId? = if piece.is_chip {
+  card: ActorId? = if piece.is_chip() {
     @actors.add(:card, hidden_in(seed, paint), time)
   } else {
     none
   }
 
   words = @actors.add(:words(piece.text), hidden_in(seed, palette.pen(ink)), time)
-  Item {
-    text: piece.text,
-    words,
-    card,
-    call: piece.call,
-    calls_before: piece.calls_before,
-    paint,
-    ink,
-  }
+  Item { piece, words, card, paint, ink }
 }
 
 fn hidden_in(area: Rect, paint: Paint) -> Pose {
@@ -244,7 +222,7 @@ pub fn chip_width(text: Str) -> Int {
 }
 
 fn Item.width(self) -> Int {
-  if @card is none { text_width(@text, font_size) } else { chip_width(@text) }
+  if @piece.is_chip() { chip_width(@piece.text) } else { text_width(@piece.text, font_size) }
 }
 
 // Moves everything to its place, and has the camera follow.
@@ -285,7 +263,7 @@ fn Stage.box_around(self, depth: Size, inner: Rect?) -> Rect {
   areas = @levels[depth].areas(inner)
   (first, last) = (areas[0], areas[areas.size - 1])
   tallest = inner else first
-  title_width = text_width(@item_of_box(depth).text, title_size)
+  title_width = text_width(@item_of_box(depth).piece.text, title_size)
   Rect {
     x: first.x - box_padding,
     y: tallest.y - title_height,
@@ -315,7 +293,7 @@ fn place_row(edit actors: Cast, level: Level, box: Rect?, span: Span) {
       words = Rect {
         x: area.x + box_padding,
         y: area.y + (title_height - title_size) / 2,
-        width: text_width(item.text, title_size),
+        width: text_width(item.piece.text, title_size),
         height: title_size,
       }
     }

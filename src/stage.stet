@@ -95,24 +95,53 @@ pub fn Stage.answer(edit self, value: Integer, paint: Paint, ink: Color, span: S
 // place, and what goes shrinks into the item that replaces it.
 pub fn Stage.rewrite(edit self, row: Row, span: Span) {
   level = @levels.pop() else panic("the question's own level is never closed")
-  var items = List<Item>(), next: Size = 0, replaced = List<(Item, Size)>()
-  for piece in row.pieces {
-    if level.items[next..].find_where(item => item.piece == piece) is some(passed) {
-      for item in level.items[next..next + passed] { replaced.push((item, items.size - 1)) }
-      items.push(level.items[next + passed])
-      next += passed + 1
-    } else {
-      seed = @actors.pose(level.items[min(next, level.items.size - 1)].words).area
-      items.push(@new_item(piece, seed, span.start))
-    }
+  changes = changes_to(level.items, row.pieces)
+  var items = List<Item>()
+  for position, piece in row.pieces {
+    items.push(match changes.origins[position] {
+      :kept(at) => level.items[at]
+      :grown_from(at) => @new_item(piece, @words_area(level.items[at]), span.start)
+    })
   }
-
-  for item in level.items[next..] { replaced.push((item, items.size - 1)) }
 
   active = row.pieces.find_last_where(piece => piece.is_result()) else 0
   @levels.push(Level { ..level, items, active, next_call: row.answered })
   @arrange(span)
-  for (item, into) in replaced { @dismiss(item, @actors.pose(items[into].words).area, span) }
+  for exit in changes.exits {
+    @dismiss(level.items[exit.item], @words_area(items[exit.into]), span)
+  }
+}
+
+// How a row's items become those of another. `origins` has an entry for each new piece.
+data Changes { origins: List<Origin> = [], exits: List<Exit> = [] }
+
+// A piece is shown by the old item at this position, or by a new one that starts out there.
+type Origin = kept(Size) | grown_from(Size)
+
+// The old item at `item` shrinks into the new row's item at `into`.
+data Exit { item: Size, into: Size }
+
+// Goes along both rows from the left, since what stays never changes its order.
+fn changes_to(items: [Item], pieces: [Piece]) -> Changes {
+  var changes = Changes {}, next: Size = 0
+  for piece in pieces {
+    if items[next..].find_where(item => item.piece == piece) is some(passed) {
+      changes.add_exits(next, next + passed)
+      changes.origins.push(:kept(next + passed))
+      next += passed + 1
+    } else {
+      changes.origins.push(:grown_from(min(next, items.size - 1)))
+    }
+  }
+
+  changes.add_exits(next, items.size)
+  changes
+}
+
+// An item is only known to have gone on reaching the next one that stays, or the end of the row.
+// Whatever took its place has been added by then, so it goes into the latest piece.
+fn Changes.add_exits(edit self, first: Size, end: Size) {
+  for item in first..end { @exits.push(Exit { item, into: @origins.size - 1 }) }
 }
 
 // Turns the open boxes for these calls red.
@@ -143,7 +172,7 @@ pub fn Stage.show_circle(edit self, call: Call, span: Span) {
   view = camera.around(@window, Rect { ..box, width: max(box.width, chip.right() + 36 - box.x) })
   @place_rows(view, span.part(45, 50))
 
-  title = @actors.pose(@item_of_box(depth).words).area
+  title = @words_area(@item_of_box(depth))
   (x, y) = (title.right() + gap, title.center_y())
   area = Rect { x, y, width: chip.right() - chip_padding - x, height: chip.y - y }
   _ = @actors.fade_in(:arrow, Pose { area, paint: palette.culprit }, span.part(50, 100))
@@ -165,6 +194,8 @@ fn Stage.active_area(self) -> Rect {
   @actors.pose(item.card else item.words).area
 }
 
+fn Stage.words_area(self, item: Item) -> Rect { @actors.pose(item.words).area }
+
 // Returns the item that has grown into the box around the level at `depth`.
 fn Stage.item_of_box(self, depth: Size) -> read Item {
   @levels[depth - 1].items[@levels[depth - 1].active]
@@ -178,7 +209,7 @@ fn Stage.take_next_call(edit self, call: Call, paint: Paint, span: Span) {
     else panic("a row has every call")
   last = level.items.find_last_where(item => item.piece.call_number() == number) else first
   if last > first {
-    seed = @actors.pose(level.items[first].words).area
+    seed = @words_area(level.items[first])
     for item in level.items[first..last + 1] { @dismiss(item, seed, span) }
     level.items.remove_range(first + 1, last + 1)
     chip = Piece { text: labels.of_call(call), kind: :call(number) }

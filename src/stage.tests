@@ -81,3 +81,16 @@ test "when a row is rewritten, what stays is kept, and the next call can still b
   stage.answer(Integer.from_int(4), palette.remembered, palette.ink, second(3))
   expect stage.reading() == "f(9) 7 + 4 + f(3)"
 }
+
+test "finished terms shrink into their running result, and new terms grow out of the row's end" {
+  var stage = Stage(window, f(9))
+  before = [chip(1, 0), symbols("+", 1), chip(2, 1), symbols("+", 2), chip(3, 2), symbols("+ …", 3)]
+  stage.open(f(9), before, palette.plain, second(0))
+
+  total = Piece { text: "7", kind: :running_result }
+  after = [total, symbols("+", 2), chip(3, 2), symbols("+", 3), chip(4, 3), symbols("+ …", 4)]
+  changes = changes_to(stage.levels[1].items, after)
+  expect changes.origins
+    == [:grown_from(0), :kept(3), :kept(4), :grown_from(5), :grown_from(5), :grown_from(5)]
+  expect changes.exits.map(exit => (exit.item, exit.into)) == [(0, 0), (1, 0), (2, 0), (5, 5)]
+}

@@ -64,11 +64,12 @@ pub fn LineReader.name(edit self, expected: Str) -> Text {
   name
 }
 
-// In a textbook, the mod of a + b mod 10 is about all of the sum, and that of a = b mod 10 about
-// both sides. So the word is refused in those places. `is_equated` says that this follows = or !=
-// in a condition.
-pub fn LineReader.sum(edit self, is_equated: Bool = false) -> Term {
-  first = @product(allows_mod: not is_equated)
+// What comes just before some arithmetic. If it's not a +, a - or a condition's relation, the
+// arithmetic starts `afresh`.
+pub type Lead = afresh | plus_or_minus | relation(Relation)
+
+pub fn LineReader.sum(edit self, lead: Lead = :afresh) -> Term {
+  first = @product(lead)
   var links = List<Link>()
   loop {
     operator: Operator = if @input.eat_token("+") {
@@ -79,35 +80,29 @@ pub fn LineReader.sum(edit self, is_equated: Bool = false) -> Term {
       break
     }
 
-    links.push(Link { operator, operand: @product(allows_mod: false) })
+    links.push(Link { operator, operand: @product(:plus_or_minus) })
   }
 
   if links.is_empty() { first } else { :chain(first, links) }
 }
 
-fn LineReader.product(edit self, allows_mod: Bool) -> Term {
+fn LineReader.product(edit self, lead: Lead) -> Term {
   first = @factor()
   var links = List<Link>()
-  while @eat_product_operator(allows_mod) is some(operator) {
+  loop {
+    @refuse_unclear_mod(lead)
+    operator = @eat_product_operator() else break
     links.push(Link { operator, operand: @factor(is_divisor_or_exponent: operator != :multiply) })
   }
 
   if links.is_empty() { first } else { :chain(first, links) }
 }
 
-fn LineReader.eat_product_operator(edit self, allows_mod: Bool) -> Operator? {
+fn LineReader.eat_product_operator(edit self) -> Operator? {
   if @input.eat_token("*") or @input.eat_token("×") or @input.eat_token("·") { return :multiply }
   if @input.eat_token("//") { return :floor_divide }
   if @input.eat_token("/") or @input.eat_token("÷") { return :divide }
-  if @input.eat_token("%") { return :remainder }
-  if @eat_keyword("mod") {
-    if not allows_mod {
-      fail @input.error_at(@input.offset() - "mod".size, needs_brackets)
-    }
-
-    return :remainder
-  }
-
+  if @input.eat_token("%") or @eat_keyword("mod") { return :remainder }
   if @is_touching_number() { :multiply } else { none }
 }
 
@@ -127,17 +122,27 @@ fn LineReader.factor(edit self, is_divisor_or_exponent: Bool = false) -> Term {
   if @eat_minus() { return :negated(@factor(is_divisor_or_exponent)) }
   start = @next_offset()
   base = @atom()
-
-  // 12 / 2n could be 12 / (2n) or (12 / 2) * n, and likewise 2^2n. 12 / 2mod 5 is no such product.
-  if is_divisor_or_exponent and @is_touching_number() and not @is_at_keyword() {
-    fail @input.error_at(start, needs_brackets)
-  }
+  if is_divisor_or_exponent { @refuse_unclear_product(start) }
 
   if @input.eat_token("^") {
     :chain(base, [Link { operator: :power, operand: @factor(is_divisor_or_exponent: true) }])
   } else {
     base
   }
+}
+
+// In a textbook, the mod of a + b mod 10 is about all of the sum, and that of a = b mod 10 about
+// both sides. Here it would be about just b, so the word is refused in those places.
+fn LineReader.refuse_unclear_mod(edit self, lead: Lead) {
+  if lead is :plus_or_minus | :relation(:equal | :unequal) and @eat_keyword("mod") {
+    fail @input.error_at(@input.offset() - "mod".size, needs_brackets)
+  }
+}
+
+// 12 / 2n could be 12 / (2n) or (12 / 2) * n, and likewise 2^2n. So the divisor or exponent at
+// `start` can't multiply what touches it. 12 / 2mod 5 is no such product.
+fn LineReader.refuse_unclear_product(self, start: Size) {
+  if @is_touching_number() and not @is_at_keyword() { fail @input.error_at(start, needs_brackets) }
 }
 
 fn LineReader.atom(edit self) -> Term {
@@ -233,7 +238,15 @@ fn LineReader.expect_keyword(edit self, keyword: Str) {
   if not @eat_keyword(keyword) { fail @input.error("expected {keyword}") }
 }
 
-fn LineReader.range_end(edit self) -> Term { @plain_sum("a range's ends can't make a call") }
+fn LineReader.range_end(edit self) -> Term {
+  start = @next_offset()
+  end = @sum()
+  if end.has_calls() {
+    fail @input.error_at(start, "a range's ends can't make a call")
+  }
+
+  end
+}
 
 pub table built_in(name: Str) -> Operator? {
   "min" => :min
@@ -253,9 +266,9 @@ pub fn LineReader.condition(edit self) -> Condition {
 
 // Reads one comparison, or several in a row, as in 0 < k < n.
 fn LineReader.comparisons(edit self) -> List<Comparison> {
-  var comparisons = List<Comparison>(), left = @side()
+  var comparisons = List<Comparison>(), left = @side(:afresh)
   while @eat_relation() is some(relation) {
-    right = @side(is_equated: relation is :equal | :unequal)
+    right = @side(:relation(relation))
     comparisons.push(Comparison { left, relation, right })
     left = right
   }
@@ -264,16 +277,11 @@ fn LineReader.comparisons(edit self) -> List<Comparison> {
   comparisons
 }
 
-fn LineReader.side(edit self, is_equated: Bool = false) -> Term {
-  @plain_sum("a condition can't make a call", is_equated)
-}
-
-// Reads arithmetic that may make no call.
-fn LineReader.plain_sum(edit self, refusal: Str, is_equated: Bool = false) -> Term {
+fn LineReader.side(edit self, lead: Lead) -> Term {
   start = @next_offset()
-  term = @sum(is_equated)
-  if term.has_calls() { fail @input.error_at(start, refusal) }
-  term
+  side = @sum(lead)
+  if side.has_calls() { fail @input.error_at(start, "a condition can't make a call") }
+  side
 }
 
 fn LineReader.eat_relation(edit self) -> Relation? {

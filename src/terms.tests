@@ -161,6 +161,11 @@ table Joint | text: Str | is_harmless: Bool {
   caret     | "^"       | false
 }
 
+// Says whether this is a mod that a textbook would read as being about more than its own term.
+fn Joint.is_doubtful_mod(self, earlier: [Joint], starts_in_doubt: Bool = false) -> Bool {
+  self is :word and (starts_in_doubt or earlier.any(joint => joint is :plus | :hyphen | :minus))
+}
+
 table Signs | text: Str {
   no        | ""
   one       | "-"
@@ -184,10 +189,9 @@ test "a product with no * is refused just where it could be read in two ways" (
   rest: [(Joint, Signs, Operand); 4],
 ) {
   var text: Text = first.text, in_full: Text = first.in_full, doubt: Size? = none
-  var follows_sum = false
-  for (joint, signs, operand) in rest {
-    if doubt is none and joint is :word and follows_sum { doubt = text.size }
-    if joint is :plus | :hyphen | :minus { follows_sum = true }
+  joints = rest.map(step => step.0)
+  for position, (joint, signs, operand) in rest {
+    if doubt is none and joint.is_doubtful_mod(joints[..position]) { doubt = text.size }
     text.add("{joint.text}{signs.text}")
     if doubt is none and operand.is_bare_product and not joint.is_harmless { doubt = text.size }
     text.add(operand.text)
@@ -248,10 +252,13 @@ fn right_side(text: Str) -> (Term, Condition?) {
 }
 
 fn check_mod(before: Str, after: Str, starts_in_doubt: Bool, steps: [(Joint, Signs)]) {
-  var text = "{before}-n ", is_in_doubt = starts_in_doubt, doubt: Size? = none
+  var text = "{before}-n ", doubt: Size? = none
+  joints = steps.map(step => step.0)
   for position, (joint, signs) in steps {
-    if doubt is none and joint is :word and is_in_doubt { doubt = text.size }
-    if joint is :plus | :hyphen | :minus { is_in_doubt = true }
+    if doubt is none and joint.is_doubtful_mod(joints[..position], starts_in_doubt) {
+      doubt = text.size
+    }
+
     text.add("{joint.text}{signs.text}{["12", "(k - 1)", "k "][position % 3]}")
   }
 

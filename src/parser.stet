@@ -1,7 +1,7 @@
 // Reads a whole formula: its title, its rules and its question.
 import big { Integer }
 import scan
-import ./formula { Call, Condition, Formula, Pattern, Rule }
+import ./formula { Call, Formula, Pattern, Rule }
 import ./terms { LineReader, Mention }
 
 pub data Place { origin: Origin, text: Text, column: Int }
@@ -112,7 +112,7 @@ fn Draft.add_statement(edit self, edit reader: LineReader) {
 
   reader.argument_count = patterns.size
   body = reader.sum()
-  condition = read_condition(edit reader)
+  condition = reader.closing_condition()
   text = reader.input.text_since(start).cut('#').0.trim()
   rule = Rule { text, name, patterns, condition, body }
   if @rules.any(earlier => hides(earlier, rule)) {
@@ -156,13 +156,6 @@ fn read_pattern(edit reader: LineReader, position: Size) -> Pattern {
   if reader.letters.get(letter) is some(earlier) { return :same_as(earlier) }
   reader.letters[letter] = position
   :anything
-}
-
-fn read_condition(edit reader: LineReader) -> Condition? {
-  has_comma = reader.input.eat_token(",")
-  if reader.eat_keyword("if") { return reader.condition() }
-  if not reader.eat_keyword("otherwise") and has_comma { fail reader.input.error("expected if") }
-  none
 }
 
 fn check_mentions(line: Line, rules: [Rule]) {

@@ -46,7 +46,7 @@ pub fn LineReader.next_offset(edit self) -> Size {
   @input.offset()
 }
 
-pub fn LineReader.eat_keyword(edit self, keyword: Str) -> Bool {
+fn LineReader.eat_keyword(edit self, keyword: Str) -> Bool {
   @input.eat_keyword(keyword, name_parts)
 }
 
@@ -212,26 +212,30 @@ fn LineReader.range(edit self, kind: RangeKind, letter: Letter) -> Range {
   }
 
   @is_in_range = true
-  @letters[letter.name] = @argument_count
-  term = @sum()
+  term = @with_letter(letter, (edit reader) => reader.sum())
   @expect_keyword("for")
   @expect_keyword(letter.name)
   @input.expect_token("=")
-
-  _ = @letters.swap_remove(letter.name)
   first = @range_end()
   @expect_keyword("to")
   last = @range_end()
-
-  @letters[letter.name] = @argument_count
-  has_comma = @input.eat_token(",")
-  condition: Condition? = if @eat_keyword("if") { @condition() } else { none }
-  if has_comma and condition is none { fail @input.error("expected if") }
+  condition = @with_letter(letter, (edit reader) => reader.closing_condition())
   @input.expect_token(")")
-
-  _ = @letters.swap_remove(letter.name)
   @is_in_range = false
   Range { kind, term, first, last, condition }
+}
+
+// A range's letter is known in its term and its `if`. It isn't in the ends, which are written
+// between those two, since they're worked out before it has a value.
+fn LineReader.with_letter<T, E>(
+  edit self,
+  letter: Letter,
+  read_part: fn(edit LineReader) -> T fails E,
+) -> T {
+  @letters[letter.name] = @argument_count
+  part = read_part(edit self)
+  _ = @letters.swap_remove(letter.name)
+  part
 }
 
 fn LineReader.expect_keyword(edit self, keyword: Str) {
@@ -254,7 +258,16 @@ pub table built_in(name: Str) -> Operator? {
   else  => none
 }
 
-pub fn LineReader.condition(edit self) -> Condition {
+// Reads the `if` that may end a range or a rule, or a rule's `otherwise`. A comma may come first.
+pub fn LineReader.closing_condition(edit self) -> Condition? {
+  has_comma = @input.eat_token(",")
+  if @eat_keyword("if") { return @condition() }
+  has_otherwise = not @is_in_range and @eat_keyword("otherwise")
+  if has_comma and not has_otherwise { fail @input.error("expected if") }
+  none
+}
+
+fn LineReader.condition(edit self) -> Condition {
   var alternatives = List<List<Comparison>>()
   loop {
     var comparisons = @comparisons()

@@ -125,6 +125,8 @@ test "a mistake in a range is named, and pointed at" {
     ("sum(j for j ", "in 1 to 3)", "expected `=`"),
     ("sum(j for j = 1", ", 3)", "expected to"),
     ("sum(j for j = 1 to 3, ", "j > 1)", "expected if"),
+    ("sum(j for j = 1 to 3, ", "otherwise)", "expected if"),
+    ("sum(j for j = 1 to 3 ", "otherwise)", "expected `)`"),
   )
 
   outcome = read_term(before + after) catch scan.ParseError(error) {
@@ -246,7 +248,7 @@ const doubtful_starts: List<(Text, Text)> = [
 fn right_side(text: Str) -> (Term, Condition?) {
   var reader = reader_of(text)
   body = reader.sum()
-  condition: Condition? = if reader.eat_keyword("if") { reader.condition() } else { none }
+  condition = reader.closing_condition()
   reader.input.expect_end()
   (body, condition)
 }

@@ -1,12 +1,12 @@
 import ./parser
 import ./runs
-import ./samples { Tangle, definition_of, run_text, stairs }
+import ./samples { Tangle, definition_of, question_of, run_text, stairs }
 import ./weaver
 
 fn key_for(text: Str, max_calls: Int = 10_000) -> Text {
   var key = List<u8>()
   events = run_text(text, :remembering, max_calls).events
-  write(parser.parse(text).question, events, line => key.extend(line))
+  write(question_of(text), events, line => key.extend(line))
   key.into_text() else panic("a key is text")
 }
 

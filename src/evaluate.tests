@@ -1,14 +1,9 @@
-import ./parser
+import ./samples { definition_of, question_of }
 
 // Describes the next step of the question in `text`.
 fn step_of(text: Str, answers: [Int] = []) -> Text {
-  parsed = parser.parse(text)
-  step_in(parsed.rules, parsed.question, answers)
-}
-
-fn step_in(rules: [Rule], question: Call, answers: [Int]) -> Text {
-  definition = Definition { rules, max_digits: 100 }
-  match definition.next_step(question, answers.map(answer => Integer.from_int(answer))) {
+  definition = definition_of(text, max_digits: 100)
+  match definition.next_step(question_of(text), answers.map(answer => Integer.from_int(answer))) {
     :needs(call) => call.text()
     :gives(value) => value.decimal()
     :stuck(obstacle) => "{obstacle}"
@@ -71,14 +66,9 @@ test "a wider rule may hide a later one, so their order decides" {
   expect step_of("{narrower}; {wider}; f(3, 0)") == "2"
 }
 
-fn number(value: Int) -> Term { :number(Integer.from_int(value)) }
-
 // Describes the next step of f(7), which is this range of f(k).
 fn step_in_range(kind: RangeKind, first: Int, last: Int, answers: [Int] = []) -> Text {
-  parsed = parser.parse("f(n) = 0; f(7)")
-  term: Term = :call("f", [:argument(1)])
-  range = Range { kind, term, first: number(first), last: number(last), condition: none }
-  step_in([Rule { ..parsed.rules[0], body: :range(range) }], parsed.question, answers)
+  step_of("f(n) = {kind.name}(f(k) for k = {first} to {last}); f(7)", answers)
 }
 
 test "a range asks for its calls from its first end to its last, and then answers" {

@@ -1,10 +1,9 @@
-import ./parser
-import ./samples { run_text, stairs }
+import ./samples { definition_of, run_text, stairs }
 import ./story
 
 // Plays a run, and lists the paints that each rule's card goes through.
 fn paints_of(text: Str) -> List<List<Paint>> {
-  definition = Definition { rules: parser.parse(text).rules, max_digits: 100 }
+  definition = definition_of(text, max_digits: 100)
   run = run_text(text, :from_scratch)
   var legend = Legend(definition, 0, 0, 1000)
   legend.follow(story.beats_of(definition, run, 100, 0), run.ending, Span {

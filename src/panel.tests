@@ -1,15 +1,13 @@
 // These check the rules on what a viewer sees, by looking only at the actors.
 import ./camera
-import ./parser
 import ./runs { Mode }
-import ./samples { Spot, Tangle, ackermann, stairs }
+import ./samples { Spot, Tangle, ackermann, definition_of, question_of, stairs }
 import ./screen { encloses }
 
 // Plays a formula on a panel, and hands it over.
 fn watch(text: Str, mode: Mode, max_shown: Int, check: fn(Panel, Run)) {
-  parsed = parser.parse(text)
-  definition = Definition { rules: parsed.rules, max_digits: 100 }
-  run = runs.run(definition, parsed.question, mode, 2000)
+  definition = definition_of(text, max_digits: 100)
+  run = runs.run(definition, question_of(text), mode, 2000)
   beats = story.beats_of(definition, run, max_shown, 100)
   end = beats[beats.size - 1].span.end
   var panel = Panel(definition, run, beats, Rect { x: 0, y: 0, width, height }, run.calls)

@@ -2,7 +2,7 @@
 import ./font
 import ./parser
 import ./runs { Mode }
-import ./samples { Knot, Tangle, sketch_of }
+import ./samples { Knot, Tangle, definition_of, sketch_of }
 import ./screen { Screen, Side }
 import ./sketch { Ask, Flaw, Limits, Line, Part, Sign, Sketch }
 import ./storyboard { Flight, Shot, Storyboard, label }
@@ -21,7 +21,7 @@ fn show_of(
   limits: Limits = Limits {},
 ) -> Show {
   typed = parser.parse(text)
-  definition = Definition { rules: typed.rules, max_digits: limits.digits }
+  definition = definition_of(text, limits.digits)
   both = runs.run_both(definition, typed.question, limits.calls)
   svg = draw(typed, definition, both, verdict.of(typed.question, both), max_shown, playback)
   first = story.beats_of(definition, both.first, max_shown, opening_pause)

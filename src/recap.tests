@@ -1,6 +1,5 @@
-import ./parser
 import ./runs { Mode }
-import ./samples { Knot, Tangle, run_text, sketch_of, stairs }
+import ./samples { Knot, Tangle, question_of, run_text, sketch_of, stairs }
 import ./sketch { Sketch }
 import ./storyboard { Branch, Storyboard }
 import ./weaver
@@ -103,7 +102,7 @@ test "a crowded map still reaches its last row" {
 }
 
 test "a label shrinks, and then loses its name, to fit its tile" {
-  call = parser.parse("{stairs}; ways(12)").question
+  call = question_of("{stairs}; ways(12)")
   labeled = [99, 58, 40, 20].map(width => label_of(call, Rect { x: 0, y: 0, width, height: 30 }))
   expect labeled[0] == ("ways(12)", 15) and labeled[1] == ("ways(12)", 11)
   expect labeled[2] == ("(12)", 15) and labeled[3] is none

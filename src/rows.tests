@@ -1,11 +1,9 @@
-import ./parser
 import ./runs
-import ./samples { ackermann, catalan, definition_of, run_text, stairs }
+import ./samples { ackermann, catalan, definition_of, question_of, run_text, stairs }
 import ./twins { twins }
 
 fn row_of(text: Str) -> Text {
-  parsed = parser.parse(text)
-  row = of(Definition { rules: parsed.rules, max_digits: 100 }, parsed.question)
+  row = of(definition_of(text, max_digits: 100), question_of(text))
   written = row.pieces.map(piece => {
     call = piece.call_number() else return piece.text
     if piece.is_chip() { "[{piece.text}]#{call}" } else { "{piece.text}#{call}" }
@@ -63,20 +61,18 @@ fn Side.text(self) -> Text {
 
 // The row and the evaluator each walk the rule, and a box takes its title from the row's chip.
 test "the chips name the calls that are made, in their order" (left: Side, right: Side, n: i8) {
-  parsed = parser.parse("f(n, k) = {Side.least(left, :call(right, left)).text()}; f({n}, 0)")
-  definition = Definition { rules: parsed.rules, max_digits: 100 }
-  row = of(definition, parsed.question)
+  text = "f(n, k) = {Side.least(left, :call(right, left)).text()}; f({n}, 0)"
+  (definition, question) = (definition_of(text, max_digits: 100), question_of(text))
+  row = of(definition, question)
   var answers = List<Integer>()
-  while definition.next_step(parsed.question, answers) is :needs(call) {
+  while definition.next_step(question, answers) is :needs(call) {
     piece = row.pieces.first_where(each_one => each_one.call_number() == answers.size)
       else panic("no chip")
     if piece.is_chip() { expect piece.text == call.text().replace("-", "−") }
     answers.push(Integer.from_int(answers.size + 1))
   }
 
-  if definition.next_step(parsed.question, answers) is :gives(_) {
-    expect row.total_calls == answers.size
-  }
+  if definition.next_step(question, answers) is :gives(_) { expect row.total_calls == answers.size }
 }
 
 // A number on a card is read as one thing, so it's put in brackets here.
@@ -87,7 +83,7 @@ fn reading(row: Row) -> Text {
 // Reads the box for f(n), whose rule is `body`.
 fn box_for(body: Str, n: Int, answers: [Int]? = none) -> Text {
   text = "f(n) = {body}; g(n) = n; f({n})"
-  (definition, call) = (definition_of(text), parser.parse(text).question)
+  (definition, call) = (definition_of(text), question_of(text))
   given = answers else return reading(of(definition, call))
   reading(of(definition, call, given.map(answer => Integer.from_int(answer))))
 }
@@ -173,7 +169,7 @@ test "the term that stops a run stays in view" {
 
 test "folded and unseen calls keep their numbers" {
   text = "f(n) = g(sum(g(k) * g(k) for k = 1 to n)) + g(0); g(n) = n; f(20)"
-  row = of(definition_of(text), parser.parse(text).question, List.filled(7, Integer.from_int(1)))
+  row = of(definition_of(text), question_of(text), List.filled(7, Integer.from_int(1)))
   expect row.pieces.filter_map(piece => piece.call_number())
     == [40] + List.filled_by(14, at => 6 + at) + [40, 41]
   expect (row.total_calls, row.calls_seen(), row.folded) == (42, 22, 3)
@@ -184,8 +180,7 @@ test "after any number of answers, what a box shows, read as arithmetic, comes t
   var rows_read = 0
   for seed in u64(0)..1500 {
     text = twins(seed).with_ranges
-    (definition, call) =
-      (Definition { ..definition_of(text), max_digits: 14 }, parser.parse(text).question)
+    (definition, call) = (definition_of(text, max_digits: 14), question_of(text))
     run = runs.run(definition, call, :remembering, 1000)
     some(:closed(box, _)) = run.events.last() else continue
     if run.ending is not :answered(_) { continue }

@@ -1,5 +1,7 @@
 // Formulas for the tests of several modules.
+import ./arithmetic { DigitLimit }
 import ./evaluate { Definition }
+import ./formula { Call }
 import ./parser
 import ./runs { Mode, Run }
 import ./sketch { Ask, Line, Part, Sketch }
@@ -8,12 +10,14 @@ pub const stairs = "ways(n) = ways(n - 1) + ways(n - 2); ways(0) = 1; ways(1) = 
 pub const ackermann = "a(0, n) = n + 1; a(m, 0) = a(m - 1, 1); a(m, n) = a(m - 1, a(m, n - 1))"
 pub const catalan = "C(0) = 1; C(n) = sum(C(k) * C(n - 1 - k) for k = 0 to n - 1)"
 
-pub fn definition_of(text: Str) -> Definition {
-  Definition { rules: parser.parse(text).rules, max_digits: 1000 }
+pub fn definition_of(text: Str, max_digits: DigitLimit = 1000) -> Definition {
+  Definition { rules: parser.parse(text).rules, max_digits }
 }
 
+pub fn question_of(text: Str) -> Call { parser.parse(text).question }
+
 pub fn run_text(text: Str, mode: Mode, max_calls: Int = 10_000) -> Run {
-  runs.run(definition_of(text), parser.parse(text).question, mode, max_calls)
+  runs.run(definition_of(text), question_of(text), mode, max_calls)
 }
 
 // A function on 0 to 5, whose rules call each other freely. So it often repeats a call, and often

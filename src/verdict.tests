@@ -1,11 +1,8 @@
-import ./evaluate { Definition }
-import ./parser
-import ./samples { Tangle, run_text, stairs }
+import ./samples { Tangle, definition_of, question_of, run_text, stairs }
 
 fn lines_for(text: Str) -> List<Text> {
-  parsed = parser.parse(text)
-  definition = Definition { rules: parsed.rules, max_digits: 100 }
-  of(parsed.question, runs.run_both(definition, parsed.question, 1000)).lines()
+  (definition, question) = (definition_of(text, max_digits: 100), question_of(text))
+  of(question, runs.run_both(definition, question, 1000)).lines()
 }
 
 test "the work that was saved is counted" {

@@ -2,7 +2,7 @@
 import ./camera
 import ./runs { Mode }
 import ./samples { Spot, Tangle, ackermann, definition_of, question_of, stairs }
-import ./screen { encloses }
+import ./screen { encloses, find_backdrop }
 
 // Plays a formula on a panel, and hands it over.
 fn watch(text: Str, mode: Mode, max_shown: Int, check: fn(Panel, Run)) {
@@ -81,8 +81,7 @@ fn boxes_in_view(panel: Panel, time: Int) -> List<Pose> {
     .map(actor => pose_at(actor, time))
     .filter(pose => pose.area.height > stage.chip_height)
   view = pose_at(panel.stage.camera, time).area
-  backdrop = boxes.find_last_where(box => encloses(box.area, view)) else 0
-  boxes[backdrop..]
+  boxes[find_backdrop(boxes.map(box => box.area), view)..]
 }
 
 fn check_boxes_nest(panel: Panel) {

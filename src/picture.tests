@@ -92,8 +92,7 @@ fn check_stop(seen: Screen, side: Side, board: Storyboard) {
 
   // The camera doesn't pull back for a long circle, so a box that fills the view hides the rest.
   boxes = seen.boxes(side)
-  backdrop = boxes.find_last_where(box => screen.encloses(box.area, box.window.view)) else 0
-  hidden = if chain.size > longest_chain_with_arrow { backdrop } else { 0 }
+  hidden = if chain.size > longest_chain_with_arrow { seen.backdrop(side) } else { 0 }
   expect boxes[hidden..].map(box => box.fill == palette.stopped.fill)
     == titles[hidden..].map(title => culprits.has(title.text))
 
@@ -331,9 +330,7 @@ test "a circle that's too long for an arrow still has its chain shown" {
 test "in a deep circle, each box that can be seen is red, and is inside its caller's" {
   seen = Screen(show_of("f(n) = f((n + 1) mod 30); f(0)", 200).movie, long_after)
   for side in seen.sides() {
-    all = seen.boxes(side)
-    backdrop = all.find_last_where(box => screen.encloses(box.area, box.window.view)) else 0
-    boxes = all[backdrop..]
+    boxes = seen.boxes(side)[seen.backdrop(side)..]
     expect boxes.count(box => box.fill != palette.stopped.fill) == 0
     for at in 1..boxes.size { expect screen.encloses(boxes[at - 1].area, boxes[at].area) }
   }

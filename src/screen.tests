@@ -21,6 +21,20 @@ pub fn encloses(outer: Rect, inner: Rect) -> Bool {
   has_point(outer, inner) and inner.right() <= outer.right() and inner.bottom() <= outer.bottom()
 }
 
+// Like `encloses`, but no edges may touch.
+pub fn encloses_with_room(outer: Rect, inner: Rect) -> Bool {
+  outer.x < inner.x
+    and inner.right() < outer.right()
+    and outer.y < inner.y
+    and inner.bottom() < outer.bottom()
+}
+
+// The backdrop is the innermost box that fills the view, and it hides those before it. Returns its
+// position, or 0 if there's none.
+pub fn find_backdrop(boxes: [Rect], view: Rect) -> Size {
+  boxes.find_last_where(box => encloses(box, view)) else 0
+}
+
 pub fn texts(shapes: [Shape]) -> List<Text> {
   shapes.filter(shape => shape.tag == "text").map(shape => shape.text)
 }
@@ -85,6 +99,12 @@ const line_top = -18
 
 pub fn Screen.boxes(self, side: Side) -> List<Shape> {
   @scene(side.stage).filter(shape => shape.tag == "rect" and shape.area.y < line_top)
+}
+
+pub fn Screen.backdrop(self, side: Side) -> Size {
+  boxes = @boxes(side)
+  innermost = boxes.last() else return 0
+  find_backdrop(boxes.map(box => box.area), innermost.window.view)
 }
 
 pub fn Screen.titles(self, side: Side) -> List<Shape> {

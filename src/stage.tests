@@ -1,3 +1,5 @@
+import ./screen { encloses_with_room }
+
 const window = Rect { x: 0, y: 0, width: 580, height: 320 }
 
 fn f(n: Int) -> Call { Call { name: "f", arguments: [Integer.from_int(n)] } }
@@ -12,13 +14,6 @@ fn Stage.reading(self) -> Text {
     .sorted_by(actor => actor.last_pose().area.x)
     .filter_map(actor => if actor.figure is :words(text) { text } else { none })
     .join(" ")
-}
-
-fn encloses(outer: Rect, inner: Rect) -> Bool {
-  outer.x < inner.x
-    and inner.right() < outer.right()
-    and outer.y < inner.y
-    and inner.bottom() < outer.bottom()
 }
 
 test "a chip opens into a box, and the box shrinks into a number" {
@@ -57,8 +52,11 @@ test "at any depth, the newest box is inside its caller's, and in view" {
     level = stage.levels[n]
     card = level.items[level.active].card else panic("a box has a card")
     box = stage.actors.pose(card).area
-    expect encloses(stage.camera.last_pose().area, box)
-    if caller is some(outer) { expect encloses(stage.actors.pose(outer).area, box) }
+    expect encloses_with_room(stage.camera.last_pose().area, box)
+    if caller is some(outer) {
+      expect encloses_with_room(stage.actors.pose(outer).area, box)
+    }
+
     caller = card
   }
 }

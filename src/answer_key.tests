@@ -52,7 +52,7 @@ test "each line is what asking gives, is listed once, and comes after the calls 
   check_against_asking(tangle.text(), max_calls: each(5, 100))
 }
 
-test "so it is for several functions of several numbers, with ranges" (seed: u64) {
+test "a key agrees with asking for several functions of several numbers, with ranges" (seed: u64) {
   sketch = weaver.weave(seed, has_ranges: true)
   check_against_asking(sketch.text(), sketch.limits.calls)
 }

@@ -538,7 +538,8 @@ test "--table replaces a file just if it's empty or has a key's first line" (res
   })
 }
 
-test "so it does when that line has a slip at any place" with scenarios {
+test "a key with a slip in its first line is replaced just if a key could have that line"
+    with scenarios {
   key = "Answers for g_2(-10, 0)\ng_2(-10, 0) = 1\n"
   slip =
     each("", " ", "\n", "\r", "\u{FEFF}", "0", "7", "x", "é", "-", "−", "+", ",", ")", ";", "#")

@@ -182,7 +182,10 @@ test "after every step, and at the end, each side shows what plain recursion has
   check_show(sketch_of(tangle.knots), max_shown)
 }
 
-test "so it does for several functions of several numbers" (seed: u64, max_shown: ShownLimit) {
+test "the screen follows plain recursion for several functions of several numbers" (
+  seed: u64,
+  max_shown: ShownLimit,
+) {
   sketch = weave(seed)
   Log.line("{sketch.text()}")  // A failure shows this.
   check_show(sketch, max_shown)
@@ -202,7 +205,7 @@ fn kind_of_ending(sketch: Sketch) -> Text {
 const flaws_of_ranges: List<Flaw> = [:too_wide, :no_min, :no_max]
 
 // A quick run draws few cases, so these are always tried.
-test "so it does for a set of those that end in every way" {
+test "the screen follows plain recursion for a set of formulas that end in every way" {
   var endings = Set<Text>()
   for seed in u64(0)..200 {
     sketch = weave(seed)
@@ -215,14 +218,14 @@ test "so it does for a set of those that end in every way" {
 
 type RangeShownLimit = Int where 1 <= it <= 60
 
-test "so it does with ranges" (seed: u64, max_shown: RangeShownLimit) {
+test "the screen follows plain recursion with ranges" (seed: u64, max_shown: RangeShownLimit) {
   set_time_limit(120s)
   sketch = weave(seed, has_ranges: true)
   Log.line("{sketch.text()}")  // A failure shows this.
   check_show(sketch, max_shown)
 }
 
-test "so it does for a set of ranges that end in every way" {
+test "the screen follows plain recursion for a set of ranges that end in every way" {
   set_time_limit(120s)
   var endings = Set<Text>(), said = List<Text>()
   for seed in u64(0)..200 {
@@ -238,7 +241,7 @@ test "so it does for a set of ranges that end in every way" {
   }
 }
 
-test "so it does with negative answers, reused ones and skipped calls" {
+test "the screen follows plain recursion with negative answers, reused ones and skipped calls" {
   knots: List<Knot> = [
     :difference(1, 2),
     :nested(3),
@@ -250,17 +253,17 @@ test "so it does with negative answers, reused ones and skipped calls" {
   check_show(sketch_of(knots), each(1, 4, 200))
 }
 
-test "so it does with a circle that's inside other boxes" {
+test "the screen follows plain recursion with a circle that's inside other boxes" {
   knots: List<Knot> = [:later(0, 1), :difference(4, 2), :nested(4), :nested(1), :constant(3)]
   check_show(sketch_of(knots), each(1, 5, 200))
 }
 
-test "so it does when boxes nest deeply" {
+test "the screen follows plain recursion when boxes nest deeply" {
   knots = List.filled_by(36, n => if n % 2 == 0 { Knot.later(1, 0) } else { :constant(3) })
   check_show(sketch_of(knots), 200)
 }
 
-test "so it does where a map loses its labels, and a circle its arrow" {
+test "the screen follows plain recursion where a map loses its labels, and a circle its arrow" {
   (length, last) =
     each((18, Knot.constant(1)), (19, :constant(1)), (12, :nested(0)), (13, :nested(0)))
   var sketch = sketch_of(List.filled(length, Knot.constant(0)) + [last])
@@ -268,11 +271,11 @@ test "so it does where a map loses its labels, and a circle its arrow" {
   check_show(sketch, 200)
 }
 
-test "so it does when the tables scroll" {
+test "the screen follows plain recursion when the tables scroll" {
   check_show(sketch_of(List.filled(14, Knot.later(0, 1))), 30)
 }
 
-test "so it does when one run or both give up" {
+test "the screen follows plain recursion when one run or both give up" {
   limits = Limits { calls: each(3, 13, 24) }
   check_show(Sketch { ..sketch_of(List.filled(5, Knot.later(0, 1))), limits }, each(2, 200))
 }
@@ -291,12 +294,12 @@ fn relay(sign: Sign, take arguments: List<Int>) -> Sketch {
   }
 }
 
-test "so it does when a call can't be worked out" {
+test "the screen follows plain recursion when a call can't be worked out" {
   (sign, n) = each((Sign.over, 0), (:over, 2), (:power, -1), (:power, 99))
   check_show(relay(sign, [n, 5, 7]), each(1, 200))
 }
 
-test "so it does with numbers that lose their middles" {
+test "the screen follows plain recursion with numbers that lose their middles" {
   check_show(relay(:minus, [-123_456_789_012_345, 5, 9_876_543_210_987_654]), each(1, 200))
 }
 
@@ -406,7 +409,7 @@ test "a title is all in view, whatever its letters" (picks: [u8; 5], repeats: Re
   check_prose_fits(ending_of("# {word.repeat(repeats)}?\nf(n) = n; f(1)"))
 }
 
-test "so it is with a long run of any one letter, and so are sentences about a long name" {
+test "a title or a sentence with a long run of any one letter is all in view" {
   run = "{each(font.chars)}".repeat(each(45, 130))
   name = if run.bytes.all(byte => byte.is_letter() or byte.is_digit()) { "f{run}" } else { "f" }
   check_prose_fits(ending_of("# {run}?\n{name}(n) = 1 / n; {name}(0)"))
@@ -439,7 +442,7 @@ test "the table keeps a call's numbers in their order" {
   expect seen.frame(seen.sides()[1]).table == ["C(3, 0) = 1", "C(4, 1) = 4", "C(5, 2) = 10"]
 }
 
-test "so does a tile that's too narrow for the call's name" {
+test "a tile that's too narrow for the call's name keeps its numbers in their order" {
   seen = ending_of(
     "paths(n, 0) = 1; paths(0, k) = 1; paths(n, k) = paths(n - 1, k) + paths(n, k - 1); paths(3, 2)"
   )

@@ -79,7 +79,7 @@ test "a map shows only calls that its run made, however crowded it is" (
 }
 
 // A quick run draws few cases that finish and reuse an answer, so these are always tried.
-test "so it does for a set of runs with ranges, or with much to reuse" {
+test "a map shows only its run's calls for a set of runs with ranges, or with much to reuse" {
   (mode, width) = (each(Mode.all), each(1, 4, 5, 13, 40))
   check_map(sketch_of(List.filled(12, Knot.later(0, 1))), mode, width)
   for seed in u64(0)..100 { check_map(weaver.weave(seed, has_ranges: true), mode, width) }

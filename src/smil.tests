@@ -36,15 +36,24 @@ test "text can't become markup" {
 }
 
 // A pose in steps that are wide enough for the point halfway between two poses to be whole.
-data Sketch { x: Step, y: Step, width: Step, height: Step, fill: Step, stroke: Step, opacity: Step }
+data CoarsePose {
+  x: Step,
+  y: Step,
+  width: Step,
+  height: Step,
+  fill: Step,
+  stroke: Step,
+  opacity: Step,
+}
+
 type Step = Int where 0 <= it <= 5
 
 // Times are in tenths of a second. A move that takes no time is a jump.
-data Stride { wait: Step, length: Step, to: Sketch }
-data Part { enters: Step, first: Sketch, strides: Strides, stays: Step? }
+data Stride { wait: Step, length: Step, to: CoarsePose }
+data ActorPlan { enters: Step, first: CoarsePose, strides: Strides, stays: Step? }
 type Strides = List<Stride> where it.size <= 4
 
-fn Sketch.pose(self) -> Pose {
+fn CoarsePose.pose(self) -> Pose {
   Pose {
     area: Rect { x: 8 * @x - 16, y: 12 * @y - 24, width: 20 * @width, height: 4 * @height },
     paint: Paint { fill: 0x020406 * @fill, stroke: 0x200802 * @stroke },
@@ -52,7 +61,7 @@ fn Sketch.pose(self) -> Pose {
   }
 }
 
-fn Part.actor(self, take figure: Figure) -> Actor {
+fn ActorPlan.actor(self, take figure: Figure) -> Actor {
   var actor = Actor { figure, enters: 100 * @enters, first: @first.pose() }
   for stride in @strides {
     start = actor.last_change() + 100 * stride.wait
@@ -134,11 +143,13 @@ const playbacks: [Playback] = [
   Playback { speed: 10.0, is_looping: true },
 ]
 
-test "the SVG has each actor where its poses say, for just as long as it's there" (part: Part) {
+test "the SVG has each actor where its poses say, for just as long as it's there" (
+  plan: ActorPlan,
+) {
   camera = Actor { figure: :camera, enters: 0, first: Pose { ..pose_at(0), area: frame } }
   figures: List<Figure> = [:card, :words("f(1)"), :sentence("It opens"), :arrow]
   for figure in figures {
-    actor = part.actor(figure)
+    actor = plan.actor(figure)
     leaves = actor.leaves else 9500
     for time in key_times(actor) + [max(actor.enters - 50, 0), leaves] {
       for playback in playbacks {
@@ -157,10 +168,10 @@ fn framing(pose: Pose) -> Pose {
   Pose { ..pose, area: pose.area.resized(width, width * frame.height / frame.width) }
 }
 
-test "a window shows what its camera looks at" (part: Part) {
-  sketched = part.actor(:camera)
-  moves = sketched.moves.map(move => Move { ..move, pose: framing(move.pose) })
-  camera = Actor { ..sketched, first: framing(sketched.first), moves }
+test "a window shows what its camera looks at" (plan: ActorPlan) {
+  planned = plan.actor(:camera)
+  moves = planned.moves.map(move => Move { ..move, pose: framing(move.pose) })
+  camera = Actor { ..planned, first: framing(planned.first), moves }
   card = Actor { figure: :card, enters: 0, first: pose_at(0) }
   for time in key_times(camera) {
     center = Rect {

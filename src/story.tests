@@ -63,7 +63,7 @@ test "once enough calls have been written, the rest of a range is one beat" {
   expect told("{text}; f(3)", each(Mode.all), 4) == "f(3)[ >>3 g(0)>>0 ]=6"
 }
 
-test "so it is if the run stops in that range" {
+test "the rest of a range is one beat even if the run stops in it" {
   text = "f(n) = sum(g(k) for k = 1 to n); g(n) = 1 // (n - 50); f(99)"
   expect told(text, :from_scratch, 1) == "f(99)[ >>49g(50)"
   expect told("f(n) = sum(f(k) for k = 1 to n); f(k) = 1 if k < 20; f(20)", :remembering, 1)

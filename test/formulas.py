@@ -27,11 +27,13 @@ def check_animation(element):
         assert all(int(value) >= 0 for value in values)
 
 
+def run_program(text, *options):
+    return subprocess.run([os.environ["PROGRAM"], *options], input=text.encode(), capture_output=True, timeout=60)
+
+
 def run(text, *options):
     """Returns the exit code, the summary's lines, and the text that's left when the animation ends."""
-    done = subprocess.run(
-        [os.environ["PROGRAM"], *options], input=text.encode(), capture_output=True, timeout=60
-    )
+    done = run_program(text, *options)
     assert done.returncode in (0, 1), (text, done.stderr)
     root = ElementTree.fromstring(done.stdout)
     for parent in root.iter():
@@ -50,8 +52,7 @@ def run(text, *options):
 
 def check_key(text, question, answers, status):
     """`answers` has each call's answer, in the order that they were first worked out."""
-    options = ["-o", "/dev/null", "--table", "/dev/stdout", "--max-shown", "1", "--max-digits", "99999"]
-    done = subprocess.run([os.environ["PROGRAM"], *options], input=text.encode(), capture_output=True, timeout=60)
+    done = run_program(text, "-o", "/dev/null", "--table", "/dev/stdout", "--max-shown", "1", "--max-digits", "99999")
     lines = "".join(f"{call} = {answer}\n" for call, answer in answers.items())
     assert done.returncode == status and done.stdout.decode() == f"Answers for {question}\n{lines}", text
 
@@ -86,6 +87,55 @@ def evaluate(python, names):
     return eval(compiled(python), names | {"divide_exactly": divide_exactly})
 
 
+class Nothing(Exception):
+    """Holds min or max."""
+
+
+def extreme(choose):
+    def over(terms):
+        best = choose(terms, default=None)
+        if best is None:
+            raise Nothing(choose.__name__)
+        return best
+    return over
+
+
+def check_against_python(text, question, answer_of, max_shown):
+    """Compares the summary, the count of calls and the key, and returns how the formula fared.
+
+    The formula defines f, and is asked for the arguments in `question`. `answer_of(f, *arguments)` is
+    its rules in Python.
+    """
+    calls, answers = 0, {}
+
+    def label(arguments):
+        return f"f({', '.join(map(str, arguments))})"
+
+    def f(*arguments):
+        nonlocal calls
+        calls += 1
+        value = answer_of(f, *arguments)
+        answers[label(arguments)] = value
+        return value
+
+    status, summary, ending = run(text, "--max-shown", str(max_shown), "--max-digits", "99999")
+    try:
+        answer, outcome = f"{label(question)} = {f(*question)}", "answered"
+        assert status == 0 and summary[0] == answer and answer in "".join(ending), text
+    except ZeroDivisionError:
+        outcome = "by zero"
+        assert status == 1 and summary[1].endswith("divides by zero."), text
+    except Remainder:
+        outcome = "remainder"
+        assert status == 1 and summary[1].endswith(Remainder.message), text
+    except Nothing as nothing:
+        outcome = str(nothing)
+        assert status == 1 and f"takes the {outcome} of nothing." in summary[1], text
+    assert f"{calls:,} call{'s' * (calls > 1)}" in ending, text
+    check_key(text, label(question), answers, status)
+    return outcome
+
+
 def random_body(rng, depth):
     """Returns a right side that means the same to the program and, but for ^, to `evaluate`."""
     if depth == 0:
@@ -101,27 +151,12 @@ def random_body(rng, depth):
 def check_random_formula(rng):
     body, start = random_body(rng, 3), rng.randrange(4)
     python = body.replace("^", "**")
-    calls, answers = 0, {}
 
-    def f(n, k):
-        nonlocal calls
-        calls += 1
-        value = k - n if n <= 0 else evaluate(python, {"f": f, "n": n, "k": k})
-        answers[f"f({n}, {k})"] = value
-        return value
+    def answer_of(f, n, k):
+        return k - n if n <= 0 else evaluate(python, {"f": f, "n": n, "k": k})
 
     text = f"f(n, k) = {body}\nf(n, k) = k - n if n <= 0\nf({start}, 2)"
-    status, summary, ending = run(text, "--max-shown", str(rng.choice([1, 8, 40])), "--max-digits", "99999")
-    try:
-        answer = f"f({start}, 2) = {f(start, 2)}"
-    except ZeroDivisionError:
-        assert status == 1 and summary[1].endswith("divides by zero."), text
-    except Remainder:
-        assert status == 1 and summary[1].endswith(Remainder.message), text
-    else:
-        assert status == 0 and summary[0] == answer and answer in "".join(ending), text
-    assert f"{calls:,} call{'s' * (calls > 1)}" in ending, text
-    check_key(text, f"f({start}, 2)", answers, status)
+    check_against_python(text, (start, 2), answer_of, max_shown=rng.choice([1, 8, 40]))
 
 
 # Each is Python's spelling, and then the others that a tutor may use.
@@ -224,7 +259,7 @@ def check_random_rules(rng):
         cases.add(case(name, left, condition))
 
     if is_refused:
-        done = subprocess.run([os.environ["PROGRAM"]], input=text.encode(), capture_output=True)
+        done = run_program(text)
         assert done.returncode == 2 and b"already covers this case" in done.stderr, text
         return "refused"
 
@@ -238,19 +273,6 @@ def check_random_rules(rng):
     return "answered"
 
 
-class Nothing(Exception):
-    """Holds min or max."""
-
-
-def extreme(choose):
-    def over(terms):
-        best = choose(terms, default=None)
-        if best is None:
-            raise Nothing(choose.__name__)
-        return best
-    return over
-
-
 def check_random_range(rng):
     """Returns how the formula fared."""
     kind = rng.choice(["sum", "product", "min", "max"])
@@ -261,36 +283,19 @@ def check_random_range(rng):
     body = around.replace("R", f"{kind}({term} for j = {first} to {last}{condition})")
     python = around.replace("R", f"{kind}({term} for j in range({first}, {last} + 1){condition})")
     names = {"product": math.prod, "min": extreme(min), "max": extreme(max)}
-    calls, answers = 0, {}
 
-    def f(n):
-        nonlocal calls
-        calls += 1
-        value = 2 + n if n <= 0 else evaluate(python, names | {"f": f, "n": n})
-        answers[f"f({n})"] = value
-        return value
+    def answer_of(f, n):
+        return 2 + n if n <= 0 else evaluate(python, names | {"f": f, "n": n})
 
     start = rng.randint(1, 3)
     text = f"f(n) = {body}\nf(n) = 2 + n if n <= 0\nf({start})"
-    status, summary, ending = run(text, "--max-shown", str(rng.choice([1, 12, 40])), "--max-digits", "99999")
-    try:
-        answer, outcome = f"f({start}) = {f(start)}", "answered"
-        assert status == 0 and summary[0] == answer and answer in "".join(ending), text
-    except ZeroDivisionError:
-        outcome = "by zero"
-        assert status == 1 and summary[1].endswith("divides by zero."), text
-    except Nothing as nothing:
-        outcome = str(nothing)
-        assert status == 1 and f"takes the {outcome} of nothing." in summary[1], text
-    assert f"{calls:,} call{'s' * (calls > 1)}" in ending, text
-    check_key(text, f"f({start})", answers, status)
-    return outcome
+    return check_against_python(text, (start,), answer_of, max_shown=rng.choice([1, 12, 40]))
 
 
 def check_small_and_quick(text, answer):
     start = time.monotonic()
-    done = subprocess.run([os.environ["PROGRAM"]], input=text.encode(), capture_output=True, check=True)
-    assert time.monotonic() - start < 10 and len(done.stdout) < 10_000_000, text
+    done = run_program(text)
+    assert done.returncode == 0 and time.monotonic() - start < 10 and len(done.stdout) < 10_000_000, text
     assert run(text)[1][0] == answer, text
 
 

@@ -5,9 +5,10 @@ import big { Integer }
 import ./camera
 import ./cast { Actor, ActorId, Cast, Paint, Pose }
 import ./formula { Call }
-import ./geometry { Rect, Span, text_width }
+import ./geometry { Rect, Span }
 import ./history { Event }
 import ./labels
+import ./lettering { text_width }
 import ./palette
 import ./runs { Mode, Run }
 import ./story { Beat }
@@ -109,7 +110,7 @@ fn Board.redraw(edit self, call: Call, span: Span) {
   }
 
   text = text_of(@mode, call, cell)
-  size = geometry.fitting_size(text, area.width - cell_padding, font_size)
+  size = lettering.fitting_size(text, area.width - cell_padding, font_size)
   pose = Pose { area: area.resized(area.width, size), paint: palette.pen(palette.ink) }
   @actors.rewrite(edit cell.words, :words(text), pose, span.start)
 }

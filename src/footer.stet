@@ -1,8 +1,9 @@
 // The verdict at the foot of the picture, with the chain of a circular definition.
 import ./cast { Cast, Color, Paint, Pose }
 import ./formula { Call }
-import ./geometry { Rect, Span, text_width }
+import ./geometry { Rect, Span }
 import ./labels
+import ./lettering { text_width }
 import ./palette
 import ./verdict { Verdict }
 
@@ -33,15 +34,15 @@ fn Footer.add_words(edit self, text: Text, area: Rect, color: Color) {
 
 // The answer is written in full, so a long one takes several lines.
 fn Footer.add_headline(edit self, headline: Str, color: Color) {
-  size = max(geometry.fitting_size(headline, @area.width, 28), 15)
-  for chars in headline.char_list().chunks(geometry.fitting_chars(@area.width, size)) {
+  size = max(lettering.fitting_size(headline, @area.width, 28), 15)
+  for chars in headline.char_list().chunks(lettering.fitting_chars(@area.width, size)) {
     text = chars.map(char => "{char}").join("")
     @add_words(text, Rect { ..@next_line(size), width: text_width(text, size) }, color)
   }
 }
 
 fn Footer.add_sentence(edit self, text: Text) {
-  area = @next_line(geometry.prose_size(text, @area.width, 19))
+  area = @next_line(lettering.prose_size(text, @area.width, 19))
   _ = @actors.fade_in(:sentence(text), Pose { area, paint: palette.pen(palette.ink) }, @span)
 }
 
@@ -58,7 +59,7 @@ fn Footer.add_chain(edit self, chain: [Call]) {
     paint: Paint = if is_the_repeat { palette.culprit } else { palette.stopped }
     _ = @actors.fade_in(:card, Pose { area: card, paint }, @span)
 
-    size = geometry.fitting_size(links[position], card.width - 20, link_size)
+    size = lettering.fitting_size(links[position], card.width - 20, link_size)
     ink = if is_the_repeat { palette.white } else { palette.ink }
     @add_words(links[position], card.resized(card.width, size), ink)
     if position > 0 {

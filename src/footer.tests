@@ -1,4 +1,5 @@
 import big { Integer }
+import ./lettering { text_width }
 
 fn words_for(outcome: Verdict) -> List<Text> {
   footer = Footer(outcome, 0, 0, 900, Span { start: 0, end: 1 })

@@ -3,7 +3,8 @@
 import ./cast { ActorId, Cast, Paint, Pose }
 import ./evaluate { Definition }
 import ./formula { Call }
-import ./geometry { Rect, Span, text_width }
+import ./geometry { Rect, Span }
+import ./lettering { text_width }
 import ./palette
 import ./runs { Ending }
 import ./story { Beat }
@@ -26,7 +27,7 @@ pub fn Legend.new(definition: Definition, x: Int, y: Int, width: Int) -> Legend 
   var actors = Cast {}, cards = List<ActorId>()
   for position, rule in definition.rules {
     area = places[position]
-    size = geometry.fitting_size(rule.text, area.width - 2 * padding, font_size)
+    size = lettering.fitting_size(rule.text, area.width - 2 * padding, font_size)
     cards.push(actors.add(:card, Pose { area, paint: palette.plain }, 0))
     words = Pose { area: area.resized(area.width, size), paint: palette.pen(palette.ink) }
     _ = actors.add(:words(rule.text), words, 0)

@@ -1,7 +1,8 @@
 // The running count of calls above a panel, and a bar on the same scale for both runs.
 import ./cast { ActorId, Cast, Pose }
-import ./geometry { Rect, Span, text_width }
+import ./geometry { Rect, Span }
 import ./history { Event }
+import ./lettering { text_width }
 import ./palette
 
 const count_size = 24
@@ -48,7 +49,7 @@ fn Meter.stretch(edit self, bar: ActorId, calls: Int, span: Span) {
 fn Meter.write_count(edit self, time: Int) {
   calls = @calls.with_noun("call", "calls")
   text = if @reused > 0 { "{calls}, {@reused.with_commas()} reused" } else { calls }
-  size = geometry.fitting_size(text, @area.width * 45 / 100, count_size)
+  size = lettering.fitting_size(text, @area.width * 45 / 100, count_size)
   width = text_width(text, size)
   area = Rect {
     x: @area.right() - width,

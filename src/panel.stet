@@ -9,6 +9,7 @@ import ./formula { Call }
 import ./geometry { Rect, Span }
 import ./history { Event }
 import ./labels
+import ./lettering
 import ./meter { Meter }
 import ./palette
 import ./recap
@@ -182,7 +183,7 @@ fn Panel.report(edit self, time: Int) {
 }
 
 fn Panel.say(edit self, text: Text, time: Int, color: Color = palette.ink) {
-  size = geometry.prose_size(text, width, caption_size)
+  size = lettering.prose_size(text, width, caption_size)
   area = Rect { ..@area, y: @stage.window.bottom() + 10, height: size }
   @overlay.rewrite(edit @caption, :sentence(text), Pose { area, paint: palette.pen(color) }, time)
 }

@@ -6,6 +6,7 @@ import ./formula { Formula }
 import ./geometry { Rect, Span }
 import ./labels
 import ./legend { Legend }
+import ./lettering
 import ./palette
 import ./panel { Panel }
 import ./runs { BothRuns }
@@ -64,7 +65,7 @@ pub fn draw(
     <desc>{outcome.headline}. {outcome.detail}</desc>
     {style}
     <rect width="{width}" height="{height}" fill="{smil.css(palette.paper)}">{playback.clock(ending.end + pause_before_loop)}</rect>
-    <text class="title" x="{margin}" y="36" font-size="{geometry.prose_size(title, inner_width, 28, is_bold: true)}">{title}</text>
+    <text class="title" x="{margin}" y="36" font-size="{lettering.prose_size(title, inner_width, 28, is_bold: true)}">{title}</text>
     {playback.draw(rules.actors)}
     {first.draw(playback)}
     {second.draw(playback)}

@@ -6,6 +6,7 @@ import ./formula { Call }
 import ./geometry { Rect }
 import ./history { Event }
 import ./labels
+import ./lettering
 
 const tallest_row = 44
 const shortest_row = 9
@@ -46,7 +47,7 @@ pub fn tiles_of(events: [Event], area: Rect) -> List<Tile> {
 pub fn label_of(call: Call, area: Rect) -> (Text, Int)? {
   if area.height < smallest_font + 2 { return none }
   for text in [labels.of_call(call), labels.of_arguments(call)] {
-    size = geometry.fitting_size(text, area.width - 4, min(area.height - 2, largest_font))
+    size = lettering.fitting_size(text, area.width - 4, min(area.height - 2, largest_font))
     if size >= smallest_font { return (text, size) }
   }
 

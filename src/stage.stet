@@ -7,8 +7,9 @@ import big { Integer }
 import ./camera
 import ./cast { Actor, ActorId, Cast, Color, Paint, Pose }
 import ./formula { Call }
-import ./geometry { Rect, Span, text_width }
+import ./geometry { Rect, Span }
 import ./labels
+import ./lettering { text_width }
 import ./palette
 import ./rows { Piece, Row }
 

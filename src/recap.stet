@@ -17,21 +17,22 @@ const largest_font = 15
 pub data Tile { call: Call, is_reused: Bool, area: Rect }
 
 // How many stopping cases a call reaches from scratch, and how many rows its calls fill then.
-// `depth` is what this run made of it, which is less where an answer was reused.
-data Extent { leaves: Int, rows: Int, depth: Depth }
+// `depth` is how far this run went, which is less where an answer was reused.
+data Extent { leaves: Int, rows_from_scratch: Int, depth: Depth }
 
-// How many rows a call fills, and the event at which an answer was reused in the last, if any was.
-data Depth { rows: Int = 0, reused_at: Size? = none }
+// How many rows a call fills in this run, and the event at which an answer was reused in the last,
+// if any was.
+data Depth { rows_reached: Int = 0, reused_at: Size? = none }
 
 // The run must also have finished from scratch, or there may be too many leaves to count. Returns
 // no tiles if it went too deep to draw.
 pub fn tiles_of(events: [Event], area: Rect) -> List<Tile> {
   extents = extents_of(events)
   whole = extents[extents.size - 1]
-  row_height = min(area.height / whole.rows, tallest_row)
+  row_height = min(area.height / whole.rows_from_scratch, tallest_row)
   if row_height < shortest_row { return [] }
 
-  top = area.center_y() - whole.rows * row_height / 2
+  top = area.center_y() - whole.rows_from_scratch * row_height / 2
   var tiles = List<Tile>()
   add_tiles(edit tiles, events, extents, events.size - 1, Rect {
     ..area,
@@ -58,18 +59,20 @@ fn extents_of(events: [Event]) -> List<Extent> {
   var extents = List<Extent>()
   for position, event in events {
     extents.push(match event {
-      :opened(_) => Extent { leaves: 0, rows: 0, depth: Depth {} }
+      :opened(_) => Extent { leaves: 0, rows_from_scratch: 0, depth: Depth {} }
       :reused(_, _, closed_at) => Extent {
         ..extents[closed_at],
-        depth: Depth { rows: 1, reused_at: position },
+        depth: Depth { rows_reached: 1, reused_at: position },
       }
       :closed(box, _) => {
         depths = box.answered_at.map(at => extents[at].depth)
-        deepest = depths.max_by(depth => (depth.rows, depth.reused_at is not none)) else Depth {}
+        deepest = depths.max_by(depth => (depth.rows_reached, depth.reused_at is not none))
+          else Depth {}
         Extent {
           leaves: max(box.answered_at.sum(at => extents[at].leaves), 1),
-          rows: 1 + (box.answered_at.map(at => extents[at].rows).max() else 0),
-          depth: Depth { ..deepest, rows: 1 + deepest.rows },
+          rows_from_scratch: 1
+            + (box.answered_at.map(at => extents[at].rows_from_scratch).max() else 0),
+          depth: Depth { ..deepest, rows_reached: 1 + deepest.rows_reached },
         }
       }
     })
@@ -86,8 +89,8 @@ fn add_tiles(edit tiles: List<Tile>, events: [Event], extents: [Extent], at: Siz
     // A call that's too narrow to divide is one sliver, which reaches as deep as its calls did. If
     // one of the deepest was reused, that one has the last row.
     :closed(box, _) if area.width < narrowest_tile => {
-      Depth { rows, reused_at } = extents[at].depth
-      sliver = Rect { ..area, height: area.height * (rows - Int(reused_at is not none)) }
+      Depth { rows_reached, reused_at } = extents[at].depth
+      sliver = Rect { ..area, height: area.height * (rows_reached - Int(reused_at is not none)) }
       tiles.push(Tile { call: box.call, is_reused: false, area: sliver })
       if reused_at is some(inner) {
         add_tiles(edit tiles, events, extents, inner, Rect { ..area, y: sliver.bottom() })

@@ -136,37 +136,7 @@ pub spec fn is_waiting_for(definition: Definition, box: Box, call: Call) -> Bool
   step_of(definition, box.call, box.answers) == :needs(call)
 }
 
-// A good formula is never blamed: no run at all could answer a call that's in a circle.
-pub proof fn circles_have_no_answer(
-  definition: Definition,
-  boxes: [Box],
-  events: [Event],
-  k: Int,
-  other: [Event],
-  j: Int,
-) {
-  require is_sound(definition, events), is_circle(definition, boxes, events), 0 <= k < boxes.size
-  require is_sound(definition, other), 0 <= j < other.size, call_of(other[j]) == boxes[k].call
-  decreases j
-  claim answer_of(other[j]) is none
-
-  if other[j] is :reused(_, _, at) {
-    circles_have_no_answer(definition, boxes, events, k, other, at)
-  } else if other[j] is :closed(closed, _) {
-    next = if k + 1 < boxes.size { k + 1 } else { 0 }
-    closed_box_went_on(definition, events, boxes[k], other, j, closed)
-    circles_have_no_answer(
-      definition,
-      boxes,
-      events,
-      next,
-      other,
-      closed.answered_at[boxes[k].answers.size],
-    )
-  }
-}
-
-// Nor could it answer any call that's still open when a run is stuck, or comes back to `start`.
+// No run at all could answer a call that's open when a run is stuck, or comes back to `start`.
 pub proof fn stopped_boxes_have_no_answer(
   definition: Definition,
   open: [Box],
@@ -203,6 +173,23 @@ pub proof fn stopped_boxes_have_no_answer(
       closed.answered_at[open[k].answers.size],
     )
   }
+}
+
+// A good formula is never blamed: no run at all could answer a call that's in a circle.
+pub proof fn circles_have_no_answer(
+  definition: Definition,
+  boxes: [Box],
+  events: [Event],
+  k: Int,
+  other: [Event],
+  j: Int,
+) {
+  require is_sound(definition, events), is_circle(definition, boxes, events), 0 <= k < boxes.size
+  require is_sound(definition, other), 0 <= j < other.size, call_of(other[j]) == boxes[k].call
+  claim answer_of(other[j]) is none
+
+  // A circle is a chain of boxes that comes back to its first.
+  stopped_boxes_have_no_answer(definition, boxes, events, 0, k, other, j)
 }
 
 // If one box has no value yet, and another for the same call has closed, then the closed one had an

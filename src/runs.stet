@@ -288,6 +288,8 @@ fn Machine.reuse(edit self, call: Call, closed_at: Size) {
 
   :closed(_, value) = @events[closed_at] else panic("the table names only boxes that closed")
   pass_back(edit @open, value, @events.size)
+
+  // As when a box opens or closes, the new event keeps the record sound and nested.
   proof history.stays_sound(@definition, @events, :reused(call, value, closed_at))
   proof history.stays_nested(@definition, @events, :reused(call, value, closed_at))
   @events.push(:reused(call, value, closed_at))

@@ -1,23 +1,40 @@
 # Recursion as Nested Boxes
 
-Turns a recursive formula into an SVG animation that plays in a browser. On the left, each call opens
-a box inside its caller's, and shrinks into a number when it has answered. When that run has ended,
-the same formula runs again on the right, and answers that it already knows fly in from a table. Both
-sides count their calls, and end with a map of them. A circular definition is stopped, turns red, and has
-its chain shown.
+This command helps a tutor show how recursion works, and how much work is saved by remembering answers.
+You type a small formula that's defined in terms of itself, and it makes an SVG animation that plays in a
+browser.
 
-An answer sits on a card, and a card is read as one number, so a negative answer gets no brackets. If
-`g(1)` is −3, then `g(1) ^ 2` shows a card with `−3` and then `^ 2`, and comes to 9.
+On the left, each call opens a box inside its caller's, and shrinks into a number when it has answered.
+When that run has ended, the same formula runs again on the right, and answers that it already knows fly
+in from a table. Both sides count their calls, and end with a map of them. A circular definition is
+stopped, turns red, and has its chain shown.
+
+The working out is proved to be exact. Reading the formula and drawing the picture are only tested.
+[The last section](#whats-proved-and-whats-tested) has the details.
+
+## Making an animation
+
+The file examples/stairs.txt has a title, three rules and a question:
+
+    # How many ways are there to climb 6 stairs, one or two at a time?
+    ways(n) = ways(n - 1) + ways(n - 2)
+    ways(0) = 1
+    ways(1) = 1
+
+    ways(6)
+
+From the top of this project, build the command and give it that file:
 
     stet build
     tmp/main examples/stairs.txt -o stairs.svg
 
-That saves the animation, and prints this on standard error:
+That saves the animation in stairs.svg, which you can open in a browser. It also prints this summary on
+standard error:
 
     ways(6) = 13
     Both runs agree. Remembering made 11 calls against 25, and opened 7 boxes against 25.
 
-Some more to try:
+Here are some more to try. The third is circular, and the last reads its formula from standard input.
 
     tmp/main examples/stairs.txt --ask 'ways(100)' --speed 3 -o hundred.svg
     tmp/main examples/catalan.txt --ask 'C(100)' -o catalan.svg
@@ -25,6 +42,8 @@ Some more to try:
     echo 'f(0) = 1; f(n) = n * f(n - 1); f(5)' | tmp/main --loop > factorial.svg
 
 ## Writing a formula
+
+This formula has two letters, and a rule with a condition:
 
     # How many ways are there to choose 2 of 5?
     C(n, k) = C(n - 1, k - 1) + C(n - 1, k)
@@ -146,12 +165,18 @@ isn't a key or is the picture's file. It's 3 if the picture or the key can't be 
 
 ## Things to watch for
 
+- A question takes only numbers, so `f(2^10)` is refused. Write `f(1024)`.
+- A lone CR doesn't end a comment, so a rule that follows one on the same line is lost. End lines with LF
+  or CR LF.
 - Write `1000`, with no comma. Inside `min` or `max`, `1,000` is two arguments, and there's no warning.
 - `%` is a remainder, and never a percentage. `1000 * 110% - 100` divides by -100, and gives 0.
+- An answer sits on a card, and a card is read as one number, so a negative answer gets no brackets. If
+  `g(1)` is −3, then `g(1) ^ 2` shows a card with `−3` and then `^ 2`, and comes to 9.
 - A box writes every remainder as `mod`, which binds there as `*` does, and it adds no brackets. So
   `a + b % 10` may show as `3 + 14 mod 10`, which comes to 7.
 - In the picture, a number of more than 15 characters loses its middle, so different ones can look alike.
   The final answer and the key are in full.
+- Hundreds of calls typed out in one rule make a very large picture, so a range is better.
 - Put each `--loop` picture in its own `<img>`. If the text of two is pasted into one page, the second
   restarts with the first, and plays over itself.
 
@@ -191,36 +216,38 @@ any result longer than `--max-digits`. These are proved:
 The proofs rely on Stet's library for large numbers. They're about runs that end, and don't rule out a
 crash or running out of memory.
 
-These are only tested:
+The following are only tested:
 
-- Reading a formula, including how its operators are grouped, that `/` and `÷` are read as the exact
-  division, and the refusal of `2^2n`, of `a + b mod 10`, of a hidden rule and of a mistake in a range.
-  Random formulas, with conditions, ranges and several rules, are compared with Python
+- Tests cover reading a formula, including how its operators are grouped, that `/` and `÷` are read as the
+  exact division, and the refusal of `2^2n`, of `a + b mod 10`, of a hidden rule and of a mistake in a
+  range. Random formulas, with conditions, ranges and several rules, are compared with Python
   (test/formulas.py).
-- That a range makes the same calls in the same order, and ends the same way, as its terms typed out by
-  hand (src/runs.tests).
-- All of the drawing. The tests play the finished SVG, and compare the screen with plain recursion
+- A range makes the same calls in the same order, and ends the same way, as its terms typed out by hand
+  (src/runs.tests).
+- Tests cover all of the drawing. They play the finished SVG, and compare the screen with plain recursion
   after every step and at the end: the boxes and their numbers, the captions, flights, tables,
   counters, rules, maps and chain (src/picture.tests). That includes a range's running results,
   and its skipping. The random formulas have one or two functions of up to three numbers, and end in
   every way that a run can.
-- That a map shows only calls that its run made, however crowded it is (src/recap.tests).
-- That the title, the captions and the summary fit, by the widths of DejaVu Sans (src/picture.tests).
-- That a box with a range, read as arithmetic, comes to its answer (src/rows.tests).
-- That the pictures of `C(100)` and of a sum of 1,000 calls stay under 10 MB and 10 seconds
-  (test/formulas.py).
-- That the boxes in view are inside each other, and that just those of a circle turn red, up to 80 calls
-  deep (src/panel.tests).
-- That the SVG is well formed, and that each shape and camera in it moves as planned, at several speeds
-  and in a loop (src/smil.tests).
-- That a picture is right in Chromium after a visit to another tab, with or without `--loop`
-  (test/browser.py, and slow/long_absence.py for more than a minute away).
-- The words and numbers of the summary, and the count of calls that a run from scratch would have made.
-- The key's text, that it's taken from the second run, and that asking for one of its calls with the same
+- A map shows only calls that its run made, however crowded it is (src/recap.tests).
+- The title, the captions and the summary fit, by the widths of DejaVu Sans (src/picture.tests).
+- A box with a range, read as arithmetic, comes to its answer (src/rows.tests).
+- The pictures of `C(100)` and of a sum of 1,000 calls stay under 10 MB and 10 seconds (test/formulas.py).
+- The boxes in view are inside each other, and just those of a circle turn red, up to 80 calls deep
+  (src/panel.tests).
+- The SVG is well formed, and each shape and camera in it moves as planned, at several speeds and in a
+  loop (src/smil.tests).
+- A picture is right in Chromium after a visit to another tab, with or without `--loop` (test/browser.py,
+  and slow/long_absence.py for more than a minute away).
+- The summary has the right words and numbers, including the count of calls that a run from scratch would
+  have made.
+- The key's text is right and is taken from the second run, and asking for one of its calls with the same
   limits doesn't give up. Keys for random formulas are compared with Python's (test/formulas.py).
-- That saving a key changes neither the picture nor the summary, and that the two never share a place.
-- The options, the exit codes, and that saving never replaces a formula. It's proved that each file is
-  checked before it's saved, but not that the check refuses the right files (src/main.stet).
+- Saving a key changes neither the picture nor the summary, and the key and the picture never share a
+  place.
+- The options and the exit codes work as described, and saving never replaces a formula. It's proved that
+  each file is checked before it's saved (src/main.stet), but not that the check refuses the right files
+  (src/saving.stet).
 
 The tests' player isn't a browser. It knows nothing of other fonts, the style sheet or the easing of a
 move, and the animation has been watched only in Chromium.
